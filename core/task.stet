@@ -1,0 +1,21 @@
+// The record that the kernel keeps for each thread. Every list of threads is linked through these
+// records, so joining one never allocates.
+
+// A thread's position among the task records.
+pub type TaskId = u32
+
+// Ends a chain, or stands for an empty ring.
+pub const nobody: TaskId = 0xffff_ffff
+
+pub data Task {
+  // The word that the thread sleeps on, or last slept on.
+  word: u32 = 0,
+
+  // Its neighbors in a ring. The first task's `previous` is the last task.
+  next: TaskId = nobody,
+  previous: TaskId = nobody,
+
+  // Only the first sleeper on a word is in its bucket's chain, and only its `next_queue` is used.
+  is_first: Bool = false,
+  next_queue: TaskId = nobody,
+}
