@@ -7,7 +7,16 @@ pub type TaskId = u32
 // Ends a chain, or stands for an empty ring.
 pub const nobody: TaskId = 0xffff_ffff
 
+// Why a sleep ended.
+pub type Ending = woken
+
+// A ready thread's sleep has ended, and the scheduler hasn't resumed it yet.
+pub type State = running | asleep | ready(Ending)
+
+// A task is in its word's ring while it's asleep, and in the ready ring while it's ready.
 pub data Task {
+  state: State = :running,
+
   // The word that the thread sleeps on, or last slept on.
   word: u32 = 0,
 

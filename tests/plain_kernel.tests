@@ -1,0 +1,134 @@
+// Compares the kernel with a plain version, which keeps all of its sleepers in one list.
+
+import futex { Address, Counts, Ending, Kernel, Resumed, State, Thread, WaitStart }
+import random
+
+data Sleeper { thread: Thread, address: Address }
+
+type Plain {
+  memory: List<u32>,
+  sleepers: List<Sleeper> = [],
+  ready: List<Resumed> = [],
+  counts: Counts = Counts {},
+}
+
+fn Plain.state(self, thread: Thread) -> State {
+  if @sleepers.any(sleeper => sleeper.thread == thread) { return :asleep }
+  if @ready.first_where(each => each.thread == thread) is some(found) {
+    return :ready(found.ending)
+  }
+
+  :running
+}
+
+fn Plain.wait(edit self, sleeper: Sleeper, expected: u32) -> WaitStart {
+  @counts.wait_calls += 1
+  if @memory[u32(sleeper.address)] != expected { return :changed }
+  @counts.sleeps += 1
+  @sleepers.push(sleeper)
+  :asleep
+}
+
+fn Plain.end(edit self, at: Int, ending: Ending) {
+  sleeper = @sleepers.remove(at)
+  @ready.push(Resumed { thread: sleeper.thread, ending, address: sleeper.address })
+  match ending {
+    :woken => @counts.wakeups += 1
+  }
+}
+
+fn Plain.oldest_on(self, address: Address) -> Int? {
+  @sleepers.find_where(sleeper => sleeper.address == address)
+}
+
+fn Plain.wake(edit self, address: Address, limit: Int) -> Int {
+  var woken = 0
+  while woken < limit and @oldest_on(address) is some(at) {
+    @end(at, :woken)
+    woken += 1
+  }
+
+  woken
+}
+
+// The numbers are taken modulo the kernel's sizes.
+type Step = store(u8, Bool) | wait(u8, u8, Bool) | wake(u8, u8) | resume
+
+type Pair { kernel: Kernel, plain: Plain }
+
+fn Pair.new(threads: u32, words: u32) -> Pair {
+  Pair { kernel: Kernel.new(threads, words), plain: Plain { memory: List.filled(words, u32(0)) } }
+}
+
+fn Pair.thread(self, pick: u8) -> Thread { Thread(Int(pick) % @kernel.thread_count()) }
+
+fn Pair.address(self, pick: u8) -> Address { Address(Int(pick) % @plain.memory.size) }
+
+fn Pair.apply(edit self, step: Step) {
+  match step {
+    :store(word, value) => {
+      address = @address(word)
+      @kernel.store(address, u32(value))
+      @plain.memory[u32(address)] = u32(value)
+    }
+    :wait(who, word, expected) => {
+      sleeper = Sleeper { thread: @thread(who), address: @address(word) }
+      if @plain.state(sleeper.thread) != :running { return }
+      expect @kernel.wait(sleeper.thread, sleeper.address, u32(expected))
+        == @plain.wait(sleeper, u32(expected))
+    }
+    :wake(word, limit) => {
+      address = @address(word)
+      @plain.counts.wake_calls += 1
+      expect @kernel.wake(address, limit) == @plain.wake(address, limit)
+    }
+    :resume => {
+      expect @kernel.resume() == @plain.ready.first()
+      if not @plain.ready.is_empty() { _ = @plain.ready.remove(0) }
+    }
+  }
+
+  expect @kernel.counts == @plain.counts
+}
+
+fn Pair.expect_same_states(self) {
+  for number in 0..@kernel.thread_count() {
+    expect @kernel.state(Thread(number)) == @plain.state(Thread(number))
+  }
+}
+
+// Wakes and resumes everyone, which shows the order of every queue.
+fn Pair.drain(edit self) {
+  for word in 0..@plain.memory.size { @apply(:wake(u8(word), 255)) }
+  for _ in 0..=@kernel.thread_count() { @apply(:resume) }
+  @expect_same_states()
+}
+
+test "the kernel agrees with the plain version" (steps: List<Step>) {
+  var pair = Pair.new(threads: 4, words: 6)
+  for step in steps {
+    pair.apply(step)
+    pair.expect_same_states()
+  }
+
+  pair.drain()
+}
+
+// Most of these steps are waits that sleep, so that queues grow long.
+fn busy_step(edit rng: random.Rng) -> Step {
+  (a, b) = (u8(rng.below(256)), u8(rng.below(256)))
+  few = u8(rng.below(4))
+  match rng.below(20) {
+    0 => :store(a, rng.chance(0.1))
+    1 => :wake(a, few)
+    2..=7 => :resume
+    else => :wait(a, b, false)
+  }
+}
+
+test "they still agree after a long, crowded run" {
+  words: u32 = each(1, 5, 200)
+  var pair = Pair.new(threads: 64, words), rng = random.new(words)
+  for _ in 0..20_000 { pair.apply(busy_step(edit rng)) }
+  pair.drain()
+}
