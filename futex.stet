@@ -9,16 +9,20 @@ pub module
 import ./core/queues { Queues }
 import ./core/ring
 import ./core/task { Task, TaskId, nobody }
+import ./core/timers { Timer, Timers }
 
 // Threads and words are numbered from 0. Naming one that the kernel doesn't have is a panic.
 pub type Thread = distinct u32
 pub type Address = distinct u32
 
+// Simulated time, in ticks of whatever length the caller likes.
+pub type Time = Int
+
 pub type Ending = task.Ending
 pub type State = task.State
 
 // How a wait began. Unless it's `asleep`, the thread is still running.
-pub type WaitStart = asleep | changed
+pub type WaitStart = asleep | changed | timed_out
 
 // A thread whose sleep has ended, and the word that it was on.
 pub data Resumed { thread: Thread, ending: Ending, address: Address }
@@ -34,6 +38,8 @@ pub data Counts {
   // Waits that went to sleep, and how those sleeps ended.
   sleeps: Int = 0,
   wakeups: Int = 0,
+  timeouts: Int = 0,
+  interruptions: Int = 0,
 }
 
 pub fn Counts.kernel_entries(self) -> Int { @wait_calls + @wake_calls }
@@ -42,7 +48,9 @@ pub type Kernel {
   memory: List<u32>,
   tasks: List<Task>,
   queues: Queues,
+  timers: Timers,
   first_ready: TaskId = nobody,
+  pub readonly now: Time = 0,
   pub readonly counts: Counts = Counts {},
 }
 
@@ -52,6 +60,7 @@ pub fn Kernel.new(threads: u32, words: u32) -> Kernel {
     memory: List.filled(words, u32(0)),
     tasks: List.filled(threads, Task {}),
     queues: Queues.new(threads),
+    timers: Timers.new(threads),
   }
 }
 
@@ -67,16 +76,25 @@ pub fn Kernel.load(self, address: Address) -> u32 { @memory[u32(address)] }
 
 pub fn Kernel.store(edit self, address: Address, value: u32) { @memory[u32(address)] = value }
 
-// Puts a running thread to sleep on a word, if the word still holds the expected value.
-pub fn Kernel.wait(edit self, thread: Thread, address: Address, expected: u32) -> WaitStart {
+// Puts a running thread to sleep on a word, if the word still holds the expected value and the
+// deadline hasn't come.
+pub fn Kernel.wait(
+  edit self,
+  thread: Thread,
+  address: Address,
+  expected: u32,
+  deadline: Time? = none,
+) -> WaitStart {
   require @state(thread) is :running
 
   @counts.wait_calls += 1
   if @load(address) != expected { return :changed }
+  if @has_passed(deadline) { return :timed_out }
 
   id = u32(thread)
   @tasks[id].state = :asleep
   @queues.push(edit @tasks, u32(address), id)
+  if deadline is some(time) { @timers.start(edit @tasks, Timer { deadline: time, id }) }
   @counts.sleeps += 1
   :asleep
 }
@@ -88,6 +106,28 @@ pub fn Kernel.wake(edit self, address: Address, limit: Size) -> Size {
   @counts.wake_calls += 1
   @wake_oldest(u32(address), limit)
 }
+
+// Ends a thread's sleep, as a signal would. Returns false, and does nothing, if it isn't asleep.
+pub fn Kernel.interrupt(edit self, thread: Thread) -> Bool {
+  if @state(thread) is not :asleep { return false }
+  @cut_short(u32(thread), :interrupted)
+  true
+}
+
+// Moves the clock forward, and times out each sleeper whose deadline has come, earliest first.
+pub fn Kernel.advance_to(edit self, time: Time) {
+  require time >= @now
+
+  @now = time
+  while @timers.earliest() is some(timer) and timer.deadline <= time {
+    @cut_short(timer.id, :timed_out)
+  }
+}
+
+// When the next sleeper will time out. A scheduler with nothing to run can skip to then.
+pub fn Kernel.next_deadline(self) -> Time? { @timers.earliest()?.deadline }
+
+pub fn Kernel.has_passed(self, deadline: Time?) -> Bool { deadline is some(time) and time <= @now }
 
 // Sets the thread that has been ready the longest running again, and says how its sleep ended.
 pub fn Kernel.resume(edit self) -> Resumed? {
@@ -108,13 +148,21 @@ fn Kernel.wake_oldest(edit self, word: u32, limit: Size) -> Size {
   limit
 }
 
+fn Kernel.cut_short(edit self, id: TaskId, ending: Ending) {
+  @queues.remove(edit @tasks, id)
+  @end_sleep(id, ending)
+}
+
 // Every sleep ends here, once its task has left the word's queue.
 fn Kernel.end_sleep(edit self, id: TaskId, ending: Ending) {
   require @tasks[id].state is :asleep
 
+  @timers.cancel(edit @tasks, id)
   @tasks[id].state = :ready(ending)
   @first_ready = ring.push(edit @tasks, @first_ready, id)
   match ending {
     :woken => @counts.wakeups += 1
+    :timed_out => @counts.timeouts += 1
+    :interrupted => @counts.interruptions += 1
   }
 }

@@ -44,3 +44,56 @@ test "taking the counts starts them again" {
   expect kernel.take_counts().kernel_entries() == 3
   expect kernel.counts == Counts {}
 }
+
+test "a sleeper times out at its deadline, and not before" {
+  var kernel = Kernel.new(threads: 3, words: 1)
+  _ = kernel.wait(cat, door, 0, deadline: 10)
+  _ = kernel.wait(bob, door, 0, deadline: 10)
+  _ = kernel.wait(ann, door, 0, deadline: Int.max_value())
+  kernel.advance_to(9)
+  expect kernel.resume() is none and kernel.next_deadline() == 10
+  kernel.advance_to(10)
+  expect kernel.resume_all() == [(bob, :timed_out), (cat, :timed_out)]
+  kernel.advance_to(Int.max_value())
+  expect kernel.resume_all() == [(ann, :timed_out)]
+}
+
+test "a wait whose deadline has come doesn't sleep, and still reports a changed word" {
+  var kernel = Kernel.new(threads: 1, words: 1)
+  deadline = each(0, -1, Int.min_value())
+  expect kernel.wait(ann, door, 0, deadline) == :timed_out
+  expect kernel.wait(ann, door, 1, deadline) == :changed
+  expect kernel.state(ann) == :running and kernel.resume() is none
+}
+
+test "when a wakeup, a timeout and an interruption race, only the first counts" {
+  var kernel = Kernel.new(threads: 1, words: 1)
+  _ = kernel.wait(ann, door, 0, deadline: 5)
+  first = each(Ending.all)
+  for ending in [first, each(Ending.all), each(Ending.all)] {
+    match ending {
+      :woken => _ = kernel.wake(door, everyone)
+      :timed_out => kernel.advance_to(5)
+      :interrupted => _ = kernel.interrupt(ann)
+    }
+  }
+
+  expect kernel.resume_all() == [(ann, first)]
+  expect kernel.counts.wakeups + kernel.counts.timeouts + kernel.counts.interruptions == 1
+}
+
+test "an old deadline doesn't end a later sleep" {
+  var kernel = Kernel.new(threads: 1, words: 1)
+  _ = kernel.wait(ann, door, 0, deadline: 5)
+  _ = kernel.wake(door, 1)
+  _ = kernel.resume()
+  _ = kernel.wait(ann, door, 0)
+  kernel.advance_to(100)
+  expect kernel.state(ann) == :asleep
+}
+
+test "a wakeup isn't spent on a thread that was interrupted" {
+  var kernel = three_sleepers()
+  expect kernel.interrupt(ann) and kernel.wake(door, 1) == 1
+  expect kernel.resume_all() == [(ann, :interrupted), (bob, :woken)]
+}

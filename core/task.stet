@@ -7,8 +7,10 @@ pub type TaskId = u32
 // Ends a chain, or stands for an empty ring.
 pub const nobody: TaskId = 0xffff_ffff
 
+pub const no_timer: u32 = 0xffff_ffff
+
 // Why a sleep ended.
-pub type Ending = woken
+pub type Ending = woken | timed_out | interrupted
 
 // A ready thread's sleep has ended, and the scheduler hasn't resumed it yet.
 pub type State = running | asleep | ready(Ending)
@@ -27,4 +29,7 @@ pub data Task {
   // Only the first sleeper on a word is in its bucket's chain, and only its `next_queue` is used.
   is_first: Bool = false,
   next_queue: TaskId = nobody,
+
+  // Where its deadline is in the heap of timers.
+  timer: u32 = no_timer,
 }

@@ -3,12 +3,13 @@
 import futex { Address, Counts, Ending, Kernel, Resumed, State, Thread, WaitStart }
 import random
 
-data Sleeper { thread: Thread, address: Address }
+data Sleeper { thread: Thread, address: Address, deadline: Int? }
 
 type Plain {
   memory: List<u32>,
   sleepers: List<Sleeper> = [],
   ready: List<Resumed> = [],
+  now: Int = 0,
   counts: Counts = Counts {},
 }
 
@@ -24,6 +25,7 @@ fn Plain.state(self, thread: Thread) -> State {
 fn Plain.wait(edit self, sleeper: Sleeper, expected: u32) -> WaitStart {
   @counts.wait_calls += 1
   if @memory[u32(sleeper.address)] != expected { return :changed }
+  if sleeper.deadline is some(time) and time <= @now { return :timed_out }
   @counts.sleeps += 1
   @sleepers.push(sleeper)
   :asleep
@@ -34,6 +36,8 @@ fn Plain.end(edit self, at: Int, ending: Ending) {
   @ready.push(Resumed { thread: sleeper.thread, ending, address: sleeper.address })
   match ending {
     :woken => @counts.wakeups += 1
+    :timed_out => @counts.timeouts += 1
+    :interrupted => @counts.interruptions += 1
   }
 }
 
@@ -51,8 +55,33 @@ fn Plain.wake(edit self, address: Address, limit: Int) -> Int {
   woken
 }
 
-// The numbers are taken modulo the kernel's sizes.
-type Step = store(u8, Bool) | wait(u8, u8, Bool) | wake(u8, u8) | resume
+fn Plain.interrupt(edit self, thread: Thread) -> Bool {
+  at = @sleepers.find_where(sleeper => sleeper.thread == thread) else return false
+  @end(at, :interrupted)
+  true
+}
+
+fn Plain.deadlines(self) -> List<(Int, Thread)> {
+  @sleepers.filter_map(sleeper => (try sleeper.deadline, sleeper.thread)).sorted()
+}
+
+fn Plain.advance_to(edit self, time: Int) {
+  @now = time
+  for (deadline, thread) in @deadlines() {
+    if deadline <= time and @sleepers.find_where(sleeper => sleeper.thread == thread) is some(at) {
+      @end(at, :timed_out)
+    }
+  }
+}
+
+// The numbers are taken modulo the kernel's sizes, and times are counted from now.
+type Step =
+  | store(u8, Bool)
+  | wait(u8, u8, Bool, u8?)
+  | wake(u8, u8)
+  | interrupt(u8)
+  | pass(u8)
+  | resume
 
 type Pair { kernel: Kernel, plain: Plain }
 
@@ -71,10 +100,11 @@ fn Pair.apply(edit self, step: Step) {
       @kernel.store(address, u32(value))
       @plain.memory[u32(address)] = u32(value)
     }
-    :wait(who, word, expected) => {
-      sleeper = Sleeper { thread: @thread(who), address: @address(word) }
+    :wait(who, word, expected, timeout) => {
+      deadline = timeout.map(ticks => @plain.now + ticks)
+      sleeper = Sleeper { thread: @thread(who), address: @address(word), deadline }
       if @plain.state(sleeper.thread) != :running { return }
-      expect @kernel.wait(sleeper.thread, sleeper.address, u32(expected))
+      expect @kernel.wait(sleeper.thread, sleeper.address, u32(expected), deadline)
         == @plain.wait(sleeper, u32(expected))
     }
     :wake(word, limit) => {
@@ -82,12 +112,21 @@ fn Pair.apply(edit self, step: Step) {
       @plain.counts.wake_calls += 1
       expect @kernel.wake(address, limit) == @plain.wake(address, limit)
     }
+    :interrupt(who) => {
+      thread = @thread(who)
+      expect @kernel.interrupt(thread) == @plain.interrupt(thread)
+    }
+    :pass(ticks) => {
+      @kernel.advance_to(@plain.now + ticks)
+      @plain.advance_to(@plain.now + ticks)
+    }
     :resume => {
       expect @kernel.resume() == @plain.ready.first()
       if not @plain.ready.is_empty() { _ = @plain.ready.remove(0) }
     }
   }
 
+  expect @kernel.next_deadline() == @plain.deadlines().first()?.0
   expect @kernel.counts == @plain.counts
 }
 
@@ -121,8 +160,10 @@ fn busy_step(edit rng: random.Rng) -> Step {
   match rng.below(20) {
     0 => :store(a, rng.chance(0.1))
     1 => :wake(a, few)
-    2..=7 => :resume
-    else => :wait(a, b, false)
+    2 => :interrupt(a)
+    3 => :pass(few)
+    4..=8 => :resume
+    else => :wait(a, b, false, if rng.chance(0.5) { u8(rng.below(100)) } else { none })
   }
 }
 
