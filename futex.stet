@@ -24,8 +24,11 @@ pub type State = task.State
 // How a wait began. Unless it's `asleep`, the thread is still running.
 pub type WaitStart = asleep | changed | timed_out
 
-// A thread whose sleep has ended, and the word that it was on.
+// A thread whose sleep has ended, and the word that it was on by then. That's not the word that it
+// began on if it was moved.
 pub data Resumed { thread: Thread, ending: Ending, address: Address }
+
+pub data Requeued { woken: Size, moved: Size }
 
 // As a number of sleepers, this means all of them.
 pub const everyone: Size = 1 << 32
@@ -34,15 +37,19 @@ pub data Counts {
   // Kernel entries, by the call that was made.
   wait_calls: Int = 0,
   wake_calls: Int = 0,
+  requeue_calls: Int = 0,
 
   // Waits that went to sleep, and how those sleeps ended.
   sleeps: Int = 0,
   wakeups: Int = 0,
   timeouts: Int = 0,
   interruptions: Int = 0,
+
+  // Sleepers that were moved to another word.
+  moves: Int = 0,
 }
 
-pub fn Counts.kernel_entries(self) -> Int { @wait_calls + @wake_calls }
+pub fn Counts.kernel_entries(self) -> Int { @wait_calls + @wake_calls + @requeue_calls }
 
 pub type Kernel {
   memory: List<u32>,
@@ -105,6 +112,34 @@ pub fn Kernel.wake(edit self, address: Address, limit: Size) -> Size {
 
   @counts.wake_calls += 1
   @wake_oldest(u32(address), limit)
+}
+
+// Wakes up to `wake` of a word's sleepers, and then moves up to `move` more to the back of another
+// word's queue, where they sleep on with the same deadlines. Nobody is moved if it's the same word.
+pub fn Kernel.requeue(edit self, from: Address, to: Address, wake: Size, move: Size) -> Requeued {
+  require u32(from) < @memory.size, u32(to) < @memory.size
+
+  @counts.requeue_calls += 1
+  woken = @wake_oldest(u32(from), wake)
+  moved = @queues.move(edit @tasks, u32(from), u32(to), move)
+  @counts.moves += moved
+  Requeued { woken, moved }
+}
+
+// Requeues if `from` still holds the expected value, and otherwise returns none.
+pub fn Kernel.compare_requeue(
+  edit self,
+  from: Address,
+  expected: u32,
+  to: Address,
+  wake: Size,
+  move: Size,
+) -> Requeued? {
+  require u32(to) < @memory.size
+
+  if @load(from) == expected { return @requeue(from, to, wake, move) }
+  @counts.requeue_calls += 1
+  none
 }
 
 // Ends a thread's sleep, as a signal would. Returns false, and does nothing, if it isn't asleep.

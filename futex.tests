@@ -97,3 +97,41 @@ test "a wakeup isn't spent on a thread that was interrupted" {
   expect kernel.interrupt(ann) and kernel.wake(door, 1) == 1
   expect kernel.resume_all() == [(ann, :interrupted), (bob, :woken)]
 }
+
+test "moved sleepers stay asleep, behind those who were there first" {
+  var kernel = Kernel.new(threads: 3, words: 2)
+  for thread in [ann, bob] { _ = kernel.wait(thread, door, 0) }
+  _ = kernel.wait(cat, hall, 0)
+  expect kernel.requeue(door, hall, wake: 0, move: everyone) == Requeued { woken: 0, moved: 2 }
+  expect kernel.wake(door, everyone) == 0 and kernel.resume() is none
+  expect kernel.wake(hall, everyone) == 3
+  expect kernel.resume_all() == [(cat, :woken), (ann, :woken), (bob, :woken)]
+}
+
+test "a requeue wakes the oldest, moves the next and leaves the rest" {
+  var kernel = three_sleepers()
+  expect kernel.requeue(door, hall, wake: 1, move: 1) == Requeued { woken: 1, moved: 1 }
+  expect kernel.wake(door, everyone) == 1
+  expect kernel.resume_all() == [(ann, :woken), (cat, :woken)]
+}
+
+test "a moved sleeper keeps its deadline, and learns where it ended up" {
+  var kernel = Kernel.new(threads: 1, words: 2)
+  _ = kernel.wait(ann, door, 0, deadline: 5)
+  _ = kernel.requeue(door, hall, wake: 0, move: 1)
+  kernel.advance_to(5)
+  expect kernel.resume() == Resumed { thread: ann, ending: :timed_out, address: hall }
+  expect kernel.wake(hall, everyone) == 0
+}
+
+test "a requeue to the same word moves nobody" {
+  var kernel = three_sleepers()
+  expect kernel.requeue(door, door, wake: 1, move: everyone) == Requeued { woken: 1, moved: 0 }
+}
+
+test "a compared requeue does nothing if the word has changed" {
+  var kernel = three_sleepers()
+  kernel.store(door, 1)
+  expect kernel.compare_requeue(door, 0, hall, wake: 1, move: everyone) is none
+  expect kernel.resume() is none and kernel.wake(hall, everyone) == 0
+}

@@ -44,6 +44,35 @@ pub fn Queues.remove(edit self, edit tasks: [Task], id: TaskId) {
   if tasks[id].is_first { @set_first(edit tasks, @find(tasks, tasks[id].word), next) }
 }
 
+// Moves up to `limit` tasks from the front of one word's queue to the back of another's, and
+// returns how many it moved. They move as one run of the ring, so the cost for each is a single
+// store.
+pub fn Queues.move(edit self, edit tasks: [Task], from: u32, to: u32, limit: Size) -> Size {
+  source = @find(tasks, from)
+  if source.first == nobody or limit == 0 or from == to { return 0 }
+
+  var rest = source.first, moved: Size = 0
+  loop {
+    tasks[rest].word = to
+    rest = tasks[rest].next
+    moved += 1
+    if moved == limit or rest == source.first { break }
+  }
+
+  if rest == source.first { rest = nobody } else { ring.splice(edit tasks, source.first, rest) }
+  @set_first(edit tasks, source, rest)
+
+  // The two words may share a bucket, so this can't be looked up until the source is in order.
+  target = @find(tasks, to)
+  if target.first == nobody {
+    @set_first(edit tasks, target, source.first)
+  } else {
+    ring.splice(edit tasks, target.first, source.first)
+  }
+
+  moved
+}
+
 fn Queues.find(self, tasks: [Task], word: u32) -> Spot {
   bucket = Size((u64(word) *% hash_multiplier) >> @shift)
   var before = nobody, first = @buckets[bucket]

@@ -1,6 +1,11 @@
 type SmallId = u32 where it < 8
 type SmallWord = u32 where it < 5
-type Step = push(SmallId, SmallWord) | pop(SmallWord) | remove(SmallId)
+
+type Step =
+  | push(SmallId, SmallWord)
+  | pop(SmallWord)
+  | remove(SmallId)
+  | move(SmallWord, SmallWord, SmallId)
 
 // The table has only two buckets, so the five words have to share them.
 test "each word's queue behaves like a list" (steps: List<Step>) {
@@ -15,6 +20,14 @@ test "each word's queue behaves like a list" (steps: List<Step>) {
       :pop(word) => {
         expect queues.pop(edit tasks, word) == lists[word].first()
         if not lists[word].is_empty() { _ = lists[word].remove(0) }
+      }
+      :move(from, to, limit) => {
+        count = if from == to { 0 } else { min(lists[from].size, Int(limit)) }
+        expect queues.move(edit tasks, from, to, limit) == count
+        for _ in 0..count {
+          id = lists[from].remove(0)
+          lists[to].push(id)
+        }
       }
       :remove(id) => if lists.any(list => list.has(id)) {
         queues.remove(edit tasks, id)

@@ -27,3 +27,14 @@ pub fn remove(edit tasks: [Task], id: TaskId) -> TaskId {
   tasks[next].previous = previous
   next
 }
+
+// Swaps what comes before two tasks. If they're in different rings, that puts b's at the back of
+// a's. If they're in the same one, it splits that into one that starts at a and one at b.
+pub fn splice(edit tasks: [Task], a: TaskId, b: TaskId) {
+  before_a = tasks[a].previous
+  before_b = tasks[b].previous
+  tasks[before_a].next = b
+  tasks[b].previous = before_a
+  tasks[before_b].next = a
+  tasks[a].previous = before_b
+}

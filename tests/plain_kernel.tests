@@ -1,6 +1,6 @@
 // Compares the kernel with a plain version, which keeps all of its sleepers in one list.
 
-import futex { Address, Counts, Ending, Kernel, Resumed, State, Thread, WaitStart }
+import futex { Address, Counts, Ending, Kernel, Requeued, Resumed, State, Thread, WaitStart }
 import random
 
 data Sleeper { thread: Thread, address: Address, deadline: Int? }
@@ -55,6 +55,19 @@ fn Plain.wake(edit self, address: Address, limit: Int) -> Int {
   woken
 }
 
+fn Plain.requeue(edit self, from: Address, to: Address, wake: Int, move: Int) -> Requeued {
+  woken = @wake(from, wake)
+  var moved = 0
+  while from != to and moved < move and @oldest_on(from) is some(at) {
+    sleeper = @sleepers.remove(at)
+    @sleepers.push(Sleeper { ..sleeper, address: to })
+    moved += 1
+  }
+
+  @counts.moves += moved
+  Requeued { woken, moved }
+}
+
 fn Plain.interrupt(edit self, thread: Thread) -> Bool {
   at = @sleepers.find_where(sleeper => sleeper.thread == thread) else return false
   @end(at, :interrupted)
@@ -79,6 +92,7 @@ type Step =
   | store(u8, Bool)
   | wait(u8, u8, Bool, u8?)
   | wake(u8, u8)
+  | requeue(u8, u8, u8, u8)
   | interrupt(u8)
   | pass(u8)
   | resume
@@ -111,6 +125,13 @@ fn Pair.apply(edit self, step: Step) {
       address = @address(word)
       @plain.counts.wake_calls += 1
       expect @kernel.wake(address, limit) == @plain.wake(address, limit)
+    }
+    :requeue(source, target, wake, move) => {
+      (from, to) = (@address(source), @address(target))
+      @plain.counts.requeue_calls += 1
+      is_unchanged = @plain.memory[u32(from)] == 0
+      expected = if is_unchanged { some(@plain.requeue(from, to, wake, move)) } else { none }
+      expect @kernel.compare_requeue(from, 0, to, wake, move) == expected
     }
     :interrupt(who) => {
       thread = @thread(who)
@@ -162,7 +183,8 @@ fn busy_step(edit rng: random.Rng) -> Step {
     1 => :wake(a, few)
     2 => :interrupt(a)
     3 => :pass(few)
-    4..=8 => :resume
+    4 | 5 => :requeue(a, b, few / 3, u8(rng.below(12)))
+    6..=10 => :resume
     else => :wait(a, b, false, if rng.chance(0.5) { u8(rng.below(100)) } else { none })
   }
 }
