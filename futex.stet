@@ -8,8 +8,11 @@ pub module
 
 import ./core/queues { Queues }
 import ./core/ring
-import ./core/task { Task, TaskId, nobody }
+import ./core/task { Task, TaskId, no_lock, nobody }
 import ./core/timers { Timer, Timers }
+import ./lock_word
+
+part robust
 
 // Threads and words are numbered from 0. Naming one that the kernel doesn't have is a panic.
 pub type Thread = distinct u32
@@ -47,6 +50,9 @@ pub data Counts {
 
   // Sleepers that were moved to another word.
   moves: Int = 0,
+
+  // Locks whose owners died.
+  recovered_locks: Int = 0,
 }
 
 pub fn Counts.kernel_entries(self) -> Int { @wait_calls + @wake_calls + @requeue_calls }
@@ -63,6 +69,8 @@ pub type Kernel {
 
 // Every thread starts out running, and every word starts at 0.
 pub fn Kernel.new(threads: u32, words: u32) -> Kernel {
+  require threads <= lock_word.max_threads
+
   Kernel {
     memory: List.filled(words, u32(0)),
     tasks: List.filled(threads, Task {}),

@@ -8,12 +8,13 @@ pub type TaskId = u32
 pub const nobody: TaskId = 0xffff_ffff
 
 pub const no_timer: u32 = 0xffff_ffff
+pub const no_lock: u32 = 0xffff_ffff
 
 // Why a sleep ended.
 pub type Ending = woken | timed_out | interrupted
 
 // A ready thread's sleep has ended, and the scheduler hasn't resumed it yet.
-pub type State = running | asleep | ready(Ending)
+pub type State = running | asleep | ready(Ending) | dead
 
 // A task is in its word's ring while it's asleep, and in the ready ring while it's ready.
 pub data Task {
@@ -32,4 +33,8 @@ pub data Task {
 
   // Where its deadline is in the heap of timers.
   timer: u32 = no_timer,
+
+  // The addresses of the latest lock that it took, and of the one that it's working on.
+  first_lock: u32 = no_lock,
+  announced_lock: u32 = no_lock,
 }

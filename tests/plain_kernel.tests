@@ -9,11 +9,13 @@ type Plain {
   memory: List<u32>,
   sleepers: List<Sleeper> = [],
   ready: List<Resumed> = [],
+  dead: List<Thread> = [],
   now: Int = 0,
   counts: Counts = Counts {},
 }
 
 fn Plain.state(self, thread: Thread) -> State {
+  if @dead.has(thread) { return :dead }
   if @sleepers.any(sleeper => sleeper.thread == thread) { return :asleep }
   if @ready.first_where(each => each.thread == thread) is some(found) {
     return :ready(found.ending)
@@ -74,6 +76,12 @@ fn Plain.interrupt(edit self, thread: Thread) -> Bool {
   true
 }
 
+fn Plain.kill(edit self, thread: Thread) -> Ending? {
+  _ = @interrupt(thread)
+  @dead.push_unique(thread)
+  @ready.remove(try @ready.find_where(each => each.thread == thread)).ending
+}
+
 fn Plain.deadlines(self) -> List<(Int, Thread)> {
   @sleepers.filter_map(sleeper => (try sleeper.deadline, sleeper.thread)).sorted()
 }
@@ -95,6 +103,8 @@ type Step =
   | requeue(u8, u8, u8, u8)
   | interrupt(u8)
   | pass(u8)
+  | kill(u8)
+  | restart(u8)
   | resume
 
 type Pair { kernel: Kernel, plain: Plain }
@@ -141,6 +151,16 @@ fn Pair.apply(edit self, step: Step) {
       @kernel.advance_to(@plain.now + ticks)
       @plain.advance_to(@plain.now + ticks)
     }
+    :kill(who) => {
+      thread = @thread(who)
+      expect @kernel.kill(thread) == @plain.kill(thread)
+    }
+    :restart(who) => {
+      thread = @thread(who)
+      if @plain.state(thread) != :dead { return }
+      @kernel.restart(thread)
+      @plain.dead.retain(each => each != thread)
+    }
     :resume => {
       expect @kernel.resume() == @plain.ready.first()
       if not @plain.ready.is_empty() { _ = @plain.ready.remove(0) }
@@ -178,13 +198,15 @@ test "the kernel agrees with the plain version" (steps: List<Step>) {
 fn busy_step(edit rng: random.Rng) -> Step {
   (a, b) = (u8(rng.below(256)), u8(rng.below(256)))
   few = u8(rng.below(4))
-  match rng.below(20) {
+  match rng.below(24) {
     0 => :store(a, rng.chance(0.1))
     1 => :wake(a, few)
     2 => :interrupt(a)
     3 => :pass(few)
     4 | 5 => :requeue(a, b, few / 3, u8(rng.below(12)))
-    6..=10 => :resume
+    6 => :kill(a)
+    7..=9 => :restart(a)
+    10..=14 => :resume
     else => :wait(a, b, false, if rng.chance(0.5) { u8(rng.below(100)) } else { none })
   }
 }
