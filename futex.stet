@@ -51,6 +51,9 @@ pub data Counts {
   // Sleepers that were moved to another word.
   moves: Int = 0,
 
+  // Wakeups after which the thread slept again for the same thing.
+  needless_wakeups: Int = 0,
+
   // Locks whose owners died.
   recovered_locks: Int = 0,
 }
@@ -86,10 +89,24 @@ pub fn Kernel.state(self, thread: Thread) -> State { @tasks[u32(thread)].state }
 // Returns the counts, and starts them again from 0.
 pub fn Kernel.take_counts(edit self) -> Counts { replace(edit @counts, Counts {}) }
 
-// A thread reaches memory by itself, so loads and stores aren't kernel entries.
+// Only a thread library can tell that a wakeup did no good, so it reports each one.
+pub fn Kernel.count_needless_wakeup(edit self) { @counts.needless_wakeups += 1 }
+
+// A thread reaches memory by itself, so these aren't kernel entries. Those that both read and write
+// return what the word held before.
 pub fn Kernel.load(self, address: Address) -> u32 { @memory[u32(address)] }
 
 pub fn Kernel.store(edit self, address: Address, value: u32) { @memory[u32(address)] = value }
+
+pub fn Kernel.swap(edit self, address: Address, value: u32) -> u32 {
+  replace(edit @memory[u32(address)], value)
+}
+
+pub fn Kernel.compare_swap(edit self, address: Address, expected: u32, value: u32) -> u32 {
+  found = @load(address)
+  if found == expected { @store(address, value) }
+  found
+}
 
 // Puts a running thread to sleep on a word, if the word still holds the expected value and the
 // deadline hasn't come.

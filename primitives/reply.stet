@@ -1,0 +1,12 @@
+// How a call to the thread library ended.
+pub type Reply =
+  // It did what was asked.
+  | done
+  // The thread holds the mutex, but its last owner died, so what it protects may be half changed.
+  | owner_died
+  // Another thread holds the mutex, and the call was one that doesn't wait.
+  | busy
+  | timed_out
+  // The call was a mistake, and changed nothing.
+  | not_owner
+  | already_owner

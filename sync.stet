@@ -1,0 +1,91 @@
+// A thread library, built on the kernel's public calls.
+//
+// A simulated thread has no stack to block on, so a Caller keeps its place in a call, and its
+// scheduler advances it one step at a time.
+
+pub module
+
+import ./futex { Address, Kernel, Resumed, Thread, Time, lock_size }
+import ./primitives/mutex { Locking, Unlocking }
+import ./primitives/reply
+
+pub type Mutex = mutex.Mutex
+pub type Reply = reply.Reply
+
+// Gives each object its own words of memory, which have to start at 0. Make the kernel afterward,
+// with `size` words.
+pub type Layout { pub readonly size: u32 }
+
+pub fn Layout.new() -> Layout { Layout { size: 0 } }
+
+// Sets aside some words, and returns the address of the first.
+pub fn Layout.words(edit self, count: u32) -> Address {
+  Address(replace(edit @size, @size + count))
+}
+
+pub fn Layout.mutex(edit self) -> Mutex { Mutex { address: @words(lock_size) } }
+
+pub type Call =
+  // These hold the mutex if they reply `done` or `owner_died`. An interruption doesn't end them.
+  | lock(Mutex)
+  | try_lock(Mutex)
+  | lock_until(Mutex, Time)
+  | unlock(Mutex)
+
+type Operation = idle | locking(Locking) | unlocking(Unlocking)
+
+// One thread's place in the library. If the thread is killed, drop its Caller.
+pub type Caller {
+  pub readonly thread: Thread,
+  operation: Operation = :idle,
+  pub readonly is_asleep: Bool = false,
+
+  // Its last sleep ended in a wakeup, which will have been needless if it sleeps again.
+  was_woken: Bool = false,
+}
+
+pub fn Caller.new(thread: Thread) -> Caller { Caller { thread } }
+
+pub fn Caller.is_idle(self) -> Bool { @operation is :idle }
+
+// Starts a call, which does nothing until its first step.
+pub fn Caller.begin(edit self, call: Call) {
+  require @is_idle()
+
+  @was_woken = false
+  @operation = match call {
+    :lock(lock) => :locking(Locking { mutex: lock })
+    :try_lock(lock) => :locking(Locking { mutex: lock, deadline: Int.min_value(), refusal: :busy })
+    :lock_until(lock, deadline) => :locking(Locking { mutex: lock, deadline })
+    :unlock(lock) => :unlocking(Unlocking { mutex: lock })
+  }
+}
+
+// Takes one atomic step, and returns the reply if that ended the call. If it leaves the thread
+// asleep, don't step it again until it has been resumed.
+pub fn Caller.step(edit self, edit kernel: Kernel) -> Reply? {
+  require not @is_asleep, kernel.state(@thread) is :running
+
+  result = match edit @operation {
+    :idle => panic("a step needs a call that has begun")
+    :locking(locking) => locking.step(edit kernel, @thread)
+    :unlocking(unlocking) => unlocking.step(edit kernel, @thread)
+  }
+
+  if result is not none { @operation = :idle }
+  @is_asleep = kernel.state(@thread) is :asleep
+  if @is_asleep and @was_woken { kernel.count_needless_wakeup() }
+  result
+}
+
+// Passes on what `Kernel.resume` said about this thread.
+pub fn Caller.resume(edit self, resumed: Resumed) {
+  require @is_asleep, resumed.thread == @thread
+
+  @is_asleep = false
+  @was_woken = resumed.ending is :woken
+  match edit @operation {
+    :locking(locking) => locking.resume(resumed)
+    :idle | :unlocking(_) => {}
+  }
+}

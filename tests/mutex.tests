@@ -1,0 +1,75 @@
+import futex/sync { Layout, Mutex }
+import ./stage { Stage, ann, bob, cat }
+
+fn held_by_ann() -> (Stage, Mutex) {
+  var layout = Layout.new()
+  mutex = layout.mutex()
+  var stage = Stage.new(layout)
+  expect stage.call(ann, :lock(mutex)) == :done
+  (stage, mutex)
+}
+
+test "a mutex that nobody else wants never enters the kernel" {
+  var (stage, mutex) = held_by_ann()
+  expect mutex.owner(stage.kernel) == ann
+  expect stage.call(ann, :unlock(mutex)) == :done
+  expect stage.call(bob, :try_lock(mutex)) == :done and stage.call(bob, :unlock(mutex)) == :done
+  expect stage.kernel.counts.kernel_entries() == 0
+}
+
+test "an unlock wakes one sleeper" {
+  var (stage, mutex) = held_by_ann()
+  expect stage.call(bob, :lock(mutex)) is none and stage.call(cat, :lock(mutex)) is none
+  _ = stage.call(ann, :unlock(mutex))
+  expect stage.carry_on(cat) is none and stage.carry_on(bob) == :done
+  _ = stage.call(bob, :unlock(mutex))
+  expect stage.carry_on(cat) == :done
+  expect stage.kernel.counts.wakeups == 2 and stage.kernel.counts.needless_wakeups == 0
+}
+
+test "a wakeup is needless if another thread gets in first" {
+  var (stage, mutex) = held_by_ann()
+  _ = stage.call(bob, :lock(mutex))
+  _ = stage.call(ann, :unlock(mutex))
+  expect stage.call(cat, :lock(mutex)) == :done and stage.carry_on(bob) is none
+  expect stage.kernel.counts.needless_wakeups == 1
+}
+
+test "an interrupted thread goes back to waiting for the mutex" {
+  var (stage, mutex) = held_by_ann()
+  _ = stage.call(bob, :lock(mutex))
+  expect stage.kernel.interrupt(bob) and stage.carry_on(bob) is none
+  expect stage.kernel.counts.needless_wakeups == 0
+}
+
+test "a thread that won't wait doesn't cost anyone a kernel entry" {
+  var (stage, mutex) = held_by_ann()
+  expect stage.call(bob, :try_lock(mutex)) == :busy
+  expect stage.call(bob, :lock_until(mutex, 0)) == :timed_out
+  _ = stage.call(ann, :unlock(mutex))
+  expect stage.kernel.counts.kernel_entries() == 0
+}
+
+test "a timed lock gives up at its deadline" {
+  var (stage, mutex) = held_by_ann()
+  expect stage.call(bob, :lock_until(mutex, 5)) is none
+  stage.kernel.advance_to(5)
+  expect stage.carry_on(bob) == :timed_out and mutex.owner(stage.kernel) == ann
+}
+
+test "a mistaken call changes nothing" {
+  var (stage, mutex) = held_by_ann()
+  before = stage.kernel
+  expect stage.call(bob, :unlock(mutex)) == :not_owner
+  expect stage.call(ann, :lock(mutex)) == :already_owner
+  expect stage.kernel == before
+}
+
+test "only the next thread to take a dead owner's mutex is told" {
+  var (stage, mutex) = held_by_ann()
+  _ = stage.call(bob, :lock(mutex))
+  _ = stage.kernel.kill(ann)
+  expect stage.call(cat, each(:lock(mutex), :try_lock(mutex))) == :owner_died
+  _ = stage.call(cat, :unlock(mutex))
+  expect stage.carry_on(bob) == :done
+}
