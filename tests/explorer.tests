@@ -1,0 +1,135 @@
+// Runs a few scripted threads in every possible order, with faults at every possible step, and
+// checks the rules in each state that they reach.
+
+import futex { Thread, everyone }
+import futex/lock_word
+import futex/sync { Call, Layout, Mutex, Reply }
+import ./stage { Stage }
+
+// Scripts give this as every deadline. The clock may reach it at any step.
+pub const deadline = 1
+
+// How many of each fault one run may have.
+pub data Faults { kills: Int = 0, interruptions: Int = 0 }
+
+pub data Scenario { layout: Layout, mutex: Mutex, scripts: List<List<Call>>, faults: Faults }
+
+// What the replies have told the threads.
+data World {
+  stage: Stage,
+  faults_left: Faults,
+  positions: List<Int>,
+  holder: Thread? = none,
+  must_report_death: Bool = false,
+}
+
+// Returns the number of states that were reached.
+pub fn explore(scenario: Scenario) -> Int {
+  start = World {
+    stage: Stage.new(scenario.layout, u32(scenario.scripts.size)),
+    faults_left: scenario.faults,
+    positions: List.filled(scenario.scripts.size, 0),
+  }
+
+  var seen = Set.of([start]), pending: List<World> = [start]
+  while pending.pop() is some(world) {
+    if not world.threads().any(thread => world.can_run(thread)) { world.check_at_rest(scenario) }
+    for next in world.successors(scenario) {
+      if not seen.has(next) {
+        seen.add(next)
+        pending.push(next)
+      }
+    }
+  }
+
+  seen.size
+}
+
+fn World.threads(self) -> List<Thread> { List.filled_by(@positions.size, number => Thread(number)) }
+
+fn World.can_run(self, thread: Thread) -> Bool { @stage.kernel.state(thread) is :running }
+
+fn World.successors(self, scenario: Scenario) -> List<World> {
+  var all = List<World>()
+  for thread in @threads() {
+    state = @stage.kernel.state(thread)
+    if state is :running { all.push(@after((edit next) => next.step(scenario, thread))) }
+    if state is not :dead and @faults_left.kills > 0 {
+      all.push(@after((edit next) => {
+        next.faults_left.kills -= 1
+        next.kill(scenario, thread)
+      }))
+    }
+
+    if state is :asleep and @faults_left.interruptions > 0 {
+      all.push(@after((edit next) => {
+        next.faults_left.interruptions -= 1
+        _ = next.stage.kernel.interrupt(thread)
+      }))
+    }
+  }
+
+  if scenario.has_deadlines() {
+    all.push(@after((edit next) => next.stage.kernel.advance_to(deadline)))
+  }
+
+  all
+}
+
+fn Scenario.has_deadlines(self) -> Bool {
+  @scripts.any(script => script.any(call => call is :lock_until(_, _)))
+}
+
+fn World.after(self, change: fn(edit World)) -> World {
+  var next = copy self
+  change(edit next)
+  next.stage.resume_all()
+  _ = next.stage.kernel.take_counts()  // They would tell apart states that act alike.
+  next
+}
+
+// A thread exits at the end of its script, even if it holds the mutex.
+fn World.step(edit self, scenario: Scenario, thread: Thread) {
+  id = u32(thread)
+  call = scenario.scripts[id].get(@positions[id]) else {
+    @kill(scenario, thread)
+    return
+  }
+
+  if @stage.callers[id].is_idle() { @stage.callers[id].begin(call) }
+  was_holder = @holder == thread
+  if was_holder and call is :unlock(_) { @holder = none }
+  reply = @stage.callers[id].step(edit @stage.kernel) else return
+  @positions[id] += 1
+  match call {
+    :lock(_) => @took_mutex(thread, reply)
+    :try_lock(_) => if reply != :busy { @took_mutex(thread, reply) }
+    :lock_until(_, _) => if reply == :timed_out {
+      expect @stage.kernel.now == deadline
+    } else {
+      @took_mutex(thread, reply)
+    }
+    :unlock(_) => expect reply == :done or (reply == :not_owner and not was_holder)
+  }
+}
+
+fn World.took_mutex(edit self, thread: Thread, reply: Reply) {
+  expect @holder is none
+  expect reply == if @must_report_death { :owner_died } else { :done }
+  @holder = thread
+  @must_report_death = false
+}
+
+// A thread also counts as the owner in the part of a call where the lock word has its number.
+fn World.kill(edit self, scenario: Scenario, thread: Thread) {
+  word = @stage.kernel.load(scenario.mutex.address)
+  if @holder == thread or lock_word.owner(word) == thread { @must_report_death = true }
+  if @holder == thread { @holder = none }
+  _ = @stage.kernel.kill(thread)
+}
+
+// No thread can run, so whoever is asleep now may sleep forever.
+fn World.check_at_rest(self, scenario: Scenario) {
+  var kernel = copy @stage.kernel
+  expect kernel.wake(scenario.mutex.address, everyone) == 0
+}
