@@ -27,9 +27,17 @@ pub type State = task.State
 // How a wait began. Unless it's `asleep`, the thread is still running.
 pub type WaitStart = asleep | changed | timed_out
 
-// A thread whose sleep has ended, and the word that it was on by then. That's not the word that it
-// began on if it was moved.
-pub data Resumed { thread: Thread, ending: Ending, address: Address }
+// A thread whose sleep has ended.
+pub data Resumed {
+  thread: Thread,
+  ending: Ending,
+
+  // The word that it was on by then, which isn't the one that it began on if it was moved.
+  address: Address,
+
+  // Whether others were still asleep on that word. If not, nobody depends on it to wake them.
+  left_others: Bool,
+}
 
 pub data Requeued { woken: Size, moved: Size }
 
@@ -195,8 +203,14 @@ pub fn Kernel.resume(edit self) -> Resumed? {
   if id == nobody { return none }
   :ready(ending) = @tasks[id].state else panic("only ready tasks are in the ready ring")
   @first_ready = ring.remove(edit @tasks, id)
-  @tasks[id].state = :running
-  Resumed { thread: Thread(id), ending, address: Address(@tasks[id].word) }
+  edit ready = @tasks[id]
+  ready.state = :running
+  Resumed {
+    thread: Thread(id),
+    ending,
+    address: Address(ready.word),
+    left_others: ready.left_others,
+  }
 }
 
 fn Kernel.wake_oldest(edit self, word: u32, limit: Size) -> Size {

@@ -120,7 +120,8 @@ test "a moved sleeper keeps its deadline, and learns where it ended up" {
   _ = kernel.wait(ann, door, 0, deadline: 5)
   _ = kernel.requeue(door, hall, wake: 0, move: 1)
   kernel.advance_to(5)
-  expect kernel.resume() == Resumed { thread: ann, ending: :timed_out, address: hall }
+  expect kernel.resume()
+    == Resumed { thread: ann, ending: :timed_out, address: hall, left_others: false }
   expect kernel.wake(hall, everyone) == 0
 }
 

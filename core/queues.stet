@@ -34,6 +34,7 @@ pub fn Queues.pop(edit self, edit tasks: [Task], word: u32) -> TaskId? {
   spot = @find(tasks, word)
   if spot.first == nobody { return none }
   next = ring.remove(edit tasks, spot.first)
+  tasks[spot.first].left_others = next != nobody
   @set_first(edit tasks, spot, next)
   spot.first
 }
@@ -41,6 +42,7 @@ pub fn Queues.pop(edit self, edit tasks: [Task], word: u32) -> TaskId? {
 // Removes a task from anywhere in its queue.
 pub fn Queues.remove(edit self, edit tasks: [Task], id: TaskId) {
   next = ring.remove(edit tasks, id)
+  tasks[id].left_others = next != nobody
   if tasks[id].is_first { @set_first(edit tasks, @find(tasks, tasks[id].word), next) }
 }
 

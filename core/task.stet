@@ -31,6 +31,9 @@ pub data Task {
   is_first: Bool = false,
   next_queue: TaskId = nobody,
 
+  // Whether it left others behind when it last left a queue.
+  left_others: Bool = false,
+
   // Where its deadline is in the heap of timers.
   timer: u32 = no_timer,
 

@@ -59,7 +59,9 @@ pub fn Locking.step(edit self, edit kernel: Kernel, thread: Thread) -> Reply? {
   reply
 }
 
-pub fn Locking.resume(edit self, resumed: Resumed) { @owes_waiters_bit = resumed.ending is :woken }
+pub fn Locking.resume(edit self, resumed: Resumed) {
+  @owes_waiters_bit = resumed.ending is :woken and resumed.left_others
+}
 
 // Chooses the next step from what the lock word was seen to hold, or gives up.
 fn Locking.react(edit self, kernel: Kernel, thread: Thread, word: u32) -> Reply? {

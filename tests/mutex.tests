@@ -27,6 +27,14 @@ test "an unlock wakes one sleeper" {
   expect stage.kernel.counts.wakeups == 2 and stage.kernel.counts.needless_wakeups == 0
 }
 
+test "the last sleeper doesn't enter the kernel to wake nobody" {
+  var (stage, mutex) = held_by_ann()
+  _ = stage.call(bob, :lock(mutex))
+  _ = stage.call(ann, :unlock(mutex))
+  expect stage.carry_on(bob) == :done and stage.call(bob, :unlock(mutex)) == :done
+  expect stage.kernel.counts.wait_calls == 1 and stage.kernel.counts.wake_calls == 1
+}
+
 test "a wakeup is needless if another thread gets in first" {
   var (stage, mutex) = held_by_ann()
   _ = stage.call(bob, :lock(mutex))

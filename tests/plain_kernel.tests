@@ -35,7 +35,8 @@ fn Plain.wait(edit self, sleeper: Sleeper, expected: u32) -> WaitStart {
 
 fn Plain.end(edit self, at: Int, ending: Ending) {
   sleeper = @sleepers.remove(at)
-  @ready.push(Resumed { thread: sleeper.thread, ending, address: sleeper.address })
+  left_others = @oldest_on(sleeper.address) is not none
+  @ready.push(Resumed { thread: sleeper.thread, ending, address: sleeper.address, left_others })
   match ending {
     :woken => @counts.wakeups += 1
     :timed_out => @counts.timeouts += 1
