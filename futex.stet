@@ -116,6 +116,19 @@ pub fn Kernel.compare_swap(edit self, address: Address, expected: u32, value: u3
   found
 }
 
+// Sums wrap around, as a processor's do.
+pub fn Kernel.fetch_add(edit self, address: Address, amount: u32) -> u32 {
+  @swap(address, @load(address) +% amount)
+}
+
+pub fn Kernel.fetch_sub(edit self, address: Address, amount: u32) -> u32 {
+  @swap(address, @load(address) -% amount)
+}
+
+pub fn Kernel.fetch_or(edit self, address: Address, bits: u32) -> u32 {
+  @swap(address, @load(address) | bits)
+}
+
 // Puts a running thread to sleep on a word, if the word still holds the expected value and the
 // deadline hasn't come.
 pub fn Kernel.wait(

@@ -5,11 +5,14 @@
 
 pub module
 
-import ./futex { Address, Kernel, Resumed, Thread, Time, lock_size }
+import ./futex { Address, Kernel, Resumed, Thread, Time, everyone, lock_size }
+import ./primitives/condvar { Notifying, Waiting, condvar_size }
 import ./primitives/mutex { Locking, Unlocking }
 import ./primitives/reply
 
 pub type Mutex = mutex.Mutex
+pub type Condvar = condvar.Condvar
+pub type Delivery = condvar.Delivery
 pub type Reply = reply.Reply
 
 // Gives each object its own words of memory, which have to start at 0. Make the kernel afterward,
@@ -25,14 +28,31 @@ pub fn Layout.words(edit self, count: u32) -> Address {
 
 pub fn Layout.mutex(edit self) -> Mutex { Mutex { address: @words(lock_size) } }
 
+// A condition variable is only ever used with one mutex.
+pub fn Layout.condvar(edit self, lock: Mutex, delivery: Delivery = :requeue) -> Condvar {
+  Condvar { address: @words(condvar_size), mutex: lock, delivery }
+}
+
 pub type Call =
   // These hold the mutex if they reply `done` or `owner_died`. An interruption doesn't end them.
   | lock(Mutex)
   | try_lock(Mutex)
   | lock_until(Mutex, Time)
   | unlock(Mutex)
+  // These need the mutex, and hold it again when they end, whatever they reply. One may end when
+  // another waiter is notified, so test the condition in a loop.
+  | wait(Condvar)
+  | wait_until(Condvar, Time)
+  // These work with or without the mutex.
+  | notify_one(Condvar)
+  | notify_all(Condvar)
 
-type Operation = idle | locking(Locking) | unlocking(Unlocking)
+type Operation =
+  | idle
+  | locking(Locking)
+  | unlocking(Unlocking)
+  | waiting(Waiting)
+  | notifying(Notifying)
 
 // One thread's place in the library. If the thread is killed, drop its Caller.
 pub type Caller {
@@ -42,6 +62,9 @@ pub type Caller {
 
   // Its last sleep ended in a wakeup, which will have been needless if it sleeps again.
   was_woken: Bool = false,
+
+  // What its latest call waited on, if that was a condition variable.
+  waited_on: Address? = none,
 }
 
 pub fn Caller.new(thread: Thread) -> Caller { Caller { thread } }
@@ -52,13 +75,21 @@ pub fn Caller.is_idle(self) -> Bool { @operation is :idle }
 pub fn Caller.begin(edit self, call: Call) {
   require @is_idle()
 
-  @was_woken = false
   @operation = match call {
     :lock(lock) => :locking(Locking { mutex: lock })
     :try_lock(lock) => :locking(Locking { mutex: lock, deadline: Int.min_value(), refusal: :busy })
     :lock_until(lock, deadline) => :locking(Locking { mutex: lock, deadline })
     :unlock(lock) => :unlocking(Unlocking { mutex: lock })
+    :wait(condition) => :waiting(Waiting { condvar: condition })
+    :wait_until(condition, deadline) => :waiting(Waiting { condvar: condition, deadline })
+    :notify_one(condition) => :notifying(Notifying { condvar: condition, limit: 1 })
+    :notify_all(condition) => :notifying(Notifying { condvar: condition, limit: everyone })
   }
+
+  // Any call shows that the last wakeup did some good, except for another turn of a waiting loop.
+  waits_on = if @operation is :waiting(waiting) { some(waiting.condvar.address) } else { none }
+  if waits_on is none or waits_on != @waited_on { @was_woken = false }
+  @waited_on = waits_on
 }
 
 // Takes one atomic step, and returns the reply if that ended the call. If it leaves the thread
@@ -70,6 +101,8 @@ pub fn Caller.step(edit self, edit kernel: Kernel) -> Reply? {
     :idle => panic("a step needs a call that has begun")
     :locking(locking) => locking.step(edit kernel, @thread)
     :unlocking(unlocking) => unlocking.step(edit kernel, @thread)
+    :waiting(waiting) => waiting.step(edit kernel, @thread)
+    :notifying(notifying) => notifying.step(edit kernel, @thread)
   }
 
   if result is not none { @operation = :idle }
@@ -86,6 +119,7 @@ pub fn Caller.resume(edit self, resumed: Resumed) {
   @was_woken = resumed.ending is :woken
   match edit @operation {
     :locking(locking) => locking.resume(resumed)
-    :idle | :unlocking(_) => {}
+    :waiting(waiting) => waiting.resume(resumed)
+    :idle | :unlocking(_) | :notifying(_) => {}
   }
 }

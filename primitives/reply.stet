@@ -7,6 +7,7 @@ pub type Reply =
   // Another thread holds the mutex, and the call was one that doesn't wait.
   | busy
   | timed_out
+  | interrupted
   // The call was a mistake, and changed nothing.
   | not_owner
   | already_owner

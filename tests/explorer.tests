@@ -110,6 +110,7 @@ fn World.step(edit self, scenario: Scenario, thread: Thread) {
       @took_mutex(thread, reply)
     }
     :unlock(_) => expect reply == :done or (reply == :not_owner and not was_holder)
+    else => panic("these scripts only use the mutex")
   }
 }
 

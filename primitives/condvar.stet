@@ -1,0 +1,131 @@
+// A condition variable, which can move its waiters straight to their mutex.
+
+import ../futex { Address, Kernel, Resumed, Thread, Time }
+import ../lock_word { waiters_bit }
+import ./mutex { Locking, Mutex, Unlocking }
+import ./reply { Reply }
+
+// How a notification reaches the waiters. Only one of them can have the mutex, so `wake` makes the
+// rest sleep again, while `requeue` leaves them asleep until their turn.
+pub type Delivery = requeue | wake
+
+pub const condvar_size: u32 = 2
+
+pub data Condvar { address: Address, mutex: Mutex, delivery: Delivery }
+
+// Each notification changes this word, so one that comes just before a waiter sleeps isn't lost.
+fn Condvar.sequence(self) -> Address { @address }
+
+// Counts the waiters that haven't been notified, so that notifying nobody is free. A notifier
+// subtracts those that it reaches, and the others subtract themselves. A death can leave it too
+// high, which only costs kernel entries.
+fn Condvar.waiters(self) -> Address { @address + 1 }
+
+// A number is the sequence that the thread saw while it held the mutex.
+pub type WaitStep =
+  | register
+  | read_sequence
+  | unlock(u32, Unlocking)
+  | sleep(u32)
+  | withdraw(Reply)
+  | relock(Reply, Locking)
+
+pub data Waiting { condvar: Condvar, deadline: Time? = none, next: WaitStep = :register }
+
+pub fn Waiting.step(edit self, edit kernel: Kernel, thread: Thread) -> Reply? {
+  mutex = @condvar.mutex
+  match edit @next {
+    :register => {
+      if mutex.owner(kernel) != thread { return :not_owner }
+      _ = kernel.fetch_add(@condvar.waiters(), 1)
+      @next = :read_sequence
+    }
+    :read_sequence => @next = :unlock(kernel.load(@condvar.sequence()), Unlocking { mutex })
+    :unlock(seen, unlocking) => {
+      if unlocking.step(edit kernel, thread) is not none { @next = :sleep(seen) }
+    }
+    :sleep(seen) => {
+      // This thread may be woken to lead others to the mutex, and die before it does.
+      kernel.announce(thread, mutex.address)
+      match kernel.wait(thread, @condvar.sequence(), seen, @deadline) {
+        :asleep => {}
+        :changed => @next = :withdraw(:done)
+        :timed_out => @next = :withdraw(:timed_out)
+      }
+    }
+    :withdraw(reply) => {
+      _ = kernel.fetch_sub(@condvar.waiters(), 1)
+      @next = :relock(reply, Locking { mutex })
+    }
+    :relock(reply, locking) => {
+      taken = try locking.step(edit kernel, thread)
+      return if taken is :done { reply } else { taken }
+    }
+  }
+
+  none
+}
+
+pub fn Waiting.resume(edit self, resumed: Resumed) {
+  if edit @next is :relock(_, locking) {
+    locking.resume(resumed)
+    return
+  }
+
+  // A waiter that was moved has used up a notification, so it mustn't report a timeout.
+  was_moved = resumed.address != @condvar.sequence()
+  @next = match resumed.ending {
+    :timed_out if not was_moved => :withdraw(:timed_out)
+    :interrupted if not was_moved => :withdraw(:interrupted)
+    else => {
+      // Those that it left behind on the condition variable may be on the mutex now.
+      var locking = Locking { mutex: @condvar.mutex }
+      if @condvar.delivery is :requeue { locking.resume(resumed) }
+      :relock(:done, locking)
+    }
+  }
+}
+
+// A number is how many waiters the notification reached.
+pub type NotifyStep = check_waiters | advance_sequence | deliver | flag_mutex(u32) | subtract(u32)
+
+pub data Notifying { condvar: Condvar, limit: Size, next: NotifyStep = :check_waiters }
+  where limit >= 1
+
+pub fn Notifying.step(edit self, edit kernel: Kernel, thread: Thread) -> Reply? {
+  match @next {
+    :check_waiters => {
+      if kernel.load(@condvar.waiters()) == 0 { return :done }
+      @next = :advance_sequence
+    }
+    :advance_sequence => {
+      _ = kernel.fetch_add(@condvar.sequence(), 1)
+      @next = :deliver
+    }
+    :deliver => @next = @deliver(edit kernel, thread)
+    :flag_mutex(reached) => {
+      _ = kernel.fetch_or(@condvar.mutex.address, waiters_bit)
+      @next = :subtract(reached)
+    }
+    :subtract(reached) => {
+      _ = kernel.fetch_sub(@condvar.waiters(), reached)
+      return :done
+    }
+  }
+
+  none
+}
+
+// Someone has to wake those who are moved. A notifier that holds the mutex does when it unlocks.
+// Otherwise the first waiter is woken now, and sets the waiters bit for the rest.
+fn Notifying.deliver(self, edit kernel: Kernel, thread: Thread) -> NotifyStep {
+  (from, to) = (@condvar.sequence(), @condvar.mutex.address)
+  if @condvar.delivery is :wake { return :subtract(u32(kernel.wake(from, @limit))) }
+  if @condvar.mutex.owner(kernel) == thread {
+    moved = u32(kernel.requeue(from, to, wake: 0, move: @limit).moved)
+    return if moved > 0 { :flag_mutex(moved) } else { :subtract(0) }
+  }
+
+  reached = kernel.requeue(from, to, wake: 1, move: @limit - 1)
+  :subtract(u32(reached.woken + reached.moved))
+}

@@ -1,0 +1,100 @@
+import futex { Thread }
+import futex/sync { Condvar, Delivery, Layout, Reply }
+import ./stage { Stage, ann, bob, cat, dan }
+
+// The threads are waiting in the order given, with a deadline of 10, and the counts are at 0.
+fn waiting(threads: [Thread], delivery: Delivery = :requeue) -> (Stage, Condvar) {
+  var layout = Layout.new()
+  mutex = layout.mutex()
+  condvar = layout.condvar(mutex, delivery)
+  var stage = Stage.new(layout)
+  for thread in threads {
+    _ = stage.call(thread, :lock(mutex))
+    expect stage.call(thread, :wait_until(condvar, 10)) is none
+  }
+
+  _ = stage.kernel.take_counts()
+  (stage, condvar)
+}
+
+test "a waiter gives up the mutex, and has it again when it returns" {
+  var (stage, condvar) = waiting([bob, cat], each(Delivery.all))
+  expect condvar.mutex.owner(stage.kernel) is none
+  expect stage.call(ann, :notify_one(condvar)) == :done
+  expect stage.carry_on(bob) == :done and condvar.mutex.owner(stage.kernel) == bob
+  _ = stage.call(bob, :unlock(condvar.mutex))
+  expect stage.carry_on(cat) is none
+}
+
+test "requeueing saves the needless wakeups of a broadcast" {
+  (delivery, needless) = each((Delivery.requeue, 0), (Delivery.wake, 3))
+  var (stage, condvar) = waiting([bob, cat, dan], delivery)
+  _ = stage.call(ann, :lock(condvar.mutex))
+  _ = stage.call(ann, :notify_all(condvar))
+  for thread in [bob, cat, dan] { expect stage.carry_on(thread) is none }
+  _ = stage.call(ann, :unlock(condvar.mutex))
+  for thread in [bob, cat, dan] {
+    expect stage.carry_on(thread) == :done and stage.call(thread, :unlock(condvar.mutex)) == :done
+  }
+
+  expect stage.kernel.counts.needless_wakeups == needless
+  expect stage.kernel.counts.wakeups == 3 + needless
+}
+
+test "a wakeup is needless if the thread waits again at once, but not after other work" {
+  var (stage, condvar) = waiting([bob])
+  _ = stage.call(ann, :notify_one(condvar))
+  _ = stage.carry_on(bob)
+  does_work = each(false, true)
+  if does_work {
+    _ = stage.call(bob, :unlock(condvar.mutex))
+    _ = stage.call(bob, :lock(condvar.mutex))
+  }
+
+  expect stage.call(bob, :wait(condvar)) is none
+  expect stage.kernel.counts.needless_wakeups == if does_work { 0 } else { 1 }
+}
+
+test "notifying nobody doesn't enter the kernel, however the last waiter left" {
+  var (stage, condvar) = waiting([bob], each(Delivery.all))
+  expected = each(Reply.done, Reply.timed_out, Reply.interrupted)
+  match expected {
+    :timed_out => stage.kernel.advance_to(10)
+    :interrupted => _ = stage.kernel.interrupt(bob)
+    else => _ = stage.call(ann, :notify_all(condvar))
+  }
+
+  expect stage.carry_on(bob) == expected and condvar.mutex.owner(stage.kernel) == bob
+  _ = stage.kernel.take_counts()
+  expect stage.call(bob, each(:notify_one(condvar), :notify_all(condvar))) == :done
+  expect stage.kernel.counts.kernel_entries() == 0
+}
+
+test "a waiter that times out after it was moved reports the notification" {
+  var (stage, condvar) = waiting([bob])
+  _ = stage.call(ann, :lock(condvar.mutex))
+  _ = stage.call(ann, :notify_one(condvar))
+  stage.kernel.advance_to(10)
+  expect stage.carry_on(bob) is none
+  _ = stage.call(ann, :unlock(condvar.mutex))
+  expect stage.carry_on(bob) == :done
+}
+
+test "a waiter is told of a dead owner, even if its wait also timed out" {
+  var (stage, condvar) = waiting([bob])
+  _ = stage.call(ann, :lock(condvar.mutex))
+  if each(false, true) {
+    stage.kernel.advance_to(10)
+  } else {
+    _ = stage.call(ann, :notify_one(condvar))
+  }
+
+  _ = stage.kernel.kill(ann)
+  expect stage.carry_on(bob) == :owner_died
+}
+
+test "a thread can't wait without the mutex" {
+  var (stage, condvar) = waiting([])
+  before = stage.kernel
+  expect stage.call(ann, :wait(condvar)) == :not_owner and stage.kernel == before
+}
