@@ -3,7 +3,7 @@
 
 import futex { Thread, everyone }
 import futex/lock_word
-import futex/sync { Call, Layout, Mutex, Reply }
+import futex/sync { Call, Caller, Layout, Mutex, Reply }
 import ./stage { Stage }
 
 // Scripts give this as every deadline. The clock may reach it at any step.
@@ -12,7 +12,16 @@ pub const deadline = 1
 // How many of each fault one run may have.
 pub data Faults { kills: Int = 0, interruptions: Int = 0 }
 
-pub data Scenario { layout: Layout, mutex: Mutex, scripts: List<List<Call>>, faults: Faults }
+// The mutex protects a pile of tokens. A wait in a script stands for a loop that waits for a token
+// and takes it, but gives up without looking if it times out or is interrupted.
+pub data Script {
+  calls: List<Call>,
+
+  // The tokens that it adds whenever it locks. Before `notify_all`, that has to be enough for all.
+  supply: Int = 0,
+}
+
+pub data Scenario { layout: Layout, mutex: Mutex, scripts: List<Script>, faults: Faults }
 
 // What the replies have told the threads.
 data World {
@@ -21,6 +30,8 @@ data World {
   positions: List<Int>,
   holder: Thread? = none,
   must_report_death: Bool = false,
+  tokens: Int = 0,
+  has_notified_all: Bool = false,
 }
 
 // Returns the number of states that were reached.
@@ -77,7 +88,7 @@ fn World.successors(self, scenario: Scenario) -> List<World> {
 }
 
 fn Scenario.has_deadlines(self) -> Bool {
-  @scripts.any(script => script.any(call => call is :lock_until(_, _)))
+  @scripts.any(script => script.calls.any(call => call is :lock_until(_, _) | :wait_until(_, _)))
 }
 
 fn World.after(self, change: fn(edit World)) -> World {
@@ -91,26 +102,39 @@ fn World.after(self, change: fn(edit World)) -> World {
 // A thread exits at the end of its script, even if it holds the mutex.
 fn World.step(edit self, scenario: Scenario, thread: Thread) {
   id = u32(thread)
-  call = scenario.scripts[id].get(@positions[id]) else {
+  call = scenario.scripts[id].calls.get(@positions[id]) else {
     @kill(scenario, thread)
     return
   }
 
-  if @stage.callers[id].is_idle() { @stage.callers[id].begin(call) }
+  is_wait = call is :wait(_) | :wait_until(_, _)
   was_holder = @holder == thread
-  if was_holder and call is :unlock(_) { @holder = none }
-  reply = @stage.callers[id].step(edit @stage.kernel) else return
-  @positions[id] += 1
-  match call {
-    :lock(_) => @took_mutex(thread, reply)
-    :try_lock(_) => if reply != :busy { @took_mutex(thread, reply) }
-    :lock_until(_, _) => if reply == :timed_out {
-      expect @stage.kernel.now == deadline
-    } else {
-      @took_mutex(thread, reply)
+  if @stage.callers[id].is_idle() {
+    if is_wait and @tokens > 0 {
+      @tokens -= 1
+      @positions[id] += 1
+      return
     }
+
+    @stage.callers[id].begin(call)
+    if was_holder and (is_wait or call is :unlock(_)) { @holder = none }
+  }
+
+  reply = @stage.callers[id].step(edit @stage.kernel) else return
+  gave_up = reply is :timed_out | :interrupted
+  if gave_up or not is_wait { @positions[id] += 1 }
+  if reply is :timed_out { expect @stage.kernel.now == deadline }
+  match call {
+    :lock(_) => {
+      @took_mutex(thread, reply)
+      @tokens += scenario.scripts[id].supply
+    }
+    :try_lock(_) => if reply != :busy { @took_mutex(thread, reply) }
+    :lock_until(_, _) => if reply != :timed_out { @took_mutex(thread, reply) }
     :unlock(_) => expect reply == :done or (reply == :not_owner and not was_holder)
-    else => panic("these scripts only use the mutex")
+    :wait(_) | :wait_until(_, _) => @took_mutex(thread, if gave_up { :done } else { reply })
+    :notify_one(_) => {}
+    :notify_all(_) => @has_notified_all = true
   }
 }
 
@@ -127,10 +151,20 @@ fn World.kill(edit self, scenario: Scenario, thread: Thread) {
   if @holder == thread or lock_word.owner(word) == thread { @must_report_death = true }
   if @holder == thread { @holder = none }
   _ = @stage.kernel.kill(thread)
+
+  // Forgetting where it was merges states that act alike.
+  @stage.callers[u32(thread)] = Caller.new(thread)
+  @positions[u32(thread)] = 0
 }
 
 // No thread can run, so whoever is asleep now may sleep forever.
 fn World.check_at_rest(self, scenario: Scenario) {
   var kernel = copy @stage.kernel
   expect kernel.wake(scenario.mutex.address, everyone) == 0
+
+  // A killed thread may take one notification with it, but can't keep a broadcast from the others.
+  nobody_was_killed = @faults_left.kills == scenario.faults.kills
+  if @has_notified_all or (@tokens > 0 and nobody_was_killed) {
+    expect @threads().all(thread => kernel.state(thread) is :dead)
+  }
 }
