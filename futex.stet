@@ -125,6 +125,12 @@ pub fn Kernel.fetch_sub(edit self, address: Address, amount: u32) -> u32 {
   @swap(address, @load(address) -% amount)
 }
 
+// Adds 1, but goes back to 0 after `last`.
+pub fn Kernel.fetch_increment(edit self, address: Address, last: u32) -> u32 {
+  found = @load(address)
+  @swap(address, if found >= last { 0 } else { found + 1 })
+}
+
 pub fn Kernel.fetch_or(edit self, address: Address, bits: u32) -> u32 {
   @swap(address, @load(address) | bits)
 }

@@ -6,13 +6,17 @@
 pub module
 
 import ./futex { Address, Kernel, Resumed, Thread, Time, everyone, lock_size }
+import ./primitives/barrier { Arriving, barrier_size }
 import ./primitives/condvar { Notifying, Waiting, condvar_size }
 import ./primitives/mutex { Locking, Unlocking }
 import ./primitives/reply
 
+pub type Parties = barrier.Parties
+
 pub type Mutex = mutex.Mutex
 pub type Condvar = condvar.Condvar
 pub type Delivery = condvar.Delivery
+pub type Barrier = barrier.Barrier
 pub type Reply = reply.Reply
 
 // Gives each object its own words of memory, which have to start at 0. Make the kernel afterward,
@@ -33,6 +37,10 @@ pub fn Layout.condvar(edit self, lock: Mutex, delivery: Delivery = :requeue) -> 
   Condvar { address: @words(condvar_size), mutex: lock, delivery }
 }
 
+pub fn Layout.barrier(edit self, parties: u32) -> Barrier {
+  Barrier { address: @words(barrier_size), parties }
+}
+
 pub type Call =
   // These hold the mutex if they reply `done` or `owner_died`. An interruption doesn't end them.
   | lock(Mutex)
@@ -46,6 +54,8 @@ pub type Call =
   // These work with or without the mutex.
   | notify_one(Condvar)
   | notify_all(Condvar)
+  // Waits until `parties` threads have arrived. An interruption doesn't end it.
+  | arrive(Barrier)
 
 type Operation =
   | idle
@@ -53,6 +63,7 @@ type Operation =
   | unlocking(Unlocking)
   | waiting(Waiting)
   | notifying(Notifying)
+  | arriving(Arriving)
 
 // One thread's place in the library. If the thread is killed, drop its Caller.
 pub type Caller {
@@ -84,6 +95,7 @@ pub fn Caller.begin(edit self, call: Call) {
     :wait_until(condition, deadline) => :waiting(Waiting { condvar: condition, deadline })
     :notify_one(condition) => :notifying(Notifying { condvar: condition, limit: 1 })
     :notify_all(condition) => :notifying(Notifying { condvar: condition, limit: everyone })
+    :arrive(meeting) => :arriving(Arriving { barrier: meeting })
   }
 
   // Any call shows that the last wakeup did some good, except for another turn of a waiting loop.
@@ -103,6 +115,7 @@ pub fn Caller.step(edit self, edit kernel: Kernel) -> Reply? {
     :unlocking(unlocking) => unlocking.step(edit kernel, @thread)
     :waiting(waiting) => waiting.step(edit kernel, @thread)
     :notifying(notifying) => notifying.step(edit kernel, @thread)
+    :arriving(arriving) => arriving.step(edit kernel, @thread)
   }
 
   if result is not none { @operation = :idle }
@@ -120,6 +133,6 @@ pub fn Caller.resume(edit self, resumed: Resumed) {
   match edit @operation {
     :locking(locking) => locking.resume(resumed)
     :waiting(waiting) => waiting.resume(resumed)
-    :idle | :unlocking(_) | :notifying(_) => {}
+    :idle | :unlocking(_) | :notifying(_) | :arriving(_) => {}
   }
 }

@@ -8,6 +8,8 @@ pub type Reply =
   | busy
   | timed_out
   | interrupted
+  // It's the one thread in its round at a barrier that didn't have to wait.
+  | last_to_arrive
   // The call was a mistake, and changed nothing.
   | not_owner
   | already_owner

@@ -32,6 +32,10 @@ data World {
   must_report_death: Bool = false,
   tokens: Int = 0,
   has_notified_all: Bool = false,
+  arrivals: Int = 0,
+
+  // For a thread that's at the barrier, how many arrivals there have to be before it may leave.
+  arrivals_needed: List<Int?>,
 }
 
 // Returns the number of states that were reached.
@@ -40,6 +44,7 @@ pub fn explore(scenario: Scenario) -> Int {
     stage: Stage.new(scenario.layout, u32(scenario.scripts.size)),
     faults_left: scenario.faults,
     positions: List.filled(scenario.scripts.size, 0),
+    arrivals_needed: List.filled(scenario.scripts.size, none),
   }
 
   var seen = Set.of([start]), pending: List<World> = [start]
@@ -118,6 +123,10 @@ fn World.step(edit self, scenario: Scenario, thread: Thread) {
 
     @stage.callers[id].begin(call)
     if was_holder and (is_wait or call is :unlock(_)) { @holder = none }
+    if call is :arrive(barrier) {
+      @arrivals += 1
+      @arrivals_needed[id] = @arrivals.round_up(barrier.parties)
+    }
   }
 
   reply = @stage.callers[id].step(edit @stage.kernel) else return
@@ -135,6 +144,7 @@ fn World.step(edit self, scenario: Scenario, thread: Thread) {
     :wait(_) | :wait_until(_, _) => @took_mutex(thread, if gave_up { :done } else { reply })
     :notify_one(_) => {}
     :notify_all(_) => @has_notified_all = true
+    :arrive(_) => expect @arrivals_needed[id].take() is some(needed) and @arrivals >= needed
   }
 }
 
@@ -161,6 +171,7 @@ fn World.kill(edit self, scenario: Scenario, thread: Thread) {
 fn World.check_at_rest(self, scenario: Scenario) {
   var kernel = copy @stage.kernel
   expect kernel.wake(scenario.mutex.address, everyone) == 0
+  expect @arrivals_needed.all(each => each is not some(needed) or @arrivals < needed)
 
   // A killed thread may take one notification with it, but can't keep a broadcast from the others.
   nobody_was_killed = @faults_left.kills == scenario.faults.kills

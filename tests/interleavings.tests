@@ -1,13 +1,14 @@
-import futex/sync { Call, Condvar, Delivery, Layout, Mutex }
+import futex/sync { Barrier, Call, Condvar, Delivery, Layout, Mutex }
 import ./explorer { Faults, Scenario, Script, deadline, explore }
 
-data Objects { layout: Layout, mutex: Mutex, condvars: List<Condvar> }
+data Objects { layout: Layout, mutex: Mutex, condvars: List<Condvar>, barriers: List<Barrier> }
 
 fn Objects.new() -> Objects {
   var layout = Layout.new(), condvars = List<Condvar>()
   lock = layout.mutex()
   for delivery in Delivery.all { condvars.push(layout.condvar(lock, delivery)) }
-  Objects { layout, mutex: lock, condvars }
+  barriers: List<Barrier> = [layout.barrier(2), layout.barrier(3)]
+  Objects { layout, mutex: lock, condvars, barriers }
 }
 
 const objects = Objects.new()
@@ -70,4 +71,10 @@ test "two notifiers at once reach two waiters" {
   inside = producer(:notify_one(condvar), supply: 1, is_inside: true)
   outside = producer(:notify_one(condvar), supply: 1, is_inside: false)
   explore_scripts([inside, outside, consumer, consumer], Faults {})
+}
+
+test "a barrier lets nobody through early and leaves nobody behind" {
+  barrier = each(objects.barriers)
+  twice = Script { calls: [:arrive(barrier), :arrive(barrier)] }
+  explore_scripts([twice, twice, twice], Faults { interruptions: 1 })
 }

@@ -1,0 +1,36 @@
+import futex/sync { Barrier, Layout }
+import ./stage { Stage, ann, bob, cat }
+
+fn barrier_for(parties: u32) -> (Stage, Barrier) {
+  var layout = Layout.new()
+  barrier = layout.barrier(parties)
+  (Stage.new(layout), barrier)
+}
+
+test "a barrier opens for all at once, round after round, even as its words wrap around" {
+  var (stage, barrier) = barrier_for(3)
+  if each(false, true) {
+    stage.kernel.store(barrier.address, 0xffff_ffff - 6)  // This is two rounds before the end.
+    stage.kernel.store(barrier.address + 1, 0xffff_fffe)
+  }
+
+  for _ in 0..5 {
+    for thread in [ann, bob] { expect stage.call(thread, :arrive(barrier)) is none }
+    expect stage.call(cat, :arrive(barrier)) == :last_to_arrive
+    for thread in [ann, bob] { expect stage.carry_on(thread) == :done }
+    counts = stage.kernel.take_counts()
+    expect counts.wait_calls == 2 and counts.wake_calls == 1 and counts.needless_wakeups == 0
+  }
+}
+
+test "a barrier where nobody sleeps never enters the kernel" {
+  var (stage, barrier) = barrier_for(1)
+  for _ in 0..3 { expect stage.call(ann, :arrive(barrier)) == :last_to_arrive }
+  expect stage.kernel.counts.kernel_entries() == 0
+}
+
+test "an interruption doesn't let a thread through" {
+  var (stage, barrier) = barrier_for(2)
+  _ = stage.call(ann, :arrive(barrier))
+  expect stage.kernel.interrupt(ann) and stage.carry_on(ann) is none
+}
