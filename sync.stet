@@ -56,6 +56,8 @@ pub type Call =
   | notify_all(Condvar)
   // Waits until `parties` threads have arrived. An interruption doesn't end it.
   | arrive(Barrier)
+  // Stands for the thread's own code, which keeps it busy for this many steps, and at least one.
+  | work(Size)
 
 type Operation =
   | idle
@@ -64,6 +66,7 @@ type Operation =
   | waiting(Waiting)
   | notifying(Notifying)
   | arriving(Arriving)
+  | working(Int)
 
 // One thread's place in the library. If the thread is killed, drop its Caller.
 pub type Caller {
@@ -96,6 +99,7 @@ pub fn Caller.begin(edit self, call: Call) {
     :notify_one(condition) => :notifying(Notifying { condvar: condition, limit: 1 })
     :notify_all(condition) => :notifying(Notifying { condvar: condition, limit: everyone })
     :arrive(meeting) => :arriving(Arriving { barrier: meeting })
+    :work(steps) => :working(steps)
   }
 
   // Any call shows that the last wakeup did some good, except for another turn of a waiting loop.
@@ -116,6 +120,10 @@ pub fn Caller.step(edit self, edit kernel: Kernel) -> Reply? {
     :waiting(waiting) => waiting.step(edit kernel, @thread)
     :notifying(notifying) => notifying.step(edit kernel, @thread)
     :arriving(arriving) => arriving.step(edit kernel, @thread)
+    :working(steps_left) => {
+      steps_left -= 1
+      if steps_left > 0 { none } else { :done }
+    }
   }
 
   if result is not none { @operation = :idle }
@@ -133,6 +141,6 @@ pub fn Caller.resume(edit self, resumed: Resumed) {
   match edit @operation {
     :locking(locking) => locking.resume(resumed)
     :waiting(waiting) => waiting.resume(resumed)
-    :idle | :unlocking(_) | :notifying(_) | :arriving(_) => {}
+    :idle | :unlocking(_) | :notifying(_) | :arriving(_) | :working(_) => {}
   }
 }

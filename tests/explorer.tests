@@ -142,7 +142,7 @@ fn World.step(edit self, scenario: Scenario, thread: Thread) {
     :lock_until(_, _) => if reply != :timed_out { @took_mutex(thread, reply) }
     :unlock(_) => expect reply == :done or (reply == :not_owner and not was_holder)
     :wait(_) | :wait_until(_, _) => @took_mutex(thread, if gave_up { :done } else { reply })
-    :notify_one(_) => {}
+    :notify_one(_) | :work(_) => {}
     :notify_all(_) => @has_notified_all = true
     :arrive(_) => expect @arrivals_needed[id].take() is some(needed) and @arrivals >= needed
   }
