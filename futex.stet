@@ -8,7 +8,7 @@ pub module
 
 import ./core/queues { Queues }
 import ./core/ring
-import ./core/task { Task, TaskId, no_lock, nobody }
+import ./core/task { Task, TaskId, have_same_states, no_lock, nobody, only_sleeps_ended }
 import ./core/timers { Timer, Timers }
 import ./lock_word
 
@@ -146,6 +146,16 @@ pub fn Kernel.wait(
 ) -> WaitStart {
   require @state(thread) is :running
 
+  claim never allocates
+  claim (result is :changed) == (@memory[u32(address)] != expected)
+  claim (result is :asleep)
+    == (@memory[u32(address)] == expected and (deadline is not some(time) or time > @now))
+  claim @memory == old @memory and @now == old @now
+  claim @state(thread) == if result is :asleep { State.asleep } else { State.running }
+  claim every other in 0..@tasks.size {
+    other == u32(thread) or @tasks[other].state == (old @tasks)[other].state
+  }
+
   @counts.wait_calls += 1
   if @load(address) != expected { return :changed }
   if @has_passed(deadline) { return :timed_out }
@@ -162,6 +172,9 @@ pub fn Kernel.wait(
 pub fn Kernel.wake(edit self, address: Address, limit: Size) -> Size {
   require u32(address) < @memory.size
 
+  claim never allocates
+  claim result <= limit and only_sleeps_ended(old @tasks, @tasks, :woken)
+
   @counts.wake_calls += 1
   @wake_oldest(u32(address), limit)
 }
@@ -170,6 +183,10 @@ pub fn Kernel.wake(edit self, address: Address, limit: Size) -> Size {
 // word's queue, where they sleep on with the same deadlines. Nobody is moved if it's the same word.
 pub fn Kernel.requeue(edit self, from: Address, to: Address, wake: Size, move: Size) -> Requeued {
   require u32(from) < @memory.size, u32(to) < @memory.size
+
+  claim never allocates
+  claim only_sleeps_ended(old @tasks, @tasks, :woken)
+  claim if wake == 0 { have_same_states(old @tasks, @tasks) }
 
   @counts.requeue_calls += 1
   woken = @wake_oldest(u32(from), wake)
@@ -189,6 +206,11 @@ pub fn Kernel.compare_requeue(
 ) -> Requeued? {
   require u32(to) < @memory.size
 
+  claim never allocates
+  claim (result is none) == (old @memory[u32(from)] != expected)
+  claim only_sleeps_ended(old @tasks, @tasks, :woken)
+  claim if result is none or wake == 0 { have_same_states(old @tasks, @tasks) }
+
   if @load(from) == expected { return @requeue(from, to, wake, move) }
   @counts.requeue_calls += 1
   none
@@ -196,6 +218,11 @@ pub fn Kernel.compare_requeue(
 
 // Ends a thread's sleep, as a signal would. Returns false, and does nothing, if it isn't asleep.
 pub fn Kernel.interrupt(edit self, thread: Thread) -> Bool {
+  claim never allocates
+  claim result == (old @state(thread) is :asleep)
+  claim if result { @state(thread) == :ready(:interrupted) }
+  claim only_sleeps_ended(old @tasks, @tasks, :interrupted)
+
   if @state(thread) is not :asleep { return false }
   @cut_short(u32(thread), :interrupted)
   true
@@ -204,6 +231,9 @@ pub fn Kernel.interrupt(edit self, thread: Thread) -> Bool {
 // Moves the clock forward, and times out each sleeper whose deadline has come, earliest first.
 pub fn Kernel.advance_to(edit self, time: Time) {
   require time >= @now
+
+  claim never allocates
+  claim only_sleeps_ended(old @tasks, @tasks, :timed_out)
 
   @now = time
   while @timers.earliest() is some(timer) and timer.deadline <= time {
@@ -218,6 +248,17 @@ pub fn Kernel.has_passed(self, deadline: Time?) -> Bool { deadline is some(time)
 
 // Sets the thread that has been ready the longest running again, and says how its sleep ended.
 pub fn Kernel.resume(edit self) -> Resumed? {
+  claim never allocates
+  claim if result is some(resumed) {
+    (old self).state(resumed.thread) == :ready(resumed.ending)
+      and @state(resumed.thread) is :running
+  }
+
+  claim every other in 0..@tasks.size {
+    (result is some(resumed) and u32(resumed.thread) == other)
+      or @tasks[other].state == (old @tasks)[other].state
+  }
+
   id = @first_ready
   if id == nobody { return none }
   :ready(ending) = @tasks[id].state else panic("only ready tasks are in the ready ring")
@@ -233,7 +274,11 @@ pub fn Kernel.resume(edit self) -> Resumed? {
 }
 
 fn Kernel.wake_oldest(edit self, word: u32, limit: Size) -> Size {
+  claim result <= limit and only_sleeps_ended(old @tasks, @tasks, :woken)
+
   for woken in 0..limit {
+    invariant only_sleeps_ended(old @tasks, @tasks, :woken)
+
     id = @queues.pop(edit @tasks, word) else return woken
     @end_sleep(id, :woken)
   }

@@ -19,6 +19,9 @@ pub const max_threads: u32 = owner_mask
 pub fn held_by(thread: Thread, has_waiters: Bool = false) -> u32 {
   require u32(thread) < max_threads
 
+  claim owner(result) == thread and not owner_died(result)
+  claim ((result & waiters_bit) != 0) == has_waiters
+
   (u32(thread) + 1) | if has_waiters { waiters_bit } else { 0 }
 }
 

@@ -46,6 +46,27 @@ pub fn Kernel.unlist_lock(edit self, thread: Thread, lock: Address) {
 // owners. A sleeper is interrupted first. If the thread was in a wait, `resume` won't report it, so
 // this returns how it ended. Killing a dead thread does nothing.
 pub fn Kernel.kill(edit self, thread: Thread) -> Ending? {
+  claim never allocates
+  claim @state(thread) is :dead
+  claim result == match old @state(thread) {
+    :asleep => some(Ending.interrupted)
+    :ready(ending) => some(ending)
+    :running | :dead => none
+  }
+
+  claim every other in 0..@tasks.size {
+    other == u32(thread)
+      or @tasks[other].state == (old @tasks)[other].state
+      or ((old @tasks)[other].state is :asleep and @tasks[other].state == :ready(:woken))
+  }
+
+  // No lock is freed or marked unless this thread owned it.
+  claim @memory.size == old @memory.size and every word in 0..@memory.size {
+    @memory[word] == (old @memory)[word]
+      or (lock_word.owner((old @memory)[word]) == thread
+        and @memory[word] == lock_word.owner_died_bit)
+  }
+
   id = u32(thread)
   _ = @interrupt(thread)
   var unreported: Ending? = none
@@ -78,8 +99,12 @@ pub fn Kernel.restart(edit self, thread: Thread) {
 // The dead thread could have written anything over its links, so they may point outside memory, at
 // another thread's lock or around in a circle.
 fn Kernel.recover_listed(edit self, thread: Thread, first_lock: u32) {
+  claim only_sleeps_ended(old @tasks, @tasks, :woken)
+
   var word = first_lock
   for _ in 0..@memory.size / lock_size {
+    invariant only_sleeps_ended(old @tasks, @tasks, :woken)
+
     if not @has_lock_at(word) { return }
     if @mark_if_owned(thread, word) { _ = @wake_oldest(word, 1) }
     word = @memory[word + next_link]

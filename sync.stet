@@ -89,6 +89,8 @@ pub fn Caller.is_idle(self) -> Bool { @operation is :idle }
 pub fn Caller.begin(edit self, call: Call) {
   require @is_idle()
 
+  claim never allocates
+
   @operation = match call {
     :lock(lock) => :locking(Locking { mutex: lock })
     :try_lock(lock) => :locking(Locking { mutex: lock, deadline: Int.min_value(), refusal: :busy })
@@ -113,6 +115,8 @@ pub fn Caller.begin(edit self, call: Call) {
 pub fn Caller.step(edit self, edit kernel: Kernel) -> Reply? {
   require not @is_asleep, kernel.state(@thread) is :running
 
+  claim never allocates
+
   result = match edit @operation {
     :idle => panic("a step needs a call that has begun")
     :locking(locking) => locking.step(edit kernel, @thread)
@@ -135,6 +139,8 @@ pub fn Caller.step(edit self, edit kernel: Kernel) -> Reply? {
 // Passes on what `Kernel.resume` said about this thread.
 pub fn Caller.resume(edit self, resumed: Resumed) {
   require @is_asleep, resumed.thread == @thread
+
+  claim never allocates
 
   @is_asleep = false
   @was_woken = resumed.ending is :woken

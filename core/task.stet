@@ -41,3 +41,15 @@ pub data Task {
   first_lock: u32 = no_lock,
   announced_lock: u32 = no_lock,
 }
+
+pub spec fn have_same_states(before: [Task], after: [Task]) -> Bool {
+  after.size == before.size and every id in 0..before.size { after[id].state == before[id].state }
+}
+
+// Nothing changed state, except that some sleeps may have ended in the given way.
+pub spec fn only_sleeps_ended(before: [Task], after: [Task], ending: Ending) -> Bool {
+  after.size == before.size and every id in 0..before.size {
+    after[id].state == before[id].state
+      or (before[id].state is :asleep and after[id].state == :ready(ending))
+  }
+}

@@ -11,8 +11,10 @@ pub data Mutex { address: Address }
 
 pub fn Mutex.owner(self, kernel: Kernel) -> Thread? { owner(kernel.load(@address)) }
 
+pub type FreeWord = u32 where owner(it) is none
+
 // A number is what the thread believes the lock word holds.
-pub type LockStep = acquire(u32) | flag_waiters(u32) | sleep(u32) | list(Reply)
+pub type LockStep = acquire(FreeWord) | flag_waiters(u32) | sleep(u32) | list(Reply)
 
 pub data Locking {
   mutex: Mutex,
@@ -27,6 +29,17 @@ pub data Locking {
 
 // Returns a reply once the call has ended.
 pub fn Locking.step(edit self, edit kernel: Kernel, thread: Thread) -> Reply? {
+  spec before = (old kernel).load(old @mutex.address)
+
+  // It only ever takes a free lock, and then its reply says whether the last owner died.
+  claim if old @next is not :list(_) and @mutex.owner(kernel) != owner(before) {
+    owner(before) is none
+      and @mutex.owner(kernel) == thread
+      and @next == :list(if owner_died(before) { :owner_died } else { :done })
+  }
+
+  claim if old @next is :list(taken) { result == taken }
+
   address = @mutex.address
   kernel.announce(thread, address)
   reply = try match @next {
