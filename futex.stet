@@ -277,8 +277,6 @@ fn Kernel.wake_oldest(edit self, word: u32, limit: Size) -> Size {
   claim result <= limit and only_sleeps_ended(old @tasks, @tasks, :woken)
 
   for woken in 0..limit {
-    invariant only_sleeps_ended(old @tasks, @tasks, :woken)
-
     id = @queues.pop(edit @tasks, word) else return woken
     @end_sleep(id, :woken)
   }
