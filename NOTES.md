@@ -15,5 +15,26 @@
 4. When a lock's owner dies, the next thread to take it is told so, and nobody is told so falsely.
 5. Two threads never hold one mutex, and nobody passes a barrier early.
 6. No thread is left asleep on a free mutex, after a notification that was meant for it, or at a
-   barrier that has opened.
+   barrier that has opened. The exceptions for killed threads are below.
 7. Waiting and waking allocate nothing, and a lock that nobody else wants never enters the kernel.
+
+## Other rules
+- A wait compares the word before it looks at the deadline, and a deadline that has come doesn't sleep.
+- Sleepers with the same deadline time out in the order of their thread numbers.
+- Interrupting a thread that isn't asleep does nothing, and isn't remembered.
+- A requeue from a word to itself moves nobody.
+- A mutex isn't fair: a running thread may take it ahead of one that was just woken.
+- Locking a mutex twice replies `already_owner`. Unlocking or waiting without it replies `not_owner`.
+- A thread that exits holding a mutex counts as a dead owner.
+- A thread that dies inside a mutex or condition variable call may cause one extra wakeup on the mutex.
+- A wait on a condition variable replies `owner_died` in preference to `timed_out` or `interrupted`.
+  If it had been notified, it never replies with those two.
+- An owner's death doesn't wake those who wait on a condition variable and haven't been notified.
+- A waiter that's killed after `notify_one` chose it takes that notification with it.
+- Once a waiter has been killed, notifying its condition variable may enter the kernel for nobody.
+- A barrier doesn't survive deaths. If a round's last thread dies before its call ends, the others
+  may sleep on, as they would if it had never come.
+- A thread that stalls just before sleeping can miss its wakeup if a condition variable's or a
+  barrier's 32-bit counter goes all the way around meanwhile.
+- Storing into a held mutex's three words can keep its owner's other locks from being recovered.
+- There can be up to 2^30 - 1 threads, since a lock word has 30 bits for its owner.

@@ -11,12 +11,11 @@ import ./primitives/condvar { Notifying, Waiting, condvar_size }
 import ./primitives/mutex { Locking, Unlocking }
 import ./primitives/reply
 
-pub type Parties = barrier.Parties
-
 pub type Mutex = mutex.Mutex
 pub type Condvar = condvar.Condvar
 pub type Delivery = condvar.Delivery
 pub type Barrier = barrier.Barrier
+pub type Parties = barrier.Parties
 pub type Reply = reply.Reply
 
 // Gives each object its own words of memory, which have to start at 0. Make the kernel afterward,
@@ -47,8 +46,8 @@ pub type Call =
   | try_lock(Mutex)
   | lock_until(Mutex, Time)
   | unlock(Mutex)
-  // These need the mutex, and hold it again when they end, whatever they reply. One may end when
-  // another waiter is notified, so test the condition in a loop.
+  // These need the mutex, and hold it again when they end, even by a timeout or an interruption.
+  // One may end when another waiter is notified, so test the condition in a loop.
   | wait(Condvar)
   | wait_until(Condvar, Time)
   // These work with or without the mutex.
