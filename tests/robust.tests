@@ -1,5 +1,5 @@
 import futex { Address, Kernel, Thread }
-import futex/lock_word { held_by, owner_died_bit }
+import futex/lock_word { held_by, owner, owner_died_bit }
 
 const ann = Thread(0)
 const bob = Thread(1)
@@ -34,6 +34,70 @@ test "one sleeper is woken for a dead thread's lock" {
   for thread in [bob, cat] { _ = kernel.wait(thread, locks[0], held_by(ann)) }
   _ = kernel.kill(ann)
   expect kernel.state(bob) == :ready(:woken) and kernel.state(cat) == :asleep
+}
+
+test "each of a dead thread's locks has its oldest sleeper woken" {
+  var kernel = Kernel.new(threads: 7, words: 9)
+  for lock in locks { hold(edit kernel, ann, lock) }
+  for id in 1..7 {
+    _ = kernel.wait(Thread(id), locks[(id - 1) % 3], held_by(ann))
+  }
+
+  _ = kernel.kill(ann)
+  for id in 1..7 {
+    expect kernel.state(Thread(id)) == if id <= 3 { :ready(:woken) } else { :asleep }
+  }
+}
+
+type Person = Int where 0 <= it < 2
+type LockNumber = Int where 0 <= it < 6
+
+// A thread takes the lock if it's free, and otherwise its owner releases it.
+type Step = toggle(Person, LockNumber) | die(Person)
+
+// The locks fill the memory, so a list can be as long as `kill` is willing to follow.
+type Ledger { kernel: Kernel = Kernel.new(threads: 2, words: 18), words: [u32; 6] = [0; 6] }
+
+fn Ledger.apply(edit self, step: Step) {
+  match step {
+    :toggle(person, number) => {
+      lock = Address(number * 3)
+      if owner(@words[number]) is some(holder) {
+        @kernel.unlist_lock(holder, lock)
+        @kernel.store(lock, 0)
+        @words[number] = 0
+      } else {
+        hold(edit @kernel, Thread(person), lock)
+        @words[number] = held_by(Thread(person))
+      }
+    }
+    :die(person) => {
+      _ = @kernel.kill(Thread(person))
+      @kernel.restart(Thread(person))
+      for edit word in @words {
+        if owner(word) == Thread(person) { word = owner_died_bit }
+      }
+    }
+  }
+
+  for number, word in @words { expect @kernel.load(Address(number * 3)) == word }
+}
+
+test "a death marks what's still held, after any three of six locks change hands" {
+  var ledger = Ledger {}
+  for number in 0..6 { ledger.apply(:toggle(0, number)) }
+  for _ in 0..3 {
+    number = each(0..6)
+    for _ in 0..2 { ledger.apply(:toggle(1, number)) }
+  }
+
+  for person in 0..2 { ledger.apply(:die(person)) }
+}
+
+test "a death marks what's still held, after any history" (steps: List<Step>) {
+  var ledger = Ledger {}
+  for step in steps { ledger.apply(step) }
+  for person in 0..2 { ledger.apply(:die(person)) }
 }
 
 test "a lock that was taken but not yet listed is recovered" {
