@@ -55,6 +55,46 @@ test "a wakeup is needless if the thread waits again at once, but not after othe
   expect stage.kernel.counts.needless_wakeups == if does_work { 0 } else { 1 }
 }
 
+test "a wakeup isn't needless if the next wait is on another condition variable" {
+  var layout = Layout.new()
+  mutex = layout.mutex()
+  (first, second) = (layout.condvar(mutex), layout.condvar(mutex))
+  var stage = Stage.new(layout)
+  _ = stage.call(bob, :lock(mutex))
+  _ = stage.call(bob, :wait(first))
+  _ = stage.call(ann, :notify_one(first))
+  expect stage.carry_on(bob) == :done and stage.call(bob, :wait(second)) is none
+  expect stage.kernel.counts.wakeups == 1 and stage.kernel.counts.needless_wakeups == 0
+}
+
+// Bob begins a wait, and stalls once he has given up the mutex, just before he'd fall asleep.
+fn stall_before_sleep(edit stage: Stage, condvar: Condvar) {
+  _ = stage.call(bob, :lock(condvar.mutex))
+  edit caller = stage.callers[u32(bob)]
+  caller.begin(:wait(condvar))
+  while condvar.mutex.owner(stage.kernel) == bob { _ = caller.step(edit stage.kernel) }
+  expect not caller.is_asleep
+}
+
+test "a waiter that stalls before sleeping sees any number of notifications" {
+  var (stage, condvar) = waiting([], each(Delivery.all))
+  stall_before_sleep(edit stage, condvar)
+  for _ in 0..1000 {
+    _ = stage.call(ann, :notify_one(condvar))
+    var later = copy stage
+    expect later.carry_on(bob) == :done
+  }
+}
+
+test "the sequence uses all 32 bits before it repeats" {
+  var (stage, condvar) = waiting([])
+  last = u32((1 << each(1..=32)) - 1)
+  stage.kernel.store(condvar.address, last)
+  stall_before_sleep(edit stage, condvar)
+  _ = stage.call(ann, :notify_one(condvar))
+  expect stage.kernel.load(condvar.address) == last +% 1 and stage.carry_on(bob) == :done
+}
+
 test "notifying nobody doesn't enter the kernel, however the last waiter left" {
   var (stage, condvar) = waiting([bob], each(Delivery.all))
   expected = each(Reply.done, Reply.timed_out, Reply.interrupted)

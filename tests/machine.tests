@@ -51,6 +51,37 @@ test "the clock skips to a deadline, however far off" {
   expect machine.kernel.now >= deadline
 }
 
+// Thread 0 holds the mutex and works forever, while thread 1 falls asleep in the given call.
+fn stuck_behind_owner(layout: Layout, mutex: Mutex, call: Call) -> Machine {
+  var machine = Machine.new(layout, threads: 2)
+  while mutex.owner(machine.kernel) is none or machine.kernel.state(Thread(1)) != :asleep {
+    is_held = mutex.owner(machine.kernel) is not none
+    _ = machine.step(turn => match u32(turn.thread) {
+      0 => if turn.reply is none { :lock(mutex) } else { :work(1) }
+      else => if is_held { call } else { :work(1) }
+    })
+  }
+
+  machine
+}
+
+test "a thread that a death wakes runs next, even if nobody else can" {
+  var layout = Layout.new()
+  mutex = layout.mutex()
+  var machine = stuck_behind_owner(layout, mutex, each(:lock(mutex), :lock_until(mutex, 9000)))
+  machine.kill(Thread(0))
+  expect machine.kernel.state(Thread(1)) == :running
+  expect run_scripts(edit machine, [[], []]) == [:owner_died]
+}
+
+test "an interrupted thread can run at once, and only a sleeper is interrupted" {
+  var layout = Layout.new()
+  mutex = layout.mutex()
+  var machine = stuck_behind_owner(layout, mutex, :lock(mutex))
+  expect not machine.interrupt(Thread(0)) and machine.interrupt(Thread(1))
+  expect machine.kernel.state(Thread(1)) == :running
+}
+
 test "a seed repeats its run, and another gives a different one" {
   var layout = Layout.new()
   mutex = layout.mutex()
