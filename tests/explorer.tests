@@ -3,7 +3,7 @@
 
 import futex { Thread, everyone }
 import futex/lock_word
-import futex/sync { Call, Caller, Layout, Mutex, Reply }
+import futex/sync { Call, Caller, Condvar, Layout, Mutex, Reply }
 import ./stage { Stage }
 
 // Scripts give this as every deadline. The clock may reach it at any step.
@@ -12,7 +12,7 @@ pub const deadline = 1
 // How many of each fault one run may have.
 pub data Faults { kills: Int = 0, interruptions: Int = 0 }
 
-// The mutex protects a pile of tokens. A wait in a script stands for a loop that waits for a token
+// The first mutex protects a pile of tokens. A wait in a script stands for a loop that waits for a token
 // and takes it, but gives up without looking if it times out or is interrupted.
 pub data Script {
   calls: List<Call>,
@@ -21,21 +21,24 @@ pub data Script {
   supply: Int = 0,
 }
 
-pub data Scenario { layout: Layout, mutex: Mutex, scripts: List<Script>, faults: Faults }
+// Scripts that hold several mutexes take them in one order, so that they can't deadlock.
+pub data Scenario { layout: Layout, mutexes: [Mutex; 3], scripts: List<Script>, faults: Faults }
+
+data Lock { holder: Thread? = none, must_report_death: Bool = false }
+
+// How many arrivals there have to be before a thread may leave, and whether its own was the last.
+data Arrival { needed: Int, is_last: Bool }
 
 // What the replies have told the threads.
 data World {
   stage: Stage,
   faults_left: Faults,
   positions: List<Int>,
-  holder: Thread? = none,
-  must_report_death: Bool = false,
+  locks: [Lock; 3] = [Lock {}; 3],
   tokens: Int = 0,
   has_notified_all: Bool = false,
   arrivals: Int = 0,
-
-  // For a thread that's at the barrier, how many arrivals there have to be before it may leave.
-  arrivals_needed: List<Int?>,
+  at_barrier: List<Arrival?>,
 }
 
 // Returns the number of states that were reached.
@@ -44,7 +47,7 @@ pub fn explore(scenario: Scenario) -> Int {
     stage: Stage.new(scenario.layout, u32(scenario.scripts.size)),
     faults_left: scenario.faults,
     positions: List.filled(scenario.scripts.size, 0),
-    arrivals_needed: List.filled(scenario.scripts.size, none),
+    at_barrier: List.filled(scenario.scripts.size, none),
   }
 
   var seen = Set.of([start]), pending: List<World> = [start]
@@ -113,7 +116,8 @@ fn World.step(edit self, scenario: Scenario, thread: Thread) {
   }
 
   is_wait = call is :wait(_) | :wait_until(_, _)
-  was_holder = @holder == thread
+  which = scenario.mutex_of(call)
+  was_holder = @locks[which].holder == thread
   if @stage.callers[id].is_idle() {
     if is_wait and @tokens > 0 {
       @tokens -= 1
@@ -122,10 +126,11 @@ fn World.step(edit self, scenario: Scenario, thread: Thread) {
     }
 
     @stage.callers[id].begin(call)
-    if was_holder and (is_wait or call is :unlock(_)) { @holder = none }
+    if was_holder and (is_wait or call is :unlock(_)) { @locks[which].holder = none }
     if call is :arrive(barrier) {
       @arrivals += 1
-      @arrivals_needed[id] = @arrivals.round_up(barrier.parties)
+      needed = @arrivals.round_up(barrier.parties)
+      @at_barrier[id] = Arrival { needed, is_last: @arrivals == needed }
     }
   }
 
@@ -133,33 +138,51 @@ fn World.step(edit self, scenario: Scenario, thread: Thread) {
   gave_up = reply is :timed_out | :interrupted
   if gave_up or not is_wait { @positions[id] += 1 }
   if reply is :timed_out { expect @stage.kernel.now == deadline }
+  edit lock = @locks[which]
   match call {
     :lock(_) => {
-      @took_mutex(thread, reply)
-      @tokens += scenario.scripts[id].supply
+      lock.pass_to(thread, reply)
+      if which == 0 { @tokens += scenario.scripts[id].supply }
     }
-    :try_lock(_) => if reply != :busy { @took_mutex(thread, reply) }
-    :lock_until(_, _) => if reply != :timed_out { @took_mutex(thread, reply) }
+    :try_lock(_) => if reply != :busy { lock.pass_to(thread, reply) }
+    :lock_until(_, _) => if reply != :timed_out { lock.pass_to(thread, reply) }
     :unlock(_) => expect reply == :done or (reply == :not_owner and not was_holder)
-    :wait(_) | :wait_until(_, _) => @took_mutex(thread, if gave_up { :done } else { reply })
+    :wait(_) | :wait_until(_, _) => lock.pass_to(thread, if gave_up { :done } else { reply })
     :notify_one(_) | :work(_) => {}
     :notify_all(_) => @has_notified_all = true
-    :arrive(_) => expect @arrivals_needed[id].take() is some(needed) and @arrivals >= needed
+    :arrive(_) => {
+      arrival = @at_barrier[id].take() else panic("it arrived when its call began")
+      expect @arrivals >= arrival.needed
+      expect reply == if arrival.is_last { :last_to_arrive } else { :done }
+    }
   }
 }
 
-fn World.took_mutex(edit self, thread: Thread, reply: Reply) {
+// The position of the mutex that a call names. Condition variables use the first.
+fn Scenario.mutex_of(self, call: Call) -> Int {
+  match call {
+    :lock(mutex) | :try_lock(mutex) | :lock_until(mutex, _) | :unlock(mutex) => {
+      @mutexes.find(mutex) else panic("a script names a mutex that isn't in its scenario")
+    }
+    else => 0
+  }
+}
+
+fn Lock.pass_to(edit self, thread: Thread, reply: Reply) {
   expect @holder is none
   expect reply == if @must_report_death { :owner_died } else { :done }
-  @holder = thread
-  @must_report_death = false
+  self = Lock { holder: thread }
 }
 
 // A thread also counts as the owner in the part of a call where the lock word has its number.
 fn World.kill(edit self, scenario: Scenario, thread: Thread) {
-  word = @stage.kernel.load(scenario.mutex.address)
-  if @holder == thread or lock_word.owner(word) == thread { @must_report_death = true }
-  if @holder == thread { @holder = none }
+  for which, mutex in scenario.mutexes {
+    word = @stage.kernel.load(mutex.address)
+    edit lock = @locks[which]
+    if lock.holder == thread or lock_word.owner(word) == thread { lock.must_report_death = true }
+    if lock.holder == thread { lock.holder = none }
+  }
+
   _ = @stage.kernel.kill(thread)
 
   // Forgetting where it was merges states that act alike.
@@ -170,12 +193,33 @@ fn World.kill(edit self, scenario: Scenario, thread: Thread) {
 // No thread can run, so whoever is asleep now may sleep forever.
 fn World.check_at_rest(self, scenario: Scenario) {
   var kernel = copy @stage.kernel
-  expect kernel.wake(scenario.mutex.address, everyone) == 0
-  expect @arrivals_needed.all(each => each is not some(needed) or @arrivals < needed)
+  for which, mutex in scenario.mutexes {
+    // A waiter that nobody notified has given up the first mutex, but keeps any other.
+    is_kept = which > 0 and @locks[which].holder is not none
+    expect is_kept or kernel.wake(mutex.address, everyone) == 0
+  }
+
+  expect @at_barrier.all(each => each is not some(arrival) or @arrivals < arrival.needed)
 
   // A killed thread may take one notification with it, but can't keep a broadcast from the others.
   nobody_was_killed = @faults_left.kills == scenario.faults.kills
   if @has_notified_all or (@tokens > 0 and nobody_was_killed) {
     expect @threads().all(thread => kernel.state(thread) is :dead)
   }
+
+  // A condition variable's second word counts its waiters. If that drifted up, notifying nobody
+  // would enter the kernel, and if it drifted down, a later waiter would be missed.
+  if nobody_was_killed and scenario.condvar() is some(condvar) {
+    expect kernel.load(condvar.address + 1) == kernel.wake(condvar.address, everyone)
+  }
+}
+
+fn Scenario.condvar(self) -> Condvar? {
+  for script in @scripts {
+    for call in script.calls {
+      if call is :wait(condvar) { return condvar }
+    }
+  }
+
+  none
 }

@@ -1,21 +1,27 @@
 import futex/sync { Barrier, Call, Condvar, Delivery, Layout, Mutex }
 import ./explorer { Faults, Scenario, Script, deadline, explore }
 
-data Objects { layout: Layout, mutex: Mutex, condvars: List<Condvar>, barriers: List<Barrier> }
+data Objects {
+  layout: Layout,
+  mutexes: [Mutex; 3],
+  condvars: List<Condvar>,
+  barriers: List<Barrier>,
+}
 
 fn Objects.new() -> Objects {
   var layout = Layout.new(), condvars = List<Condvar>()
-  lock = layout.mutex()
-  for delivery in Delivery.all { condvars.push(layout.condvar(lock, delivery)) }
+  locks = [layout.mutex(), layout.mutex(), layout.mutex()]
+  for delivery in Delivery.all { condvars.push(layout.condvar(locks[0], delivery)) }
   barriers: List<Barrier> = [layout.barrier(2), layout.barrier(3)]
-  Objects { layout, mutex: lock, condvars, barriers }
+  Objects { layout, mutexes: locks, condvars, barriers }
 }
 
 const objects = Objects.new()
-const mutex = objects.mutex
+const mutexes = objects.mutexes
+const mutex = mutexes[0]
 
 fn explore_scripts(scripts: List<Script>, faults: Faults) {
-  expect explore(Scenario { layout: objects.layout, mutex, scripts, faults }) > 1000
+  expect explore(Scenario { layout: objects.layout, mutexes, scripts, faults }) > 1000
 }
 
 fn locked(calls: List<Call>) -> List<Call> { [Call.lock(mutex)] + calls + [Call.unlock(mutex)] }
@@ -42,6 +48,19 @@ test "threads that exit holding the mutex pass it on" {
   explore_scripts([leaver, leaver, lock_once, lock_once], Faults {})
 }
 
+fn lock_only(which: Int) -> Script {
+  Script { calls: [:lock(mutexes[which]), :unlock(mutexes[which])] }
+}
+
+// The owner takes all three, and releases two in any order. It then exits with the last, if it
+// wasn't killed first. Others want the second one that it releases, and the one that it keeps.
+test "a thread that holds several mutexes passes each one on, wherever it dies" {
+  (first, second, kept) = each((0, 1, 2), (0, 2, 1), (1, 0, 2), (1, 2, 0), (2, 0, 1), (2, 1, 0))
+  releases: List<Call> = [:unlock(mutexes[first]), :unlock(mutexes[second])]
+  owner = Script { calls: mutexes.map(each => Call.lock(each)) + releases }
+  explore_scripts([owner, lock_only(second), lock_only(kept)], Faults { kills: 1 })
+}
+
 // Notifies either before or after it unlocks.
 fn producer(notify: Call, supply: Int, is_inside: Bool) -> Script {
   Script { calls: if is_inside { locked([notify]) } else { locked([]) + [notify] }, supply }
@@ -65,7 +84,7 @@ test "a waiter that gives up doesn't take a notification with it" {
 }
 
 test "two notifiers at once reach two waiters" {
-  set_time_limit(120s)
+  set_time_limit(480s)
   condvar = each(objects.condvars)
   consumer = Script { calls: locked([:wait(condvar)]) }
   inside = producer(:notify_one(condvar), supply: 1, is_inside: true)
@@ -73,7 +92,14 @@ test "two notifiers at once reach two waiters" {
   explore_scripts([inside, outside, consumer, consumer], Faults {})
 }
 
-test "a barrier lets nobody through early and leaves nobody behind" {
+test "a waiter that holds another mutex passes it on, wherever it dies" {
+  condvar = each(objects.condvars)
+  waiter = Script { calls: [:lock(mutexes[1]), :lock(mutex), :wait(condvar)] }
+  notifier = producer(:notify_all(condvar), supply: 1, is_inside: true)
+  explore_scripts([waiter, notifier, lock_only(1)], Faults { kills: 1 })
+}
+
+test "a barrier lets nobody through early, leaves nobody behind and names each round's last" {
   barrier = each(objects.barriers)
   twice = Script { calls: [:arrive(barrier), :arrive(barrier)] }
   explore_scripts([twice, twice, twice], Faults { interruptions: 1 })
