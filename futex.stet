@@ -9,7 +9,7 @@ pub module
 import ./core/queues { Queues }
 import ./core/ring
 import ./core/task { Task, TaskId, have_same_states, no_lock, nobody, only_sleeps_ended }
-import ./core/timers { Timer, Timers }
+import ./core/timers { Timer, Timers, earliest_is_right }
 import ./lock_word
 
 part robust
@@ -77,6 +77,14 @@ pub type Kernel {
   pub readonly now: Time = 0,
   pub readonly counts: Counts = Counts {},
 }
+  claim @timers.is_valid(@tasks)
+
+  // Only a sleeper has a deadline, and nobody sleeps past theirs.
+  claim every id in 0..@tasks.size {
+    if @timers.deadline(@tasks, id) is some(time) { @tasks[id].state is :asleep and time > @now }
+  }
+
+spec fn Kernel.deadline(self, id: Int) -> Time? { @timers.deadline(@tasks, id) }
 
 // Every thread starts out running, and every word starts at 0.
 pub fn Kernel.new(threads: u32, words: u32) -> Kernel {
@@ -234,15 +242,46 @@ pub fn Kernel.advance_to(edit self, time: Time) {
 
   claim never allocates
   claim only_sleeps_ended(old @tasks, @tasks, :timed_out)
+  claim @now == time
 
-  @now = time
+  // A sleep ends exactly when its deadline has come, and the other deadlines stay as they were.
+  claim every id in 0..@tasks.size {
+    if (old self).deadline(id) is some(deadline) and deadline <= time {
+      @tasks[id].state == :ready(:timed_out)
+    } else {
+      @tasks[id].state == (old @tasks)[id].state and @deadline(id) == (old self).deadline(id)
+    }
+  }
+
   while @timers.earliest() is some(timer) and timer.deadline <= time {
+    invariant @tasks.size == old @tasks.size and every id in 0..@tasks.size {
+      (@tasks[id].state == (old @tasks)[id].state and @deadline(id) == (old self).deadline(id))
+        or (@tasks[id].state == :ready(:timed_out)
+          and (old self).deadline(id) is some(deadline)
+          and deadline <= time)
+    }
+
+    proof earliest_is_right(@timers, @tasks)
     @cut_short(timer.id, :timed_out)
   }
+
+  proof earliest_is_right(@timers, @tasks)
+  @now = time
 }
 
 // When the next sleeper will time out. A scheduler with nothing to run can skip to then.
-pub fn Kernel.next_deadline(self) -> Time? { @timers.earliest()?.deadline }
+pub fn Kernel.next_deadline(self) -> Time? {
+  claim if result is not none {
+    any id in 0..@tasks.size { @deadline(id) == result }
+  }
+
+  claim every id in 0..@tasks.size {
+    if @deadline(id) is some(time) { result is some(next) and next <= time }
+  }
+
+  proof earliest_is_right(@timers, @tasks)
+  @timers.earliest()?.deadline
+}
 
 pub fn Kernel.has_passed(self, deadline: Time?) -> Bool { deadline is some(time) and time <= @now }
 

@@ -12,8 +12,8 @@ pub const deadline = 1
 // How many of each fault one run may have.
 pub data Faults { kills: Int = 0, interruptions: Int = 0 }
 
-// The first mutex protects a pile of tokens. A wait in a script stands for a loop that waits for a token
-// and takes it, but gives up without looking if it times out or is interrupted.
+// The first mutex protects a pile of tokens. A wait in a script stands for a loop that waits for a
+// token and takes it, but gives up without looking if it times out or is interrupted.
 pub data Script {
   calls: List<Call>,
 
