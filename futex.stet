@@ -301,7 +301,7 @@ pub fn Kernel.resume(edit self) -> Resumed? {
   id = @first_ready
   if id == nobody { return none }
   :ready(ending) = @tasks[id].state else panic("only ready tasks are in the ready ring")
-  @first_ready = ring.remove(edit @tasks, id)
+  @first_ready = ring.remove(edit @tasks, id, proof_only([]))
   edit ready = @tasks[id]
   ready.state = :running
   Resumed {
@@ -334,7 +334,7 @@ fn Kernel.end_sleep(edit self, id: TaskId, ending: Ending) {
 
   @timers.cancel(edit @tasks, id)
   @tasks[id].state = :ready(ending)
-  @first_ready = ring.push(edit @tasks, @first_ready, id)
+  @first_ready = ring.push(edit @tasks, @first_ready, id, proof_only([]))
   match ending {
     :woken => @counts.wakeups += 1
     :timed_out => @counts.timeouts += 1

@@ -72,7 +72,7 @@ pub fn Kernel.kill(edit self, thread: Thread) -> Ending? {
   var unreported: Ending? = none
   if @tasks[id].state is :ready(ending) {
     unreported = ending
-    next = ring.remove(edit @tasks, id)
+    next = ring.remove(edit @tasks, id, proof_only([]))
     if @first_ready == id { @first_ready = next }
   }
 

@@ -53,3 +53,9 @@ pub spec fn only_sleeps_ended(before: [Task], after: [Task], ending: Ending) -> 
       or (before[id].state is :asleep and after[id].state == :ready(ending))
   }
 }
+
+pub spec fn is_distinct(ids: [u32]) -> Bool {
+  every j in 0..ids.size {
+    every i in 0..j { ids[i] != ids[j] }
+  }
+}
