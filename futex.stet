@@ -6,13 +6,17 @@
 
 pub module
 
-import ./core/queues { Queues }
-import ./core/ring
-import ./core/task { Task, TaskId, have_same_states, no_lock, nobody, only_sleeps_ended }
-import ./core/timers { Timer, Timers, earliest_is_right }
+import ./core/queues {
+  Queues, first_is_queued, is_queued, queue, queues_are_kept, queues_start_empty,
+}
+import ./core/ring { is_ring, members, members_are, ring_is_kept, without }
+import ./core/task {
+  Task, TaskId, have_same_locks, have_same_states, no_lock, nobody, only_sleeps_ended,
+}
+import ./core/timers { Timer, Timers, earliest_is_right, timers_are_kept }
 import ./lock_word
 
-part robust
+part robust, proofs/waits
 
 // Threads and words are numbered from 0. Naming one that the kernel doesn't have is a panic.
 pub type Thread = distinct u32
@@ -77,25 +81,107 @@ pub type Kernel {
   pub readonly now: Time = 0,
   pub readonly counts: Counts = Counts {},
 }
-  claim @timers.is_valid(@tasks)
+  claim are_links_valid(@tasks, @queues, @timers, @first_ready)
+
+  // No thread is lost. A sleeper is in its word's queue, a ready thread is in the ready ring, and
+  // nobody else is in either.
+  claim every id in 0..@tasks.size {
+    (@tasks[id].state is :asleep) == is_queued(@tasks, id)
+      and (@tasks[id].state is :ready(_)) == members(@tasks, @first_ready).has(id)
+  }
 
   // Only a sleeper has a deadline, and nobody sleeps past theirs.
   claim every id in 0..@tasks.size {
     if @timers.deadline(@tasks, id) is some(time) { @tasks[id].state is :asleep and time > @now }
   }
 
+  // No other call begins, ends or moves a wait.
+  claim every pub method except [
+    wait,
+    wake,
+    requeue,
+    compare_requeue,
+    interrupt,
+    advance_to,
+    resume,
+    kill,
+    restart,
+  ] {
+    @has_ended(old self, [], :woken) and @has_same_queues(old self, but: []) and @now == old @now
+  }
+
+// The claims describe a kernel by these lists of thread numbers, which are oldest first.
+spec fn Kernel.sleepers(self, address: Address) -> [TaskId] { queue(@tasks, u32(address)) }
+
+spec fn Kernel.ready(self) -> [TaskId] { members(@tasks, @first_ready) }
+
 spec fn Kernel.deadline(self, id: Int) -> Time? { @timers.deadline(@tasks, id) }
+
+// These threads were asleep, and have become ready in this order. All others are as they were.
+spec fn Kernel.has_ended(self, before: Kernel, ids: [TaskId], ending: Ending) -> Bool {
+  @tasks.size == before.tasks.size
+    and @ready() == before.ready() + ids
+    and every id in 0..@tasks.size {
+      if ids.has(id) {
+        before.tasks[id].state is :asleep and @tasks[id].state == :ready(ending)
+      } else {
+        @tasks[id].state == before.tasks[id].state and @deadline(id) == before.deadline(id)
+      }
+    }
+}
+
+spec fn Kernel.has_same_queues(self, before: Kernel, but: [Address]) -> Bool {
+  every word: u32 {
+    but.has(Address(word)) or queue(@tasks, word) == queue(before.tasks, word)
+  }
+}
+
+// A thread is in no queue, and the others are where they were, in the same order.
+spec fn Kernel.has_left_queue(self, before: Kernel, id: TaskId) -> Bool {
+  every word: u32 {
+    queue(@tasks, word) == without(queue(before.tasks, word), id)
+  }
+}
+
+// Whoever is still asleep is on the same word as before.
+spec fn Kernel.has_only_shed(self, before: Kernel) -> Bool {
+  @tasks.size == before.tasks.size and every id in 0..@tasks.size {
+    @tasks[id].state is not :asleep or @tasks[id].word == before.tasks[id].word
+  }
+}
+
+// The oldest on `from` were woken, the next went to the back of `to`, and nothing else changed.
+spec fn Kernel.has_requeued(
+  self,
+  before: Kernel,
+  from: Address,
+  to: Address,
+  wake: Int,
+  move: Int,
+  done: Requeued,
+) -> Bool {
+  line = before.sleepers(from)
+  reached = done.woken + done.moved
+  done.woken == min(wake, line.size)
+    and done.moved == (if from == to { 0 } else { min(move, line.size - done.woken) })
+    and @has_ended(before, line[..done.woken], :woken)
+    and @sleepers(from) == line[reached..]
+    and (from == to or @sleepers(to) == before.sleepers(to) + line[done.woken..reached])
+    and @has_same_queues(before, but: [from, to])
+}
 
 // Every thread starts out running, and every word starts at 0.
 pub fn Kernel.new(threads: u32, words: u32) -> Kernel {
   require threads <= lock_word.max_threads
 
-  Kernel {
-    memory: List.filled(words, u32(0)),
-    tasks: List.filled(threads, Task {}),
-    queues: Queues.new(threads),
-    timers: Timers.new(threads),
-  }
+  claim result.now == 0 and result.tasks.size == threads and result.memory.size == words
+  claim every each in result.tasks { each.state is :running }
+  claim every word in result.memory { word == 0 }
+
+  (tasks, table) = (List.filled(threads, Task {}), Queues.new(threads))
+  proof queues_start_empty(table, tasks)
+  proof members_are(tasks, [])
+  Kernel { memory: List.filled(words, u32(0)), tasks, queues: table, timers: Timers.new(threads) }
 }
 
 pub fn Kernel.thread_count(self) -> Size { @tasks.size }
@@ -164,24 +250,43 @@ pub fn Kernel.wait(
     other == u32(thread) or @tasks[other].state == (old @tasks)[other].state
   }
 
+  // A new sleeper goes to the back of its word's queue, with the deadline that it asked for.
+  claim @sleepers(address)
+    == (old self).sleepers(address) + if result is :asleep { [u32(thread)] } else { [] }
+  claim @has_same_queues(old self, but: [address]) and @ready() == (old self).ready()
+  claim every id in 0..@tasks.size {
+    @deadline(id)
+      == if id == u32(thread) and result is :asleep { deadline } else { (old self).deadline(id) }
+  }
+
   @counts.wait_calls += 1
   if @load(address) != expected { return :changed }
   if @has_passed(deadline) { return :timed_out }
 
   id = u32(thread)
-  @tasks[id].state = :asleep
   @queues.push(edit @tasks, u32(address), id)
+  spec queued = @tasks
+  proof timers_are_kept(@timers, old @tasks, @tasks)
   if deadline is some(time) { @timers.start(edit @tasks, Timer { deadline: time, id }) }
+  spec timed = @tasks
+  @tasks[id].state = :asleep
+  proof timers_are_kept(@timers, timed, @tasks)
+  proof queues_are_kept(@queues, queued, @tasks)
+  proof ready_is_kept(old @tasks, @tasks, @first_ready)
   @counts.sleeps += 1
   :asleep
 }
 
 // Wakes up to `limit` of a word's sleepers, oldest first, and returns how many it woke.
 pub fn Kernel.wake(edit self, address: Address, limit: Size) -> Size {
+  spec line = (old self).sleepers(address)
+
   require u32(address) < @memory.size
 
   claim never allocates
   claim result <= limit and only_sleeps_ended(old @tasks, @tasks, :woken)
+  claim result == min(limit, line.size) and @has_ended(old self, line[..result], :woken)
+  claim @sleepers(address) == line[result..] and @has_same_queues(old self, but: [address])
 
   @counts.wake_calls += 1
   @wake_oldest(u32(address), limit)
@@ -195,10 +300,11 @@ pub fn Kernel.requeue(edit self, from: Address, to: Address, wake: Size, move: S
   claim never allocates
   claim only_sleeps_ended(old @tasks, @tasks, :woken)
   claim if wake == 0 { have_same_states(old @tasks, @tasks) }
+  claim @has_requeued(old self, from, to, wake, move, result)
 
   @counts.requeue_calls += 1
   woken = @wake_oldest(u32(from), wake)
-  moved = @queues.move(edit @tasks, u32(from), u32(to), move)
+  moved = @move_oldest(from, to, move)
   @counts.moves += moved
   Requeued { woken, moved }
 }
@@ -218,6 +324,11 @@ pub fn Kernel.compare_requeue(
   claim (result is none) == (old @memory[u32(from)] != expected)
   claim only_sleeps_ended(old @tasks, @tasks, :woken)
   claim if result is none or wake == 0 { have_same_states(old @tasks, @tasks) }
+  claim if result is some(done) {
+    @has_requeued(old self, from, to, wake, move, done)
+  } else {
+    @has_ended(old self, [], :woken) and @has_same_queues(old self, but: [])
+  }
 
   if @load(from) == expected { return @requeue(from, to, wake, move) }
   @counts.requeue_calls += 1
@@ -230,6 +341,8 @@ pub fn Kernel.interrupt(edit self, thread: Thread) -> Bool {
   claim result == (old @state(thread) is :asleep)
   claim if result { @state(thread) == :ready(:interrupted) }
   claim only_sleeps_ended(old @tasks, @tasks, :interrupted)
+  claim @has_ended(old self, if result { [u32(thread)] } else { [] }, :interrupted)
+  claim @has_left_queue(old self, u32(thread))
 
   if @state(thread) is not :asleep { return false }
   @cut_short(u32(thread), :interrupted)
@@ -253,7 +366,10 @@ pub fn Kernel.advance_to(edit self, time: Time) {
     }
   }
 
+  claim @has_only_shed(old self)
+
   while @timers.earliest() is some(timer) and timer.deadline <= time {
+    invariant @has_only_shed(old self)
     invariant @tasks.size == old @tasks.size and every id in 0..@tasks.size {
       (@tasks[id].state == (old @tasks)[id].state and @deadline(id) == (old self).deadline(id))
         or (@tasks[id].state == :ready(:timed_out)
@@ -298,12 +414,21 @@ pub fn Kernel.resume(edit self) -> Resumed? {
       or @tasks[other].state == (old @tasks)[other].state
   }
 
+  // It returns none only if nobody is ready, so no ending goes unreported.
+  claim if result is some(resumed) {
+    (old self).ready() == [u32(resumed.thread)] + @ready()
+  } else {
+    @ready() == [] and every each in @tasks { each.state is not :ready(_) }
+  }
+
+  claim @has_same_queues(old self, but: [])
+  claim every id in 0..@tasks.size { @deadline(id) == (old self).deadline(id) }
+
   id = @first_ready
   if id == nobody { return none }
   :ready(ending) = @tasks[id].state else panic("only ready tasks are in the ready ring")
-  @first_ready = ring.remove(edit @tasks, id, proof_only([]))
-  edit ready = @tasks[id]
-  ready.state = :running
+  @leave_ready(id)
+  ready = @tasks[id]
   Resumed {
     thread: Thread(id),
     ending,
@@ -312,32 +437,136 @@ pub fn Kernel.resume(edit self) -> Resumed? {
   }
 }
 
+// Takes a task out of the ready ring, and sets it running.
+fn Kernel.leave_ready(edit self, id: TaskId) {
+  spec line = (old self).ready()
+
+  proved require id < @tasks.size, @tasks[id].state is :ready(_)
+
+  claim @ready() == without(line, id) and if id == old @first_ready { line == [id] + @ready() }
+  claim @has_same_queues(old self, but: []) and have_same_locks(old @tasks, @tasks)
+  claim every other in 0..@tasks.size {
+    @tasks[other].state == (if other == id { :running } else { (old @tasks)[other].state })
+      and @deadline(other) == (old self).deadline(other)
+  }
+
+  next = ring.remove(edit @tasks, id, proof_only(line))
+  if @first_ready == id { @first_ready = next }
+  spec unlinked = @tasks
+  @tasks[id].state = :running
+  proof ring_is_kept(unlinked, @tasks, without(line, id))
+  proof members_are(@tasks, without(line, id))
+  proof queues_are_kept(@queues, old @tasks, @tasks)
+  proof timers_are_kept(@timers, old @tasks, @tasks)
+}
+
 fn Kernel.wake_oldest(edit self, word: u32, limit: Size) -> Size {
-  claim result <= limit and only_sleeps_ended(old @tasks, @tasks, :woken)
+  spec line = queue(old @tasks, word)
+
+  claim result == min(limit, line.size) and @has_ended(old self, line[..result], :woken)
+  claim queue(@tasks, word) == line[result..]
+  claim @has_same_queues(old self, but: [Address(word)])
+  claim have_same_locks(old @tasks, @tasks)
 
   for woken in 0..limit {
-    id = @queues.pop(edit @tasks, word) else return woken
-    @end_sleep(id, :woken)
+    invariant woken <= line.size and @has_ended(old self, line[..woken], :woken)
+    invariant queue(@tasks, word) == line[woken..]
+    invariant @has_same_queues(old self, but: [Address(word)])
+    invariant have_same_locks(old @tasks, @tasks)
+
+    if not @wake_first(word) { return woken }
   }
 
   limit
 }
 
-fn Kernel.cut_short(edit self, id: TaskId, ending: Ending) {
-  @queues.remove(edit @tasks, id)
-  @end_sleep(id, ending)
+// Returns false if nobody is asleep on the word.
+fn Kernel.wake_first(edit self, word: u32) -> Bool {
+  spec line = queue(old @tasks, word)
+
+  claim result == (line.size > 0) and @has_ended(old self, line[..Int(result)], :woken)
+  claim queue(@tasks, word) == line[Int(result)..]
+  claim @has_same_queues(old self, but: [Address(word)])
+  claim have_same_locks(old @tasks, @tasks)
+
+  popped = @queues.pop(edit @tasks, word)
+  proof ready_is_kept(old @tasks, @tasks, @first_ready)
+  proof timers_are_kept(@timers, old @tasks, @tasks)
+  id = popped else return false
+  end_sleep(edit @tasks, edit @timers, edit @first_ready, id, :woken, proof_only(@queues))
+  @counts.count_ending(:woken)
+  true
 }
 
-// Every sleep ends here, once its task has left the word's queue.
-fn Kernel.end_sleep(edit self, id: TaskId, ending: Ending) {
-  require @tasks[id].state is :asleep
+fn Kernel.move_oldest(edit self, from: Address, to: Address, limit: Size) -> Size {
+  spec line = (old self).sleepers(from)
 
-  @timers.cancel(edit @tasks, id)
-  @tasks[id].state = :ready(ending)
-  @first_ready = ring.push(edit @tasks, @first_ready, id, proof_only([]))
+  claim result == if from == to { 0 } else { min(limit, line.size) }
+  claim @has_ended(old self, [], :woken) and @has_same_queues(old self, but: [from, to])
+  claim @sleepers(from) == line[result..]
+  claim @sleepers(to) == (old self).sleepers(to) + line[..result]
+
+  moved = @queues.move(edit @tasks, u32(from), u32(to), limit)
+  proof ready_is_kept(old @tasks, @tasks, @first_ready)
+  proof timers_are_kept(@timers, old @tasks, @tasks)
+  moved
+}
+
+fn Kernel.cut_short(edit self, id: TaskId, ending: Ending) {
+  proved require id < @tasks.size, @tasks[id].state is :asleep
+
+  claim @has_ended(old self, [id], ending) and @has_left_queue(old self, id)
+  claim @has_only_shed(old self) and have_same_locks(old @tasks, @tasks)
+
+  @queues.remove(edit @tasks, id)
+  proof ready_is_kept(old @tasks, @tasks, @first_ready)
+  proof timers_are_kept(@timers, old @tasks, @tasks)
+  end_sleep(edit @tasks, edit @timers, edit @first_ready, id, ending, proof_only(@queues))
+  @counts.count_ending(ending)
+}
+
+// Every sleep ends here, once its task has left the word's queue. This takes the kernel's fields
+// and not the kernel, whose claims don't hold while a sleeper is in no queue.
+fn end_sleep(
+  edit tasks: [Task],
+  edit deadlines: Timers,
+  edit first_ready: TaskId,
+  id: TaskId,
+  ending: Ending,
+  table: ProofOnly<Queues>,
+) {
+  spec line = members(old tasks, old first_ready)
+
+  proved require are_links_valid(tasks, table, deadlines, first_ready)
+  proved require id < tasks.size, tasks[id].state is :asleep, not is_queued(tasks, id)
+  proved require not line.has(id), every other in line { not is_queued(tasks, other) }
+
+  claim never panics
+  claim are_links_valid(tasks, table, deadlines, first_ready)
+  claim members(tasks, first_ready) == line + [id] and have_same_locks(old tasks, tasks)
+  claim every word: u32 { queue(tasks, word) == queue(old tasks, word) }
+  claim every other in 0..tasks.size {
+    tasks[other].word == (old tasks)[other].word
+      and tasks[other].state
+        == (if other == id { :ready(ending) } else { (old tasks)[other].state })
+      and deadlines.deadline(tasks, other)
+        == if other == id { none } else { (old deadlines).deadline(old tasks, other) }
+  }
+
+  deadlines.cancel(edit tasks, id)
+  spec untimed = tasks
+  tasks[id].state = :ready(ending)
+  proof ring_is_kept(old tasks, tasks, line)
+  first_ready = ring.push(edit tasks, first_ready, id, proof_only(line))
+  proof members_are(tasks, line + [id])
+  proof queues_are_kept(table, old tasks, tasks)
+  proof timers_are_kept(deadlines, untimed, tasks)
+}
+
+fn Counts.count_ending(edit self, ending: Ending) {
   match ending {
-    :woken => @counts.wakeups += 1
-    :timed_out => @counts.timeouts += 1
-    :interrupted => @counts.interruptions += 1
+    :woken => @wakeups += 1
+    :timed_out => @timeouts += 1
+    :interrupted => @interruptions += 1
   }
 }

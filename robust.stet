@@ -19,6 +19,7 @@ pub fn Kernel.announce(edit self, thread: Thread, lock: Address?) {
   require lock is not some(address) or @has_lock_at(u32(address))
 
   @tasks[u32(thread)].announced_lock = if lock is some(address) { u32(address) } else { no_lock }
+  proof links_are_kept(old self, @tasks)
 }
 
 // Adds a lock that a thread has just taken to its list.
@@ -28,6 +29,7 @@ pub fn Kernel.list_lock(edit self, thread: Thread, lock: Address) {
   @memory[word + next_link] = next
   @memory[word + previous_link] = no_lock
   if next != no_lock { @memory[next + previous_link] = word }
+  proof links_are_kept(old self, @tasks)
 }
 
 // Removes a lock that a thread is about to release from anywhere in its list.
@@ -40,6 +42,8 @@ pub fn Kernel.unlist_lock(edit self, thread: Thread, lock: Address) {
   } else {
     @memory[previous + next_link] = next
   }
+
+  proof links_are_kept(old self, @tasks)
 }
 
 // Ends a thread, whether it exits or crashes, and frees its locks with a mark for their next
@@ -72,11 +76,13 @@ pub fn Kernel.kill(edit self, thread: Thread) -> Ending? {
   var unreported: Ending? = none
   if @tasks[id].state is :ready(ending) {
     unreported = ending
-    next = ring.remove(edit @tasks, id, proof_only([]))
-    if @first_ready == id { @first_ready = next }
+    @leave_ready(id)
   }
 
+  spec alive = self
+  proof first_is_queued(@queues, @tasks, id)
   dead = replace(edit @tasks[id], Task { state: :dead })
+  proof links_are_kept(alive, @tasks)
   @recover_listed(thread, dead.first_lock)
   if dead.announced_lock != no_lock {
     // Even if it didn't own this lock, it may have owed a wakeup: its own for a release, or one
@@ -94,6 +100,7 @@ pub fn Kernel.restart(edit self, thread: Thread) {
   require @state(thread) is :dead
 
   @tasks[u32(thread)].state = :running
+  proof links_are_kept(old self, @tasks)
 }
 
 // The dead thread could have written anything over its links, so they may point outside memory, at

@@ -79,8 +79,6 @@ pub fn remove(edit tasks: [Task], id: TaskId, ids: Members) -> TaskId {
     without(ids, id) == ids[1..] and result == first_of(ids[1..])
   }
 
-  claim if id != ids[0] { first_of(without(ids, id)) == ids[0] }
-
   spec at = ids.find(id) else 0
   proof removes_one(ids, at)
   next = tasks[id].next

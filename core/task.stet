@@ -46,6 +46,13 @@ pub spec fn have_same_states(before: [Task], after: [Task]) -> Bool {
   after.size == before.size and every id in 0..before.size { after[id].state == before[id].state }
 }
 
+pub spec fn have_same_locks(before: [Task], after: [Task]) -> Bool {
+  after.size == before.size and every id in 0..before.size {
+    after[id].first_lock == before[id].first_lock
+      and after[id].announced_lock == before[id].announced_lock
+  }
+}
+
 // Nothing changed state, except that some sleeps may have ended in the given way.
 pub spec fn only_sleeps_ended(before: [Task], after: [Task], ending: Ending) -> Bool {
   after.size == before.size and every id in 0..before.size {

@@ -13,7 +13,7 @@ proof fn queue_is_ring(queues: Queues, tasks: [Task], word: u32) {
   claim first_on(tasks, word) == first_of(queue(tasks, word))
 }
 
-proof fn first_is_queued(queues: Queues, tasks: [Task], id: TaskId) {
+pub proof fn first_is_queued(queues: Queues, tasks: [Task], id: TaskId) {
   require queues.is_valid(tasks), id < tasks.size
   claim if tasks[id].is_first { is_queued(tasks, id) }
 
