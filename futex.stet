@@ -16,7 +16,7 @@ import ./core/task {
 import ./core/timers { Timer, Timers, earliest_is_right, timers_are_kept }
 import ./lock_word
 
-part robust, proofs/waits
+part robust, proofs/lock_lists, proofs/waits
 
 // Threads and words are numbered from 0. Naming one that the kernel doesn't have is a panic.
 pub type Thread = distinct u32
@@ -81,7 +81,7 @@ pub type Kernel {
   pub readonly now: Time = 0,
   pub readonly counts: Counts = Counts {},
 }
-  claim are_links_valid(@tasks, @queues, @timers, @first_ready)
+  claim are_links_valid(@tasks, @queues, @timers, @first_ready), @memory.size <= no_lock
 
   // No thread is lost. A sleeper is in its word's queue, a ready thread is in the ready ring, and
   // nobody else is in either.
@@ -108,6 +108,11 @@ pub type Kernel {
     restart,
   ] {
     @has_ended(old self, [], :woken) and @has_same_queues(old self, but: []) and @now == old @now
+  }
+
+  // No other call changes which lock a thread has announced, or where its list starts.
+  claim every pub method except [announce, list_lock, unlist_lock, kill] {
+    have_same_locks(old @tasks, @tasks)
   }
 
 // The claims describe a kernel by these lists of thread numbers, which are oldest first.
@@ -177,6 +182,7 @@ pub fn Kernel.new(threads: u32, words: u32) -> Kernel {
   claim result.now == 0 and result.tasks.size == threads and result.memory.size == words
   claim every each in result.tasks { each.state is :running }
   claim every word in result.memory { word == 0 }
+  claim every thread: Thread { result.is_list_whole(thread) and result.listed(thread) == [] }
 
   (tasks, table) = (List.filled(threads, Task {}), Queues.new(threads))
   proof queues_start_empty(table, tasks)
@@ -343,6 +349,7 @@ pub fn Kernel.interrupt(edit self, thread: Thread) -> Bool {
   claim only_sleeps_ended(old @tasks, @tasks, :interrupted)
   claim @has_ended(old self, if result { [u32(thread)] } else { [] }, :interrupted)
   claim @has_left_queue(old self, u32(thread))
+  claim @has_only_shed(old self) and have_same_locks(old @tasks, @tasks)
 
   if @state(thread) is not :asleep { return false }
   @cut_short(u32(thread), :interrupted)
@@ -369,7 +376,7 @@ pub fn Kernel.advance_to(edit self, time: Time) {
   claim @has_only_shed(old self)
 
   while @timers.earliest() is some(timer) and timer.deadline <= time {
-    invariant @has_only_shed(old self)
+    invariant @has_only_shed(old self) and have_same_locks(old @tasks, @tasks)
     invariant @tasks.size == old @tasks.size and every id in 0..@tasks.size {
       (@tasks[id].state == (old @tasks)[id].state and @deadline(id) == (old self).deadline(id))
         or (@tasks[id].state == :ready(:timed_out)
@@ -466,13 +473,13 @@ fn Kernel.wake_oldest(edit self, word: u32, limit: Size) -> Size {
   claim result == min(limit, line.size) and @has_ended(old self, line[..result], :woken)
   claim queue(@tasks, word) == line[result..]
   claim @has_same_queues(old self, but: [Address(word)])
-  claim have_same_locks(old @tasks, @tasks)
+  claim @has_only_shed(old self) and have_same_locks(old @tasks, @tasks)
 
   for woken in 0..limit {
     invariant woken <= line.size and @has_ended(old self, line[..woken], :woken)
     invariant queue(@tasks, word) == line[woken..]
     invariant @has_same_queues(old self, but: [Address(word)])
-    invariant have_same_locks(old @tasks, @tasks)
+    invariant @has_only_shed(old self) and have_same_locks(old @tasks, @tasks)
 
     if not @wake_first(word) { return woken }
   }
@@ -487,7 +494,7 @@ fn Kernel.wake_first(edit self, word: u32) -> Bool {
   claim result == (line.size > 0) and @has_ended(old self, line[..Int(result)], :woken)
   claim queue(@tasks, word) == line[Int(result)..]
   claim @has_same_queues(old self, but: [Address(word)])
-  claim have_same_locks(old @tasks, @tasks)
+  claim @has_only_shed(old self) and have_same_locks(old @tasks, @tasks)
 
   popped = @queues.pop(edit @tasks, word)
   proof ready_is_kept(old @tasks, @tasks, @first_ready)
@@ -505,6 +512,7 @@ fn Kernel.move_oldest(edit self, from: Address, to: Address, limit: Size) -> Siz
   claim @has_ended(old self, [], :woken) and @has_same_queues(old self, but: [from, to])
   claim @sleepers(from) == line[result..]
   claim @sleepers(to) == (old self).sleepers(to) + line[..result]
+  claim have_same_locks(old @tasks, @tasks)
 
   moved = @queues.move(edit @tasks, u32(from), u32(to), limit)
   proof ready_is_kept(old @tasks, @tasks, @first_ready)

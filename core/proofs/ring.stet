@@ -35,7 +35,7 @@ pub proof fn ring_is_kept(before: [Task], after: [Task], ids: [TaskId]) {
   claim is_ring(after, ids)
 }
 
-proof fn removes_one(ids: [TaskId], at: Int) {
+pub proof fn removes_one(ids: [TaskId], at: Int) {
   require is_distinct(ids), 0 <= at < ids.size
   claim without(ids, ids[at]) == ids.without(at)
 }
