@@ -72,6 +72,9 @@ pub data Counts {
 
 pub fn Counts.kernel_entries(self) -> Int { @wait_calls + @wake_calls + @requeue_calls }
 
+// A count that overflows its 64 bits is the one panic that a valid call can reach.
+fn add_to(edit count: Int, amount: Size) { count += amount }
+
 pub type Kernel {
   memory: List<u32>,
   tasks: List<Task>,
@@ -93,6 +96,10 @@ pub type Kernel {
   // Only a sleeper has a deadline, and nobody sleeps past theirs.
   claim every id in 0..@tasks.size {
     if @timers.deadline(@tasks, id) is some(time) { @tasks[id].state is :asleep and time > @now }
+  }
+
+  claim every each in @tasks {
+    each.announced_lock == no_lock or each.announced_lock + lock_size <= @memory.size
   }
 
   // No other call begins, ends or moves a wait.
@@ -198,7 +205,7 @@ pub fn Kernel.state(self, thread: Thread) -> State { @tasks[u32(thread)].state }
 pub fn Kernel.take_counts(edit self) -> Counts { replace(edit @counts, Counts {}) }
 
 // Only a thread library can tell that a wakeup did no good, so it reports each one.
-pub fn Kernel.count_needless_wakeup(edit self) { @counts.needless_wakeups += 1 }
+pub fn Kernel.count_needless_wakeup(edit self) { add_to(edit @counts.needless_wakeups, 1) }
 
 // A thread reaches memory by itself, so these aren't kernel entries. Those that both read and write
 // return what the word held before.
@@ -244,9 +251,11 @@ pub fn Kernel.wait(
   expected: u32,
   deadline: Time? = none,
 ) -> WaitStart {
-  require @state(thread) is :running
+  require u32(thread) < @tasks.size, u32(address) < @memory.size, @state(thread) is :running
 
   claim never allocates
+  claim never panics except [add_to]
+  claim terminates
   claim (result is :changed) == (@memory[u32(address)] != expected)
   claim (result is :asleep)
     == (@memory[u32(address)] == expected and (deadline is not some(time) or time > @now))
@@ -265,7 +274,7 @@ pub fn Kernel.wait(
       == if id == u32(thread) and result is :asleep { deadline } else { (old self).deadline(id) }
   }
 
-  @counts.wait_calls += 1
+  add_to(edit @counts.wait_calls, 1)
   if @load(address) != expected { return :changed }
   if @has_passed(deadline) { return :timed_out }
 
@@ -279,7 +288,7 @@ pub fn Kernel.wait(
   proof timers_are_kept(@timers, timed, @tasks)
   proof queues_are_kept(@queues, queued, @tasks)
   proof ready_is_kept(old @tasks, @tasks, @first_ready)
-  @counts.sleeps += 1
+  add_to(edit @counts.sleeps, 1)
   :asleep
 }
 
@@ -290,11 +299,13 @@ pub fn Kernel.wake(edit self, address: Address, limit: Size) -> Size {
   require u32(address) < @memory.size
 
   claim never allocates
+  claim never panics except [add_to]
+  claim terminates
   claim result <= limit and only_sleeps_ended(old @tasks, @tasks, :woken)
   claim result == min(limit, line.size) and @has_ended(old self, line[..result], :woken)
   claim @sleepers(address) == line[result..] and @has_same_queues(old self, but: [address])
 
-  @counts.wake_calls += 1
+  add_to(edit @counts.wake_calls, 1)
   @wake_oldest(u32(address), limit)
 }
 
@@ -304,14 +315,16 @@ pub fn Kernel.requeue(edit self, from: Address, to: Address, wake: Size, move: S
   require u32(from) < @memory.size, u32(to) < @memory.size
 
   claim never allocates
+  claim never panics except [add_to]
+  claim terminates
   claim only_sleeps_ended(old @tasks, @tasks, :woken)
   claim if wake == 0 { have_same_states(old @tasks, @tasks) }
   claim @has_requeued(old self, from, to, wake, move, result)
 
-  @counts.requeue_calls += 1
+  add_to(edit @counts.requeue_calls, 1)
   woken = @wake_oldest(u32(from), wake)
   moved = @move_oldest(from, to, move)
-  @counts.moves += moved
+  add_to(edit @counts.moves, moved)
   Requeued { woken, moved }
 }
 
@@ -324,9 +337,11 @@ pub fn Kernel.compare_requeue(
   wake: Size,
   move: Size,
 ) -> Requeued? {
-  require u32(to) < @memory.size
+  require u32(from) < @memory.size, u32(to) < @memory.size
 
   claim never allocates
+  claim never panics except [add_to]
+  claim terminates
   claim (result is none) == (old @memory[u32(from)] != expected)
   claim only_sleeps_ended(old @tasks, @tasks, :woken)
   claim if result is none or wake == 0 { have_same_states(old @tasks, @tasks) }
@@ -337,13 +352,17 @@ pub fn Kernel.compare_requeue(
   }
 
   if @load(from) == expected { return @requeue(from, to, wake, move) }
-  @counts.requeue_calls += 1
+  add_to(edit @counts.requeue_calls, 1)
   none
 }
 
 // Ends a thread's sleep, as a signal would. Returns false, and does nothing, if it isn't asleep.
 pub fn Kernel.interrupt(edit self, thread: Thread) -> Bool {
+  require u32(thread) < @tasks.size
+
   claim never allocates
+  claim never panics except [add_to]
+  claim terminates
   claim result == (old @state(thread) is :asleep)
   claim if result { @state(thread) == :ready(:interrupted) }
   claim only_sleeps_ended(old @tasks, @tasks, :interrupted)
@@ -361,6 +380,8 @@ pub fn Kernel.advance_to(edit self, time: Time) {
   require time >= @now
 
   claim never allocates
+  claim never panics except [add_to]
+  claim terminates
   claim only_sleeps_ended(old @tasks, @tasks, :timed_out)
   claim @now == time
 
@@ -377,6 +398,7 @@ pub fn Kernel.advance_to(edit self, time: Time) {
 
   while @timers.earliest() is some(timer) and timer.deadline <= time {
     invariant @has_only_shed(old self) and have_same_locks(old @tasks, @tasks)
+    decreases @tasks.size - @ready().size
     invariant @tasks.size == old @tasks.size and every id in 0..@tasks.size {
       (@tasks[id].state == (old @tasks)[id].state and @deadline(id) == (old self).deadline(id))
         or (@tasks[id].state == :ready(:timed_out)
@@ -386,6 +408,7 @@ pub fn Kernel.advance_to(edit self, time: Time) {
 
     proof earliest_is_right(@timers, @tasks)
     @cut_short(timer.id, :timed_out)
+    proof members_are(@tasks, @ready())
   }
 
   proof earliest_is_right(@timers, @tasks)
@@ -411,6 +434,8 @@ pub fn Kernel.has_passed(self, deadline: Time?) -> Bool { deadline is some(time)
 // Sets the thread that has been ready the longest running again, and says how its sleep ended.
 pub fn Kernel.resume(edit self) -> Resumed? {
   claim never allocates
+  claim never panics
+  claim terminates
   claim if result is some(resumed) {
     (old self).state(resumed.thread) == :ready(resumed.ending)
       and @state(resumed.thread) is :running
@@ -573,8 +598,8 @@ fn end_sleep(
 
 fn Counts.count_ending(edit self, ending: Ending) {
   match ending {
-    :woken => @wakeups += 1
-    :timed_out => @timeouts += 1
-    :interrupted => @interruptions += 1
+    :woken => add_to(edit @wakeups, 1)
+    :timed_out => add_to(edit @timeouts, 1)
+    :interrupted => add_to(edit @interruptions, 1)
   }
 }

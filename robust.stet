@@ -132,7 +132,11 @@ pub fn Kernel.unlist_lock(edit self, thread: Thread, lock: Address) {
 pub fn Kernel.kill(edit self, thread: Thread) -> Ending? {
   spec announced = (old @tasks)[u32(thread)].announced_lock
 
+  require u32(thread) < @tasks.size
+
   claim never allocates
+  claim never panics except [add_to]
+  claim terminates
   claim @state(thread) is :dead
   claim result == match old @state(thread) {
     :asleep => some(Ending.interrupted)
@@ -254,7 +258,7 @@ fn Kernel.recover_listed(edit self, thread: Thread, first_lock: u32, locks: Proo
 fn Kernel.mark_if_owned(edit self, thread: Thread, word: u32) -> Bool {
   if lock_word.owner(@memory[word]) != thread { return false }
   @memory[word] = lock_word.owner_died_bit
-  @counts.recovered_locks += 1
+  add_to(edit @counts.recovered_locks, 1)
   true
 }
 
