@@ -1,3 +1,4 @@
+import futex { Thread }
 import futex/sync { Barrier, Layout }
 import ./stage { Stage, ann, bob, cat }
 
@@ -33,4 +34,21 @@ test "an interruption doesn't let a thread through" {
   var (stage, barrier) = barrier_for(2)
   _ = stage.call(ann, :arrive(barrier))
   expect stage.kernel.interrupt(ann) and stage.carry_on(ann) is none
+}
+
+test "a barrier opens for a crowd" {
+  var layout = Layout.new()
+  barrier = layout.barrier(2000)
+  var stage = Stage.new(layout, threads: 2000)
+  for id in 1..2000 { expect stage.call(Thread(id), :arrive(barrier)) is none }
+  expect stage.call(ann, :arrive(barrier)) == :last_to_arrive
+  for id in 1..2000 { expect stage.carry_on(Thread(id)) == :done }
+}
+
+test "the gate uses all 32 bits before it repeats" {
+  var (stage, barrier) = barrier_for(2)
+  last = u32((1 << each(1..=32)) - 2)
+  stage.kernel.store(barrier.address + 1, last)
+  for thread in [ann, bob] { _ = stage.call(thread, :arrive(barrier)) }
+  expect stage.kernel.load(barrier.address + 1) == last +% 2
 }

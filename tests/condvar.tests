@@ -133,6 +133,31 @@ test "a waiter is told of a dead owner, even if its wait also timed out" {
   expect stage.carry_on(bob) == :owner_died
 }
 
+test "a wait whose deadline has come times out, with the mutex held" {
+  var (stage, condvar) = waiting([])
+  _ = stage.call(bob, :lock(condvar.mutex))
+  expect stage.call(bob, :wait_until(condvar, 0)) == :timed_out
+  expect condvar.mutex.owner(stage.kernel) == bob
+}
+
+test "a broadcast reaches a crowd, and leaves nobody to notify" {
+  var layout = Layout.new()
+  mutex = layout.mutex()
+  condvar = layout.condvar(mutex, each(Delivery.all))
+  var stage = Stage.new(layout, threads: 2000)
+  for id in 1..2000 {
+    _ = stage.call(Thread(id), :lock(mutex))
+    _ = stage.call(Thread(id), :wait(condvar))
+  }
+
+  _ = stage.kernel.take_counts()
+  for _ in 0..2 { _ = stage.call(ann, :notify_all(condvar)) }
+  expect stage.kernel.counts.kernel_entries() == 1
+  for id in 1..2000 {
+    expect stage.carry_on(Thread(id)) == :done and stage.call(Thread(id), :unlock(mutex)) == :done
+  }
+}
+
 test "a thread can't wait without the mutex" {
   var (stage, condvar) = waiting([])
   before = stage.kernel

@@ -40,6 +40,23 @@ test "threads that wait for each other's locks are reported" {
   expect run_scripts(edit machine, scripts) fails Deadlock { asleep: [Thread(0), Thread(2)] }
 }
 
+test "one thread that's left asleep is a deadlock too" {
+  var layout = Layout.new()
+  barrier = layout.barrier(2)
+  var machine = Machine.new(layout, threads: 1)
+  expect run_scripts(edit machine, [[:arrive(barrier)]]) fails Deadlock { asleep: [Thread(0)] }
+}
+
+test "a program is told the time" {
+  var machine = Machine.new(Layout.new(), threads: 1), times = List<Int>()
+  _ = machine.run(turn => {
+    times.push(turn.now)
+    if times.size < 3 { :work(5) } else { none }
+  })
+
+  expect times == [0, 5, 10]
+}
+
 test "the clock skips to a deadline, however far off" {
   deadline = each(1_000_000, Int.max_value())
   var layout = Layout.new()

@@ -81,3 +81,13 @@ test "only the next thread to take a dead owner's mutex is told" {
   _ = stage.call(cat, :unlock(mutex))
   expect stage.carry_on(bob) == :done
 }
+
+test "a thread that dies after its calls have ended wakes nobody" {
+  var (stage, mutex) = held_by_ann()
+  _ = stage.call(ann, :unlock(mutex))
+  _ = stage.call(bob, :lock(mutex))
+  _ = stage.call(cat, :lock(mutex))
+  if each(false, true) { expect stage.call(ann, :try_lock(mutex)) == :busy }
+  _ = stage.kernel.kill(ann)
+  expect stage.kernel.state(cat) == :asleep
+}
