@@ -77,18 +77,27 @@ A *kernel entry* is a wait, a wake or a requeue. A wakeup is *needless* if the t
 To time it, run `stet build bench/main.stet -o tmp/bench && tmp/bench`. On one machine, a wait, wake and resume took about 15 ns with 100 threads, and 25 to 50 ns with a million. With timeouts in random order it took 100 and 500 ns.
 
 ## What's proved
-These hold for every call that returns. Freedom from panics is only tested.
-- `wait` puts its thread to sleep exactly when the word holds the expected value and the deadline hasn't come.
-- Waking, requeueing, interrupting and advancing the clock change no thread's state except to end a sleep, each with its own reason. So a sleep can't end twice. This rests on a check, made whenever a sleep ends, that the thread is asleep.
-- `resume` reports a sleep's ending as it sets that thread running, and `kill` reports one that hadn't been reported.
-- A requeue that's asked to wake nobody changes no thread's state.
-- `kill` changes no word except to mark a lock that names the dead thread as its owner.
-- The step that takes a mutex only takes a free one, and chooses the reply `owner_died` exactly when the mutex was marked.
-- Waiting, waking, requeueing, timing out, interrupting, resuming, killing and a `Caller`'s steps never allocate.
+These hold for a kernel of any size, after any calls.
+- No thread is lost. Every sleeper is in its word's queue, once, and every thread whose sleep has ended is in line for `resume`, once. Only a sleeper has a deadline, and nobody sleeps past theirs.
+- `wait` puts its thread to sleep exactly when the word holds the expected value and the deadline hasn't come. The thread joins the back of that word's queue.
+- `wake` ends the sleeps of that word's oldest sleepers, as many as were asked for or as there are, and nobody else's.
+- A requeue wakes in the same way, and then moves the next oldest to the back of the other word's queue, still asleep and with the same deadlines.
+- `advance_to` times out exactly those whose deadlines have come, `next_deadline` is the earliest deadline, and `interrupt` ends only the sleep that it names.
+- A sleep can't end twice. `resume` reports the endings in the order that they happened, each as it sets its thread running, and `kill` reports one that hadn't been reported. No other call begins, ends or moves a wait.
+- `kill` marks each lock that the dead thread owned and had listed or announced, and wakes its oldest sleeper. It changes no other word except to mark a lock that names that thread, and wakes only sleepers on such words or on the announced lock.
+- Listing a lock that overlaps none in the thread's list, or unlisting one that's in it, keeps that list whole and writes only to those locks' links.
+- `wait`, `wake`, the requeues, `interrupt`, `advance_to`, `resume` and `kill` always return if their `require` lines are met, unless a 64-bit count overflows. Neither they nor a `Caller`'s steps allocate.
+- The step that takes a mutex only takes a free one, and chooses the reply `owner_died` exactly when the mutex was marked. This covers the steps that return.
+
+The proof that `kill` finds the listed locks supposes that the list is whole. A list lives in simulated memory, so a store over a held lock's links can break it. The rest of what's proved of `kill` holds even then.
 
 ## What's only tested
-- That the right sleepers are woken, moved and timed out, in order, that none is lost, and that the counts are right. The kernel is compared with a plain version that keeps one list.
-- That `kill` finds all of a thread's locks, that a mutex has one holder, that no wakeup is lost and that nobody passes a barrier early. Small scenarios of three or four threads are run in every possible order, with kills, interruptions or timeouts at every step. Barriers are tried with interruptions only.
-- That uncontended calls stay out of the kernel, the count of needless wakeups, and the scheduler.
+- That mutexes list, unlist and announce their locks at the right steps, that a mutex has one holder, that no wakeup is lost, that nobody passes a barrier early and that each round has one `last_to_arrive`. Small scenarios of three or four threads and up to three mutexes are run in every possible order, with kills, interruptions or timeouts at every step. Barriers are tried with interruptions only.
+- The counts, the `address` and `left_others` that `resume` reports, the order of the timeouts within one `advance_to`, and that timeouts and deaths leave the other sleepers in order. The kernel is compared with a plain version that keeps one list.
+- That uncontended calls stay out of the kernel, the count of needless wakeups, that a condition variable's and a barrier's counters use all 32 bits, and the scheduler.
+- That all the other calls are free from panics.
+
+## What's checked at run time
+A call panics if it names a thread or a word that doesn't exist, waits with a thread that isn't running, restarts one that isn't dead, moves the clock back, or steps a `Caller` that's idle or asleep.
 
 NOTES.md has the smaller rules, including what a thread's death can still cost the others.
