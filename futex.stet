@@ -6,9 +6,7 @@
 
 pub module
 
-import ./core/queues {
-  Queues, first_is_queued, is_queued, queue, queues_are_kept, queues_start_empty,
-}
+import ./core/queues { Queues, first_is_queued, is_queued, queue, queues_are_kept }
 import ./core/ring { is_ring, members, members_are, ring_is_kept, without }
 import ./core/task {
   Task, TaskId, have_same_locks, have_same_states, no_lock, nobody, only_sleeps_ended,
@@ -191,10 +189,12 @@ pub fn Kernel.new(threads: u32, words: u32) -> Kernel {
   claim every word in result.memory { word == 0 }
   claim every thread: Thread { result.is_list_whole(thread) and result.listed(thread) == [] }
 
-  (tasks, table) = (List.filled(threads, Task {}), Queues.new(threads))
-  proof queues_start_empty(table, tasks)
-  proof members_are(tasks, [])
-  Kernel { memory: List.filled(words, u32(0)), tasks, queues: table, timers: Timers.new(threads) }
+  Kernel {
+    memory: List.filled(words, u32(0)),
+    tasks: List.filled(threads, Task {}),
+    queues: Queues.new(threads),
+    timers: Timers.new(threads),
+  }
 }
 
 pub fn Kernel.thread_count(self) -> Size { @tasks.size }
@@ -397,7 +397,6 @@ pub fn Kernel.advance_to(edit self, time: Time) {
   claim @has_only_shed(old self)
 
   while @timers.earliest() is some(timer) and timer.deadline <= time {
-    invariant @has_only_shed(old self) and have_same_locks(old @tasks, @tasks)
     decreases @tasks.size - @ready().size
     invariant @tasks.size == old @tasks.size and every id in 0..@tasks.size {
       (@tasks[id].state == (old @tasks)[id].state and @deadline(id) == (old self).deadline(id))
@@ -484,9 +483,7 @@ fn Kernel.leave_ready(edit self, id: TaskId) {
 
   next = ring.remove(edit @tasks, id, proof_only(line))
   if @first_ready == id { @first_ready = next }
-  spec unlinked = @tasks
   @tasks[id].state = :running
-  proof ring_is_kept(unlinked, @tasks, without(line, id))
   proof members_are(@tasks, without(line, id))
   proof queues_are_kept(@queues, old @tasks, @tasks)
   proof timers_are_kept(@timers, old @tasks, @tasks)
@@ -503,8 +500,6 @@ fn Kernel.wake_oldest(edit self, word: u32, limit: Size) -> Size {
   for woken in 0..limit {
     invariant woken <= line.size and @has_ended(old self, line[..woken], :woken)
     invariant queue(@tasks, word) == line[woken..]
-    invariant @has_same_queues(old self, but: [Address(word)])
-    invariant @has_only_shed(old self) and have_same_locks(old @tasks, @tasks)
 
     if not @wake_first(word) { return woken }
   }
@@ -589,7 +584,6 @@ fn end_sleep(
   deadlines.cancel(edit tasks, id)
   spec untimed = tasks
   tasks[id].state = :ready(ending)
-  proof ring_is_kept(old tasks, tasks, line)
   first_ready = ring.push(edit tasks, first_ready, id, proof_only(line))
   proof members_are(tasks, line + [id])
   proof queues_are_kept(table, old tasks, tasks)

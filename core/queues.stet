@@ -76,16 +76,11 @@ pub fn Queues.push(edit self, edit tasks: [Task], word: u32, id: TaskId) {
   claim queue(tasks, word) == line + [id]
   claim every other: u32 { other == word or queue(tasks, other) == queue(before, other) }
 
-  proof queue_is_ring(self, tasks, word)
-  proof first_is_queued(self, tasks, id)
   spot = @find(tasks, word)
   tasks[id].word = word
-  proof ring_is_kept(before, tasks, line)
   _ = ring.push(edit tasks, spot.first, id, proof_only(line))
   proof table_is_kept(self, before, tasks)
-  spec linked = tasks
   if spot.first == nobody { @set_first(edit tasks, spot, id) }
-  proof ring_is_kept(linked, tasks, line + [id])
   proof queue_is(tasks, word, line + [id])
   proof others_are_kept(old self, before, self, tasks, word, word)
 }
@@ -129,7 +124,6 @@ pub fn Queues.remove(edit self, edit tasks: [Task], id: TaskId) {
   claim queue(tasks, word) == without(line, id)
   claim every other: u32 { other == word or queue(tasks, other) == queue(before, other) }
 
-  proof queue_is_ring(self, tasks, word)
   next = ring.remove(edit tasks, id, proof_only(line))
   spec linked = tasks
   tasks[id].left_others = next != nobody
@@ -239,7 +233,6 @@ fn Queues.detach(edit self, edit tasks: [Task], source: Spot, to: u32, limit: Si
   spec unchained = tasks
   tasks[source.first].word = to
   proof table_is_kept(self, unchained, tasks)
-  proof ring_is_kept(split, tasks, run)
   proof ring_is_kept(split, tasks, left)
   taken
 }
@@ -266,7 +259,6 @@ fn Queues.find(self, tasks: [Task], word: u32) -> Spot {
   var before = nobody, first = @buckets[bucket]
   while first != nobody and tasks[first].word != word {
     invariant 0 <= passed <= ids.size and first == first_of(ids[passed..])
-    invariant before == if passed == 0 { nobody } else { ids[passed - 1] }
     invariant every at in 0..passed { tasks[ids[at]].word != word }
     decreases ids.size - passed
 

@@ -72,7 +72,6 @@ pub fn Timers.cancel(edit self, edit tasks: [Task], id: TaskId) {
       == if other == id { none } else { (old self).deadline(old tasks, other) }
   }
 
-  proof unfold @is_valid(tasks)
   gap = replace(edit tasks[id].timer, no_timer)
   if gap == no_timer { return }
   @size -= 1
@@ -107,7 +106,6 @@ fn Timers.settle(edit self, edit tasks: [Task], start: Size, timer: Timer) {
 
   while @earliest_child(gap) is some(child) and @heap[child].is_before(timer) {
     invariant @has_gap(tasks, gap, timer.id) and only_timers_changed(old tasks, tasks)
-    invariant @keeps_others(tasks, old self, old tasks, timer.id)
     invariant gap == 0 or @heap[(gap - 1) / fanout].deadline <= timer.deadline
     decreases @size - gap
 
@@ -132,9 +130,6 @@ fn Timers.earliest_child(self, parent: Size) -> Size? {
   if first >= @size { return none }
   var best = first
   for child in first + 1..min(first + fanout, @size) {
-    invariant first <= best < child
-    invariant every at in first..child { @heap[best].deadline <= @heap[at].deadline }
-
     if @heap[child].is_before(@heap[best]) { best = child }
   }
 

@@ -24,7 +24,6 @@ proof fn ready_is_kept(before: [Task], after: [Task], first: TaskId) {
 
   claim members(after, first) == line and is_ring(after, members(after, first))
 
-  ring_is_kept(before, after, line)
   members_are(after, line)
 }
 
@@ -43,6 +42,5 @@ proof fn links_are_kept(before: Kernel, tasks: [Task]) {
   claim every word: u32 { queue(tasks, word) == queue(before.tasks, word) }
 
   queues_are_kept(before.queues, before.tasks, tasks)
-  timers_are_kept(before.timers, before.tasks, tasks)
   ready_is_kept(before.tasks, tasks, before.first_ready)
 }

@@ -100,7 +100,6 @@ proof fn chain_is(queues: Queues, tasks: [Task], bucket: Int, ids: [TaskId]) {
   claim queues.chain(tasks, bucket) == ids
     and queues.is_bucket(tasks, bucket, queues.chain(tasks, bucket))
 
-  unfold queues.is_bucket(tasks, bucket, ids)
   pigeonhole_in_range(ids, id => Int(id), 0, tasks.size)
   follows_the_chain(tasks, ids, 0, tasks.size)
 }
@@ -117,7 +116,6 @@ proof fn table_is_kept(queues: Queues, before: [Task], after: [Task]) {
   claim queues.is_table(after)
   claim every word: u32 { first_on(after, word) == first_on(before, word) }
 
-  prove every word: u32 { first_on(after, word) == first_on(before, word) }
   prove every bucket in 0..queues.buckets.size {
     queues.is_bucket(after, bucket, queues.chain(after, bucket))
   } by {

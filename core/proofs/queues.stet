@@ -16,8 +16,6 @@ proof fn queue_is_ring(queues: Queues, tasks: [Task], word: u32) {
 pub proof fn first_is_queued(queues: Queues, tasks: [Task], id: TaskId) {
   require queues.is_valid(tasks), id < tasks.size
   claim if tasks[id].is_first { is_queued(tasks, id) }
-
-  queue_is_ring(queues, tasks, tasks[id].word)
 }
 
 proof fn queue_is(tasks: [Task], word: u32, ids: [TaskId]) {
@@ -34,8 +32,6 @@ proof fn queue_is_kept(was: Queues, before: [Task], after: [Task], word: u32) {
   require every id in queue(before, word) { has_same_place(before[id], after[id]) }
   claim queue(after, word) == queue(before, word) and is_queue(after, word)
 
-  queue_is_ring(was, before, word)
-  ring_is_kept(before, after, queue(before, word))
   queue_is(after, word, queue(before, word))
 }
 
@@ -85,29 +81,10 @@ pub proof fn queues_are_kept(queues: Queues, before: [Task], after: [Task]) {
   claim queues.is_valid(after)
   claim every word: u32 { queue(after, word) == queue(before, word) }
 
-  prove every id in 0..before.size { not before[id].is_first or is_queued(before, id) } by {
-    first_is_queued(queues, before, u32(id))
-  }
-
   table_is_kept(queues, before, after)
   prove every word: u32 {
     queue(after, word) == queue(before, word) and is_queue(after, word)
   } by {
     queue_is_kept(queues, before, after, word)
-  }
-}
-
-pub proof fn queues_start_empty(queues: Queues, tasks: [Task]) {
-  require queues.is_empty(), tasks.size <= nobody, every task in tasks { not task.is_first }
-  claim queues.is_valid(tasks) and every word: u32 { queue(tasks, word) == [] }
-
-  prove every bucket in 0..queues.buckets.size {
-    queues.is_bucket(tasks, bucket, queues.chain(tasks, bucket))
-  } by {
-    chain_is(queues, tasks, bucket, [])
-  }
-
-  prove every word: u32 { queue(tasks, word) == [] and is_queue(tasks, word) } by {
-    queue_is(tasks, word, [])
   }
 }

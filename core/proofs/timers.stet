@@ -58,10 +58,10 @@ proof fn has_room(timers: Timers, tasks: [Task], id: TaskId) {
   require timers.is_valid(tasks), id < tasks.size, tasks[id].timer == no_timer
   claim timers.size < timers.heap.size
 
-  unfold timers.is_valid(tasks)
   pigeonhole_in_range(timers.heap[..timers.size], timer => Int(timer.id), 0, tasks.size)
 }
 
+// No timer is earlier than its parent, and every line of parents ends at the root.
 proof fn root_is_earliest(timers: Timers, tasks: [Task], at: Int) {
   require timers.is_valid(tasks), 0 <= at < timers.size <= timers.heap.size
   claim timers.heap[0].deadline <= timers.heap[at].deadline
@@ -78,6 +78,7 @@ pub proof fn earliest_is_right(timers: Timers, tasks: [Task]) {
       timers.earliest() is some(first) and first.deadline <= time
     }
   } by {
+    // `earliest` returns the root.
     root_is_earliest(timers, tasks, tasks[id].timer)
   }
 }
