@@ -1,0 +1,178 @@
+// Runs more threads and objects than the explorer can, with random calls, orders and faults. The
+// scheduler is slow to resume, so a thread may also be killed between its wakeup and its next step.
+
+import futex { Address, Thread }
+import random
+import futex/sync { Call, Caller, Condvar, Delivery, Layout, Mutex, Reply }
+import ./stage { Stage }
+
+const thread_count: u32 = 7
+
+// What the replies have told the threads.
+data Lock { holder: Thread? = none, must_report_death: Bool = false }
+
+// A call that has begun. A notification's audience is the calls that were asleep waiting for it.
+data Errand { call: Call, number: Int, audience: List<Int> }
+
+type Crowd {
+  stage: Stage,
+  mutexes: List<Mutex>,
+  condvars: List<Condvar>,
+  locks: Map<Mutex, Lock>,
+  errands: List<Errand?> = List.filled(thread_count, none),
+  calls_begun: Int = 0,
+  rng: random.Rng,
+}
+
+fn Crowd.new(seed: Int) -> Crowd {
+  var layout = Layout.new(), condvars = List<Condvar>()
+  mutexes: List<Mutex> = [layout.mutex(), layout.mutex()]
+  for delivery in [Delivery.requeue, :requeue, :wake] {
+    condvars.push(layout.condvar(mutexes[0], delivery))
+  }
+
+  Crowd {
+    stage: Stage.new(layout, thread_count),
+    locks: Map.of(mutexes, mutex => (mutex, Lock {})),
+    mutexes,
+    condvars,
+    rng: random.new(seed),
+  }
+}
+
+fn threads() -> List<Thread> { List.filled_by(thread_count, number => Thread(number)) }
+
+fn Crowd.word_of(self, thread: Thread) -> Address? {
+  var kernel = copy @stage.kernel
+  while kernel.resume() is not none {}
+  _ = kernel.interrupt(thread)
+  kernel.resume()?.address
+}
+
+fn Crowd.calls_asleep_on(self, address: Address) -> List<Int> {
+  threads()
+    .filter(thread => @word_of(thread) == address)
+    .filter_map(thread => @errands[u32(thread)]?.number)
+}
+
+fn Crowd.choose_call(edit self, thread: Thread) -> Call {
+  mutex = @mutexes[@rng.below(4) / 3]
+  condvar = @condvars[@rng.below(@condvars.size)]
+  deadline = @stage.kernel.now + @rng.below(4)
+  is_holder = @locks[mutex].holder == thread
+  can_wait = @locks[condvar.mutex].holder == thread
+  match @rng.below(12) {
+    0 | 1 => :notify_one(condvar)
+    2 => :notify_all(condvar)
+    3..=5 if can_wait => :wait(condvar)
+    6 | 7 if can_wait => :wait_until(condvar, deadline)
+    _ if is_holder => :unlock(mutex)
+    8 => :try_lock(mutex)
+    9 => :lock_until(mutex, deadline)
+    else => :lock(mutex)
+  }
+}
+
+fn Crowd.begin(edit self, thread: Thread) {
+  call = @choose_call(thread)
+  var audience = List<Int>()
+  match call {
+    :unlock(mutex) => @locks[mutex].holder = none
+    :wait(condvar) | :wait_until(condvar, _) => @locks[condvar.mutex].holder = none
+    :notify_one(condvar) | :notify_all(condvar) => audience = @calls_asleep_on(condvar.address)
+    else => {}
+  }
+
+  @calls_begun += 1
+  @errands[u32(thread)] = Errand { call, number: @calls_begun, audience }
+  @stage.callers[u32(thread)].begin(call)
+}
+
+fn Crowd.step(edit self, thread: Thread) {
+  reply = @stage.callers[u32(thread)].step(edit @stage.kernel) else return
+  errand = @errands[u32(thread)].take() else panic("a reply ends a call")
+  if reply is :timed_out {
+    expect errand.call is :lock_until(_, time) | :wait_until(_, time) and time <= @stage.kernel.now
+  }
+
+  match errand.call {
+    :lock(mutex) => @locks[mutex].pass_to(thread, reply)
+    :try_lock(mutex) => if reply != :busy { @locks[mutex].pass_to(thread, reply) }
+    :lock_until(mutex, _) => if reply != :timed_out { @locks[mutex].pass_to(thread, reply) }
+    :wait(condvar) | :wait_until(condvar, _) => {
+      gave_up = reply is :timed_out | :interrupted
+      @locks[condvar.mutex].pass_to(thread, if gave_up { :done } else { reply })
+    }
+    :notify_one(condvar) => {
+      left = @calls_asleep_on(condvar.address)
+      expect errand.audience.is_empty() or errand.audience.any(number => not left.has(number))
+    }
+    :notify_all(condvar) => {
+      expect not @calls_asleep_on(condvar.address).any(number => errand.audience.has(number))
+    }
+    else => expect reply == :done
+  }
+}
+
+fn Lock.pass_to(edit self, thread: Thread, reply: Reply) {
+  expect @holder is none
+  expect reply == if @must_report_death { :owner_died } else { :done }
+  self = Lock { holder: thread }
+}
+
+fn Crowd.replace_thread(edit self, thread: Thread) {
+  for mutex, edit lock in @locks {
+    if lock.holder == thread or mutex.owner(@stage.kernel) == thread {
+      lock = Lock { must_report_death: true }
+    }
+  }
+
+  _ = @stage.kernel.kill(thread)
+  @stage.kernel.restart(thread)
+  @stage.callers[u32(thread)] = Caller.new(thread)
+  @errands[u32(thread)] = none
+}
+
+fn Crowd.is_running(self, thread: Thread) -> Bool { @stage.kernel.state(thread) is :running }
+
+fn Crowd.is_busy(self, thread: Thread) -> Bool { @errands[u32(thread)] is not none }
+
+fn Crowd.act(edit self) {
+  thread = Thread(@rng.below(thread_count))
+  match @rng.below(200) {
+    0 | 1 => @replace_thread(thread)
+    2 | 3 => _ = @stage.kernel.interrupt(thread)
+    4 | 5 => @stage.kernel.advance_to(@stage.kernel.now + 1)
+    6..=25 => @stage.resume_all()
+    else => if @is_running(thread) {
+      if not @is_busy(thread) { @begin(thread) }
+      @step(thread)
+    }
+  }
+}
+
+// A thread that can go on with a call that it has begun.
+fn Crowd.next_busy(edit self) -> Thread? {
+  @stage.resume_all()
+  threads().first_where(each => @is_running(each) and @is_busy(each))
+}
+
+// Lets the calls that have begun run until they end or sleep. Nobody is left on a free mutex.
+fn Crowd.settle(edit self) {
+  while @next_busy() is some(thread) { @step(thread) }
+  for mutex, lock in @locks {
+    expect mutex.owner(@stage.kernel) == lock.holder
+    expect lock.holder is not none or @calls_asleep_on(mutex.address) == []
+  }
+}
+
+test "a crowd that shares mutexes and condition variables keeps the rules, whatever goes wrong" {
+  var crowd = Crowd.new(seed: each(0..20))
+  for _ in 0..300 {
+    for _ in 0..crowd.rng.below(200) { crowd.act() }
+    crowd.settle()
+  }
+
+  counts = crowd.stage.kernel.counts
+  expect counts.moves > 0 and counts.timeouts > 0 and counts.recovered_locks > 0
+}
