@@ -110,6 +110,14 @@ test "notifying nobody doesn't enter the kernel, however the last waiter left" {
   expect stage.kernel.counts.kernel_entries() == 0
 }
 
+test "a waiter that's notified alone takes and frees an idle mutex without the kernel" {
+  var (stage, condvar) = waiting([bob, cat], each(Delivery.all))
+  _ = stage.call(ann, :notify_one(condvar))
+  _ = stage.kernel.take_counts()
+  expect stage.carry_on(bob) == :done and stage.call(bob, :unlock(condvar.mutex)) == :done
+  expect stage.kernel.counts.kernel_entries() == 0
+}
+
 test "a waiter that times out after it was moved reports the notification" {
   var (stage, condvar) = waiting([bob])
   _ = stage.call(ann, :lock(condvar.mutex))
