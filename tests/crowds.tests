@@ -4,7 +4,7 @@
 import futex { Address, Thread }
 import random
 import futex/sync { Call, Caller, Condvar, Delivery, Layout, Mutex, Reply }
-import ./stage { Stage }
+import ./stage { Stage, ann }
 
 const thread_count: u32 = 7
 
@@ -24,9 +24,10 @@ type Crowd {
   rng: random.Rng,
 }
 
-fn Crowd.new(seed: Int) -> Crowd {
+// Two mutexes are taken in any order, so they can deadlock until a thread is killed.
+fn Crowd.new(seed: Int, mutex_count: Size = 2) -> Crowd {
   var layout = Layout.new(), condvars = List<Condvar>()
-  mutexes: List<Mutex> = [layout.mutex(), layout.mutex()]
+  mutexes = List.filled_by(mutex_count, _ => layout.mutex())
   for delivery in [Delivery.requeue, :requeue, :wake] {
     condvars.push(layout.condvar(mutexes[0], delivery))
   }
@@ -56,11 +57,13 @@ fn Crowd.calls_asleep_on(self, address: Address) -> List<Int> {
 }
 
 fn Crowd.choose_call(edit self, thread: Thread) -> Call {
-  mutex = @mutexes[@rng.below(4) / 3]
+  mutex = @mutexes[@rng.below(4) / 3 % @mutexes.size]
   condvar = @condvars[@rng.below(@condvars.size)]
   deadline = @stage.kernel.now + @rng.below(4)
   is_holder = @locks[mutex].holder == thread
-  can_wait = @locks[condvar.mutex].holder == thread
+
+  // Ann never waits, so somebody is always left to notify.
+  can_wait = @locks[condvar.mutex].holder == thread and thread != ann
   match @rng.below(12) {
     0 | 1 => :notify_one(condvar)
     2 => :notify_all(condvar)
@@ -175,4 +178,20 @@ test "a crowd that shares mutexes and condition variables keeps the rules, whate
 
   counts = crowd.stage.kernel.counts
   expect counts.moves > 0 and counts.timeouts > 0 and counts.recovered_locks > 0
+}
+
+// Only a race or a fault can leave a thread unsure whether anyone is asleep.
+test "if calls are made one at a time, each wake and requeue reaches somebody" {
+  var crowd = Crowd.new(seed: each(0..10), mutex_count: 1)
+  for _ in 0..5000 {
+    caller = Thread(crowd.rng.below(thread_count))
+    if crowd.is_running(caller) { crowd.begin(caller) }
+    while crowd.next_busy() is some(thread) {
+      crowd.step(thread)
+      counts = crowd.stage.kernel.take_counts()
+      expect counts.wake_calls + counts.requeue_calls <= counts.wakeups + counts.moves
+    }
+  }
+
+  expect crowd.calls_begun > 1000
 }
