@@ -39,6 +39,9 @@ pub data Resumed {
 
   // Whether others were still asleep on that word. If not, nobody depends on it to wake them.
   left_others: Bool,
+
+  // Whether it was woken by a requeue that also moved others, who may depend on it to wake them.
+  moved_others: Bool = false,
 }
 
 pub data Requeued { woken: Size, moved: Size }
@@ -285,6 +288,7 @@ pub fn Kernel.wait(
   if deadline is some(time) { @timers.start(edit @tasks, Timer { deadline: time, id }) }
   spec timed = @tasks
   @tasks[id].state = :asleep
+  @tasks[id].moved_others = false
   proof timers_are_kept(@timers, timed, @tasks)
   proof queues_are_kept(@queues, queued, @tasks)
   proof ready_is_kept(old @tasks, @tasks, @first_ready)
@@ -324,6 +328,7 @@ pub fn Kernel.requeue(edit self, from: Address, to: Address, wake: Size, move: S
   add_to(edit @counts.requeue_calls, 1)
   woken = @wake_oldest(u32(from), wake)
   moved = @move_oldest(from, to, move)
+  if moved > 0 { @tell_of_move(woken) }
   add_to(edit @counts.moves, moved)
   Requeued { woken, moved }
 }
@@ -465,6 +470,7 @@ pub fn Kernel.resume(edit self) -> Resumed? {
     ending,
     address: Address(ready.word),
     left_others: ready.left_others,
+    moved_others: ready.moved_others,
   }
 }
 
@@ -538,6 +544,29 @@ fn Kernel.move_oldest(edit self, from: Address, to: Address, limit: Size) -> Siz
   proof ready_is_kept(old @tasks, @tasks, @first_ready)
   proof timers_are_kept(@timers, old @tasks, @tasks)
   moved
+}
+
+// Tells the threads that a requeue has just woken, at the back of the ready ring, that it moved
+// others.
+fn Kernel.tell_of_move(edit self, woken: Size) {
+  spec line = (old self).ready()
+
+  proved require woken <= @ready().size
+
+  claim @has_ended(old self, [], :woken) and @has_same_queues(old self, but: [])
+  claim have_same_locks(old @tasks, @tasks)
+
+  var id = @first_ready
+  for _ in 0..woken {
+    invariant woken == 0 or line.has(id)
+    invariant @has_ended(old self, [], :woken) and @has_same_queues(old self, but: [])
+    invariant have_same_locks(old @tasks, @tasks)
+
+    spec before = self
+    id = ring.previous(@tasks, id, proof_only(line))
+    @tasks[id].moved_others = true
+    proof links_are_kept(before, @tasks)
+  }
 }
 
 fn Kernel.cut_short(edit self, id: TaskId, ending: Ending) {

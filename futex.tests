@@ -115,6 +115,16 @@ test "a requeue wakes the oldest, moves the next and leaves the rest" {
   expect kernel.resume_all() == [(ann, :woken), (cat, :woken)]
 }
 
+test "each thread that a requeue wakes learns whether it moved others, for that sleep alone" {
+  var kernel = three_sleepers()
+  move = each(0, 1)
+  _ = kernel.requeue(door, hall, wake: 2, move)
+  for _ in 0..2 { expect kernel.resume()?.moved_others == (move > 0) }
+  _ = kernel.wait(ann, door, 0)
+  _ = kernel.interrupt(ann)
+  expect kernel.resume()?.moved_others == false
+}
+
 test "a moved sleeper keeps its deadline, and learns where it ended up" {
   var kernel = Kernel.new(threads: 1, words: 2)
   _ = kernel.wait(ann, door, 0, deadline: 5)

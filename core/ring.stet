@@ -46,6 +46,14 @@ pub spec fn only_relinked(before: [Task], after: [Task], ids: [TaskId]) -> Bool 
   }
 }
 
+pub fn previous(tasks: [Task], id: TaskId, ids: Members) -> TaskId {
+  proved require is_ring(tasks, ids), ids.has(id)
+
+  claim ids.has(result)
+
+  tasks[id].previous
+}
+
 // Adds a task that's in no ring to the back of one, and returns the ring's first task.
 pub fn push(edit tasks: [Task], first: TaskId, id: TaskId, ids: Members) -> TaskId {
   proved require is_ring(tasks, ids), first == first_of(ids), id < tasks.size, not ids.has(id)

@@ -34,6 +34,9 @@ pub data Task {
   // Whether it left others behind when it last left a queue.
   left_others: Bool = false,
 
+  // Whether its last sleep was ended by a requeue that also moved others.
+  moved_others: Bool = false,
+
   // Where its deadline is in the heap of timers.
   timer: u32 = no_timer,
 

@@ -78,9 +78,9 @@ pub fn Waiting.resume(edit self, resumed: Resumed) {
     :timed_out if not was_moved => :withdraw(:timed_out)
     :interrupted if not was_moved => :withdraw(:interrupted)
     else => {
-      // Those that it left behind on the condition variable may be on the mutex now.
-      var locking = Locking { mutex: @condvar.mutex }
-      if @condvar.delivery is :requeue { locking.resume(resumed) }
+      // If its notification moved others to the mutex, they depend on this thread.
+      var locking = Locking { mutex: @condvar.mutex, owes_waiters_bit: resumed.moved_others }
+      if was_moved { locking.resume(resumed) }
       :relock(:done, locking)
     }
   }

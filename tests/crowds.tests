@@ -183,15 +183,14 @@ test "a crowd that shares mutexes and condition variables keeps the rules, whate
 // Only a race or a fault can leave a thread unsure whether anyone is asleep.
 test "if calls are made one at a time, each wake and requeue reaches somebody" {
   var crowd = Crowd.new(seed: each(0..10), mutex_count: 1)
-  for _ in 0..5000 {
-    caller = Thread(crowd.rng.below(thread_count))
-    if crowd.is_running(caller) { crowd.begin(caller) }
+  for _ in 0..2000 {
+    running = threads().filter(each => crowd.is_running(each))
+    expect not running.is_empty()
+    crowd.begin(running[crowd.rng.below(running.size)])
     while crowd.next_busy() is some(thread) {
       crowd.step(thread)
       counts = crowd.stage.kernel.take_counts()
       expect counts.wake_calls + counts.requeue_calls <= counts.wakeups + counts.moves
     }
   }
-
-  expect crowd.calls_begun > 1000
 }

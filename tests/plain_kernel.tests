@@ -67,6 +67,7 @@ fn Plain.requeue(edit self, from: Address, to: Address, wake: Int, move: Int) ->
     moved += 1
   }
 
+  for edit each in @ready[@ready.size - woken..] { each.moved_others = moved > 0 }
   @counts.moves += moved
   Requeued { woken, moved }
 }
