@@ -95,6 +95,21 @@ test "the sequence uses all 32 bits before it repeats" {
   expect stage.kernel.load(condvar.address) == last +% 1 and stage.carry_on(bob) == :done
 }
 
+test "a waiter is notified, however many were killed before it" {
+  var (stage, condvar) = waiting([], each(Delivery.all))
+
+  // Each killed waiter leaves 1 in this word, so this stands for 2^32 - 2 of them.
+  stage.kernel.store(condvar.address + 1, 0xffff_fffe)
+  for thread in [bob, cat] {
+    _ = stage.call(thread, :lock(condvar.mutex))
+    _ = stage.call(thread, :wait(condvar))
+  }
+
+  _ = stage.kernel.kill(bob)
+  _ = stage.call(ann, each(:notify_one(condvar), :notify_all(condvar)))
+  expect stage.carry_on(cat) == :done
+}
+
 test "notifying nobody doesn't enter the kernel, however the last waiter left" {
   var (stage, condvar) = waiting([bob], each(Delivery.all))
   expected = each(Reply.done, Reply.timed_out, Reply.interrupted)
