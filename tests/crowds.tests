@@ -41,6 +41,16 @@ fn Crowd.new(seed: Int, mutex_count: Size = 2) -> Crowd {
   }
 }
 
+// After a long enough life, a condition variable's words may hold anything. These are about to run
+// out of bits.
+fn Crowd.age(edit self) {
+  for condvar in @condvars {
+    for word in [condvar.address, condvar.address + 1] {
+      @stage.kernel.store(word, 0xffff_ffff - u32(@rng.below(12)))
+    }
+  }
+}
+
 fn threads() -> List<Thread> { List.filled_by(thread_count, number => Thread(number)) }
 
 fn Crowd.word_of(self, thread: Thread) -> Address? {
@@ -171,6 +181,7 @@ fn Crowd.settle(edit self) {
 
 test "a crowd that shares mutexes and condition variables keeps the rules, whatever goes wrong" {
   var crowd = Crowd.new(seed: each(0..20))
+  if each(false, true) { crowd.age() }
   for _ in 0..300 {
     for _ in 0..crowd.rng.below(200) { crowd.act() }
     crowd.settle()
