@@ -21,6 +21,15 @@ fn Condvar.sequence(self) -> Address { @address }
 // high, which only costs kernel entries.
 fn Condvar.waiters(self) -> Address { @address + 1 }
 
+// A count that gets this high stays here. If it wrapped around to 0, it would hide the waiters.
+const too_many_waiters: u32 = 0xffff_ffff
+
+// This is one atomic step, as a loop around a compare-and-swap would be.
+fn Condvar.count_waiters(self, edit kernel: Kernel, change: Int) {
+  count = kernel.load(@waiters())
+  if count != too_many_waiters { kernel.store(@waiters(), u32(count + change)) }
+}
+
 // A number is the sequence that the thread saw while it held the mutex.
 pub type WaitStep =
   | register
@@ -37,7 +46,7 @@ pub fn Waiting.step(edit self, edit kernel: Kernel, thread: Thread) -> Reply? {
   match edit @next {
     :register => {
       if mutex.owner(kernel) != thread { return :not_owner }
-      _ = kernel.fetch_add(@condvar.waiters(), 1)
+      @condvar.count_waiters(edit kernel, 1)
       @next = :read_sequence
     }
     :read_sequence => @next = :unlock(kernel.load(@condvar.sequence()), Unlocking { mutex })
@@ -54,7 +63,7 @@ pub fn Waiting.step(edit self, edit kernel: Kernel, thread: Thread) -> Reply? {
       }
     }
     :withdraw(reply) => {
-      _ = kernel.fetch_sub(@condvar.waiters(), 1)
+      @condvar.count_waiters(edit kernel, -1)
       @next = :relock(reply, Locking { mutex })
     }
     :relock(reply, locking) => {
@@ -108,7 +117,7 @@ pub fn Notifying.step(edit self, edit kernel: Kernel, thread: Thread) -> Reply? 
       @next = :subtract(reached)
     }
     :subtract(reached) => {
-      _ = kernel.fetch_sub(@condvar.waiters(), reached)
+      @condvar.count_waiters(edit kernel, -Int(reached))
       return :done
     }
   }
