@@ -114,6 +114,19 @@ test "a seed repeats its run, and another gives a different one" {
   expect counts[0] == counts[1] and counts[0] != counts[2]
 }
 
+test "a workload isn't charged for the one before it" {
+  var layout = Layout.new()
+  mutex = layout.mutex()
+  var machine = Machine.new(layout, threads: 4)
+  first = machine.run(turn => match turn.reply {
+    none => :lock(mutex)
+    some(_) => none
+  })
+
+  for id in 0..4 { machine.restart(Thread(id)) }
+  expect first.recovered_locks == 4 and machine.run(_ => none) == Counts {}
+}
+
 // Each thread locks both mutexes, and moves a coin between two accounts in two halves.
 type Bank {
   mutexes: [Mutex; 2],
