@@ -127,6 +127,49 @@ test "a workload isn't charged for the one before it" {
   expect first.recovered_locks == 4 and machine.run(_ => none) == Counts {}
 }
 
+fn numbers(counts: Counts) -> [Int; 10] {
+  [
+    counts.wait_calls,
+    counts.wake_calls,
+    counts.requeue_calls,
+    counts.sleeps,
+    counts.wakeups,
+    counts.timeouts,
+    counts.interruptions,
+    counts.moves,
+    counts.needless_wakeups,
+    counts.recovered_locks,
+  ]
+}
+
+test "everything that a machine's kernel counts is charged to exactly one workload" {
+  var layout = Layout.new(), rng = random.new(each(0..5))
+  mutex = layout.mutex()
+  condvar = layout.condvar(mutex)
+  var machine = Machine.new(layout, threads: 6), charged = [0; 10]
+  for _ in 0..10 {
+    var calls_left = rng.below(300)
+    for _ in 0..20 { _ = machine.step(_ => :lock(mutex)) }
+    _ = machine.interrupt(Thread(rng.below(6)))
+    counts = machine.run(turn => {
+      if calls_left == 0 { return none }
+      calls_left -= 1
+      match rng.below(4) {
+        0 => :lock(mutex)
+        1 => :wait_until(condvar, turn.now + 40)
+        2 => :notify_all(condvar)
+        else => :unlock(mutex)
+      }
+    })
+
+    for at, number in numbers(counts) { charged[at] += number }
+    expect charged == numbers(machine.kernel.counts)
+    for id in 0..6 { machine.restart(Thread(id)) }
+  }
+
+  expect charged.all(number => number > 0)
+}
+
 // Each thread locks both mutexes, and moves a coin between two accounts in two halves.
 type Bank {
   mutexes: [Mutex; 2],
