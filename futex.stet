@@ -73,6 +73,25 @@ pub data Counts {
 
 pub fn Counts.kernel_entries(self) -> Int { @wait_calls + @wake_calls + @requeue_calls }
 
+// What has been counted since an earlier reading.
+pub fn Counts.since(self, earlier: Counts) -> Counts {
+  // No count is left out.
+  claim if earlier == (Counts {}) { result == self }
+
+  Counts {
+    wait_calls: @wait_calls - earlier.wait_calls,
+    wake_calls: @wake_calls - earlier.wake_calls,
+    requeue_calls: @requeue_calls - earlier.requeue_calls,
+    sleeps: @sleeps - earlier.sleeps,
+    wakeups: @wakeups - earlier.wakeups,
+    timeouts: @timeouts - earlier.timeouts,
+    interruptions: @interruptions - earlier.interruptions,
+    moves: @moves - earlier.moves,
+    needless_wakeups: @needless_wakeups - earlier.needless_wakeups,
+    recovered_locks: @recovered_locks - earlier.recovered_locks,
+  }
+}
+
 // A count that overflows its 64 bits is the one panic that a valid call can reach.
 fn add_to(edit count: Int, amount: Size) { count += amount }
 

@@ -30,6 +30,9 @@ pub type Machine {
   runnable: List<u32>,
   runnable_count: Size,
   rng: random.Rng,
+
+  // The kernel's counts when the last run returned.
+  reported: Counts = Counts {},
 }
 
 pub fn Machine.new(layout: Layout, threads: u32, seed: Int = 0) -> Machine {
@@ -45,8 +48,8 @@ pub fn Machine.new(layout: Layout, threads: u32, seed: Int = 0) -> Machine {
   }
 }
 
-// Runs until every thread has ended, and returns the kernel's counts. The program is asked for each
-// thread's next call, and returns none to end the thread.
+// Runs until every thread has ended, and returns the counts since the last run returned. The
+// program is asked for each thread's next call, and returns none to end the thread.
 pub fn Machine.run<E>(edit self, program: fn(Turn) -> Call? fails E) -> Counts fails E | Deadlock {
   while @step(program) {}
 
@@ -56,7 +59,7 @@ pub fn Machine.run<E>(edit self, program: fn(Turn) -> Call? fails E) -> Counts f
   }
 
   if not asleep.is_empty() { fail Deadlock { asleep } }
-  @kernel.counts
+  @kernel.counts.since(replace(edit @reported, @kernel.counts))
 }
 
 // Lets one thread take one step, which takes one tick. If all are asleep, the clock first skips to
