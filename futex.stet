@@ -134,8 +134,24 @@ pub type Kernel {
     kill,
     restart,
   ] {
-    @has_ended(old self, [], :woken) and @has_same_queues(old self, but: []) and @now == old @now
+    @has_ended(old self, [], :woken) and @has_same_queues(old self, but: [])
   }
+
+  claim every pub method except [advance_to] { @now == old @now }
+
+  // No other call writes to memory.
+  claim every pub method except [
+    store,
+    swap,
+    compare_swap,
+    fetch_add,
+    fetch_sub,
+    fetch_increment,
+    fetch_or,
+    list_lock,
+    unlist_lock,
+    kill,
+  ] { @memory == old @memory }
 
   // No other call changes which lock a thread has announced, or where its list starts.
   claim every pub method except [announce, list_lock, unlist_lock, kill] {
@@ -175,11 +191,17 @@ spec fn Kernel.has_left_queue(self, before: Kernel, id: TaskId) -> Bool {
   }
 }
 
-// Whoever is still asleep is on the same word as before.
+// Whoever is still asleep is on the same word as before, with the same deadline.
 spec fn Kernel.has_only_shed(self, before: Kernel) -> Bool {
   @tasks.size == before.tasks.size and every id in 0..@tasks.size {
-    @tasks[id].state is not :asleep or @tasks[id].word == before.tasks[id].word
+    @tasks[id].state is not :asleep
+      or (@tasks[id].word == before.tasks[id].word and @deadline(id) == before.deadline(id))
   }
+}
+
+// These threads are still first in line for `resume`, in the same order.
+spec fn Kernel.has_kept_in_line(self, ids: [TaskId]) -> Bool {
+  ids.size <= @ready().size and @ready()[..ids.size] == ids
 }
 
 // The oldest on `from` were woken, the next went to the back of `to`, and nothing else changed.
@@ -281,7 +303,6 @@ pub fn Kernel.wait(
   claim (result is :changed) == (@memory[u32(address)] != expected)
   claim (result is :asleep)
     == (@memory[u32(address)] == expected and (deadline is not some(time) or time > @now))
-  claim @memory == old @memory and @now == old @now
   claim @state(thread) == if result is :asleep { State.asleep } else { State.running }
   claim every other in 0..@tasks.size {
     other == u32(thread) or @tasks[other].state == (old @tasks)[other].state
@@ -418,7 +439,7 @@ pub fn Kernel.advance_to(edit self, time: Time) {
     }
   }
 
-  claim @has_only_shed(old self)
+  claim @has_only_shed(old self) and @has_kept_in_line((old self).ready())
 
   while @timers.earliest() is some(timer) and timer.deadline <= time {
     decreases @tasks.size - @ready().size

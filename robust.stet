@@ -182,6 +182,9 @@ pub fn Kernel.kill(edit self, thread: Thread) -> Ending? {
       }
   }
 
+  // Those that it wakes are resumed after those who were ready already.
+  claim @has_kept_in_line(without((old self).ready(), u32(thread)))
+
   // It disturbs nobody who sleeps on any other word.
   claim @has_only_shed(old self) and every other, was in old @tasks {
     other == u32(thread)
@@ -203,13 +206,19 @@ pub fn Kernel.kill(edit self, thread: Thread) -> Ending? {
   dead = replace(edit @tasks[id], Task { state: :dead })
   proof links_are_kept(alive, @tasks)
   spec buried = self
+  spec ahead = without((old self).ready(), id)
+  prove @ready() == ahead
   @recover_listed(thread, dead.first_lock, proof_only((old self).listed(thread)))
+  spec recovered = self
+  prove @has_kept_in_line(ahead)
   if dead.announced_lock != no_lock {
     // Even if it didn't own this lock, it may have owed a wakeup: its own for a release, or one
     // that it was given and hadn't passed on. The word can't show that, so a sleeper has to look
     // again.
     _ = @mark_if_owned(thread, dead.announced_lock)
     _ = @wake_oldest(dead.announced_lock, 1)
+    prove @has_kept_in_line(recovered.ready())
+    proof stays_in_line(recovered, self, ahead)
   }
 
   unreported
@@ -218,6 +227,13 @@ pub fn Kernel.kill(edit self, thread: Thread) -> Ending? {
 // Starts a new thread under a dead one's number.
 pub fn Kernel.restart(edit self, thread: Thread) {
   require @state(thread) is :dead
+
+  claim @state(thread) is :running
+  claim @has_same_queues(old self, but: []) and @ready() == (old self).ready()
+  claim @tasks.size == old @tasks.size and every other, was in old @tasks {
+    (other == u32(thread) or @tasks[other].state == was.state)
+      and @deadline(other) == (old self).deadline(other)
+  }
 
   @tasks[u32(thread)].state = :running
   proof links_are_kept(old self, @tasks)

@@ -39,6 +39,7 @@ spec fn Kernel.has_only_recovered(self, before: Kernel, thread: Thread) -> Bool 
   @memory.size == before.memory.size
     and only_sleeps_ended(before.tasks, @tasks, :woken)
     and @has_only_shed(before)
+    and @has_kept_in_line(before.ready())
     and have_same_locks(before.tasks, @tasks)
     and (every word: u32 {
       if word >= @memory.size or @memory[word] == before.memory[word] {
