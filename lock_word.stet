@@ -26,10 +26,24 @@ pub fn held_by(thread: Thread, has_waiters: Bool = false) -> u32 {
 }
 
 pub fn owner(word: u32) -> Thread? {
+  claim if result is some(thread) {
+    u32(thread) + 1 == word % (1 << 30)
+  } else {
+    word % (1 << 30) == 0
+  }
+
   tag = word & owner_mask
   if tag == 0 { none } else { Thread(tag - 1) }
 }
 
-pub fn has_waiters(word: u32) -> Bool { (word & waiters_bit) != 0 }
+pub fn has_waiters(word: u32) -> Bool {
+  claim result == (word >= 1 << 31)
 
-pub fn owner_died(word: u32) -> Bool { (word & owner_died_bit) != 0 }
+  (word & waiters_bit) != 0
+}
+
+pub fn owner_died(word: u32) -> Bool {
+  claim result == (word % (1 << 31) >= 1 << 30)
+
+  (word & owner_died_bit) != 0
+}

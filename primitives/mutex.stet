@@ -38,7 +38,13 @@ pub fn Locking.step(edit self, edit kernel: Kernel, thread: Thread) -> Reply? {
       and @next == :list(if owner_died(before) { :owner_died } else { :done })
   }
 
-  claim if old @next is :list(taken) { result == taken }
+  // Only a thread that took the lock goes on to be told that it has it.
+  claim if old @next is :list(taken) {
+    result == taken
+  } else {
+    (@next is not :list(_) or @mutex.owner(kernel) != owner(before))
+      and (result is none or result == :already_owner or result == old @refusal)
+  }
 
   address = @mutex.address
   kernel.announce(thread, address)
