@@ -39,6 +39,15 @@ test "a store wakes nobody" {
   expect kernel.resume() is none
 }
 
+test "the atomic operations return what the word held, and their sums wrap around" {
+  var kernel = Kernel.new(threads: 0, words: 1)
+  expect kernel.fetch_sub(door, 2) == 0 and kernel.fetch_add(door, 7) == 0xffff_fffe
+  expect kernel.fetch_or(door, 3) == 5 and kernel.swap(door, 1) == 7
+  expect kernel.compare_swap(door, 0, 9) == 1 and kernel.compare_swap(door, 1, 2) == 1
+  expect kernel.fetch_increment(door, last: 3) == 2 and kernel.fetch_increment(door, last: 3) == 3
+  expect kernel.load(door) == 0
+}
+
 test "taking the counts starts them again" {
   var kernel = three_sleepers()
   expect kernel.take_counts().kernel_entries() == 3

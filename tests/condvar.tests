@@ -110,6 +110,15 @@ test "a waiter is notified, however many were killed before it" {
   expect stage.carry_on(cat) == :done
 }
 
+test "notifying a killed waiter costs one kernel entry, and the unlock none" {
+  var (stage, condvar) = waiting([bob], each(Delivery.all))
+  _ = stage.kernel.kill(bob)
+  _ = stage.call(ann, :lock(condvar.mutex))
+  _ = stage.call(ann, :notify_one(condvar))
+  _ = stage.call(ann, :unlock(condvar.mutex))
+  expect stage.kernel.counts.kernel_entries() == 1
+}
+
 test "notifying nobody doesn't enter the kernel, however the last waiter left" {
   var (stage, condvar) = waiting([bob], each(Delivery.all))
   expected = each(Reply.done, Reply.timed_out, Reply.interrupted)

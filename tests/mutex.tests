@@ -1,5 +1,5 @@
 import futex/sync { Layout, Mutex }
-import ./stage { Stage, ann, bob, cat }
+import ./stage { Stage, ann, bob, cat, dan }
 
 fn held_by_ann() -> (Stage, Mutex) {
   var layout = Layout.new()
@@ -50,6 +50,27 @@ test "an interrupted thread goes back to waiting for the mutex" {
   expect stage.kernel.counts.needless_wakeups == 0
 }
 
+test "a needless wakeup is counted once, though the thread is then interrupted" {
+  var (stage, mutex) = held_by_ann()
+  _ = stage.call(bob, :lock(mutex))
+  _ = stage.call(ann, :unlock(mutex))
+  _ = stage.call(cat, :lock(mutex))
+  expect stage.carry_on(bob) is none and stage.kernel.interrupt(bob) and stage.carry_on(bob) is none
+  expect stage.kernel.counts.needless_wakeups == 1
+}
+
+test "an interrupted thread owes no wakeup to those that it left behind" {
+  var (stage, mutex) = held_by_ann()
+  for thread in [bob, cat] { _ = stage.call(thread, :lock(mutex)) }
+  _ = stage.kernel.interrupt(bob)
+  _ = stage.call(ann, :unlock(mutex))
+  for thread in [cat, bob] {
+    expect stage.carry_on(thread) == :done and stage.call(thread, :unlock(mutex)) == :done
+  }
+
+  expect stage.kernel.counts.wake_calls == 1
+}
+
 test "a thread that won't wait doesn't cost anyone a kernel entry" {
   var (stage, mutex) = held_by_ann()
   expect stage.call(bob, :try_lock(mutex)) == :busy
@@ -63,6 +84,18 @@ test "a timed lock gives up at its deadline" {
   expect stage.call(bob, :lock_until(mutex, 5)) is none
   stage.kernel.advance_to(5)
   expect stage.carry_on(bob) == :timed_out and mutex.owner(stage.kernel) == ann
+}
+
+test "a woken thread that loses the mutex can still give up, and passes its wakeup on" {
+  var (stage, mutex) = held_by_ann()
+  _ = stage.call(bob, :lock_until(mutex, 5))
+  _ = stage.call(cat, :lock(mutex))
+  _ = stage.call(ann, :unlock(mutex))
+  _ = stage.call(dan, :lock(mutex))
+  stage.kernel.advance_to(5)
+  expect stage.carry_on(bob) == :timed_out
+  _ = stage.call(dan, :unlock(mutex))
+  expect stage.carry_on(cat) == :done
 }
 
 test "a mistaken call changes nothing" {

@@ -25,11 +25,12 @@ pub fn Stage.resume_all(edit self) {
 pub fn Stage.carry_on(edit self, thread: Thread) -> Reply? {
   @resume_all()
   edit caller = @callers[u32(thread)]
-  while not caller.is_asleep {
+  for _ in 0..100 {
+    if caller.is_asleep { return none }
     if caller.step(edit @kernel) is some(reply) { return reply }
   }
 
-  none
+  panic("a thread that runs alone is spinning")
 }
 
 pub fn Stage.call(edit self, thread: Thread, call: Call) -> Reply? {
