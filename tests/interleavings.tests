@@ -104,3 +104,9 @@ test "a barrier lets nobody through early, leaves nobody behind and names each r
   twice = Script { calls: [:arrive(barrier), :arrive(barrier)] }
   explore_scripts([twice, twice, twice], Faults { interruptions: 1 })
 }
+
+test "no death lets anyone through a barrier early, and only a round's last can strand others" {
+  barrier = each(objects.barriers)
+  twice = Script { calls: [:arrive(barrier), :arrive(barrier)] }
+  explore_scripts([twice, twice, twice], Faults { kills: 1 })
+}
