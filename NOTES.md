@@ -7,6 +7,17 @@
   thread is told. Here that thread alone is told, and the lock is ordinary once it unlocks it.
 - **What is a needless wakeup?** Here it's one after which the thread sleeps again for the same
   thing: in the same call, or in a wait on the same condition variable that follows at once.
+- **Should a barrier survive the death of a round's last thread?** The spec only recovers locks. Here
+  that round's sleepers can be stranded. Recovering them would take a kernel that wakes a whole gate
+  for a dead thread.
+- **Should a killed waiter pass its notification on?** Here the next waiter sleeps until the next one.
+  Passing it on would take a kernel that also wakes a sleeper on the condition variable.
+- **Should a condition variable forget killed threads?** Here one death can make every later
+  notification enter the kernel. Avoiding that would take a kernel that corrects the count of waiters.
+- **Should a misused or damaged lock list be refused?** Here it's trusted, as in Linux. `list_lock`
+  and `unlist_lock` could check the links and the thread, and panic.
+- **Are 32-bit counters enough?** Here a thread that stalls for a whole turn of one can miss its
+  wakeup. Ruling that out would take wider words.
 
 ## What must always hold
 1. A thread never goes to sleep if the word has already changed.
@@ -25,16 +36,24 @@
 - A requeue from a word to itself moves nobody.
 - A mutex isn't fair: a running thread may take it ahead of one that was just woken.
 - Locking a mutex twice replies `already_owner`. Unlocking or waiting without it replies `not_owner`.
+- After a mutex was contended, one unlock may enter the kernel though its sleepers have all left.
 - A thread that exits holding a mutex counts as a dead owner.
 - A thread that dies inside a mutex or condition variable call may cause one extra wakeup on the mutex.
 - A wait on a condition variable replies `owner_died` in preference to `timed_out` or `interrupted`.
   If it had been notified, it never replies with those two.
 - An owner's death doesn't wake those who wait on a condition variable and haven't been notified.
 - A waiter that's killed after `notify_one` chose it takes that notification with it.
-- Once a waiter has been killed, notifying its condition variable may enter the kernel for nobody.
-- A barrier doesn't survive deaths. If a round's last thread dies before its call ends, the others
-  may sleep on, as they would if it had never come.
+- Once a thread has been killed in a wait or a notification, notifying that condition variable may
+  enter the kernel for nobody, from then on.
+- A thread that's killed at a barrier still counts as having arrived. If it was its round's last, that
+  round's sleepers may sleep on, and so may those of another round that was opening at the same
+  time. A thread that comes in its place begins the next round.
 - A thread that stalls just before sleeping can miss its wakeup if a condition variable's or a
   barrier's 32-bit counter goes all the way around meanwhile.
-- Storing into a held mutex's three words can keep its owner's other locks from being recovered.
+- Storing into a held mutex's three words can keep its owner's other locks from being recovered, and
+  can make its unlock panic or overwrite other words. So can unlisting a lock that isn't in that
+  thread's list, to any thread's locks.
+- A dead thread's number shouldn't be passed to `announce` or `list_lock`. Nothing checks that.
+- A run's counts start where the machine's last run returned, so they include steps that were taken
+  by hand and a run that failed.
 - There can be up to 2^30 - 1 threads, since a lock word has 30 bits for its owner.

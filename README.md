@@ -83,21 +83,23 @@ These hold for a kernel of any size, after any calls.
 - `wake` ends the sleeps of that word's oldest sleepers, as many as were asked for or as there are, and nobody else's.
 - A requeue wakes in the same way, and then moves the next oldest to the back of the other word's queue, still asleep and with the same deadlines.
 - `advance_to` times out exactly those whose deadlines have come, `next_deadline` is the earliest deadline, and `interrupt` ends only the sleep that it names.
-- A sleep can't end twice. `resume` reports the endings in the order that they happened, each as it sets its thread running, and `kill` reports one that hadn't been reported. No other call begins, ends or moves a wait.
+- A sleep can't end twice. `resume` reports the endings in the order that they happened, each as it sets its thread running, and `kill` reports one that hadn't been reported. No other call begins, ends or moves a wait, and a sleeper's deadline never changes.
+- Only `advance_to` moves the clock. Only the stores, the atomic operations, `list_lock`, `unlist_lock` and `kill` write to memory.
 - `kill` marks each lock that the dead thread owned and had listed or announced, and wakes its oldest sleeper. It changes no other word except to mark a lock that names that thread, and wakes only sleepers on such words or on the announced lock.
 - Listing a lock that overlaps none in the thread's list, or unlisting one that's in it, keeps that list whole and writes only to those locks' links.
 - `wait`, `wake`, the requeues, `interrupt`, `advance_to`, `resume` and `kill` always return if their `require` lines are met, unless a 64-bit count overflows. Neither they nor a `Caller`'s steps allocate.
-- The step that takes a mutex only takes a free one, and chooses the reply `owner_died` exactly when the mutex was marked. This covers the steps that return.
+- The step that takes a mutex only takes a free one, and chooses the reply `owner_died` exactly when the mutex was marked. Locking goes on to that reply, or to `done`, only from such a step. This covers the steps that return.
 
 The proof that `kill` finds the listed locks supposes that the list is whole. A list lives in simulated memory, so a store over a held lock's links can break it. The rest of what's proved of `kill` holds even then.
 
 ## What's only tested
-- That mutexes list, unlist and announce their locks at the right steps, that a mutex has one holder, that no wakeup is lost, that nobody passes a barrier early and that each round has one `last_to_arrive`. Small scenarios of three or four threads and up to three mutexes are run in every possible order, with kills, interruptions or timeouts at every step. Barriers are tried with interruptions only.
-- The counts, the `address` and `left_others` that `resume` reports, the order of the timeouts within one `advance_to`, and that timeouts and deaths leave the other sleepers in order. The kernel is compared with a plain version that keeps one list.
-- That uncontended calls stay out of the kernel, the count of needless wakeups, that a condition variable's and a barrier's counters use all 32 bits, and the scheduler.
+- That mutexes list, unlist and announce their locks at the right steps, that a mutex has one holder, that no wakeup is lost, that nobody passes a barrier early and that each round has one `last_to_arrive`. Small scenarios of three or four threads and up to three mutexes are run in every possible order, with kills, interruptions or timeouts at every step. Barriers are tried with an interruption or a kill. Seven threads that share two mutexes and three condition variables are run in random orders, with all of those faults at once.
+- That a condition variable's wait and a `Caller` pass the reply `owner_died` on.
+- The counts, the `address`, `left_others` and `moved_others` that `resume` reports, the order of the timeouts within one `advance_to`, and that timeouts and deaths leave the other sleepers in order. The kernel is compared with a plain version that keeps one list.
+- That uncontended calls stay out of the kernel, the count of needless wakeups, that a condition variable's and a barrier's counters use all 32 bits, that no number of deaths hides a waiter, the atomic operations, and the scheduler, including each run's counts.
 - That all the other calls are free from panics.
 
 ## What's checked at run time
-A call panics if it names a thread or a word that doesn't exist, waits with a thread that isn't running, restarts one that isn't dead, moves the clock back, or steps a `Caller` that's idle or asleep.
+A call panics if it names a thread or a word that doesn't exist, waits with a thread that isn't running, restarts one that isn't dead, moves the clock back, steps a `Caller` that's idle or asleep, begins a call on one that's busy, or resumes one that isn't asleep. So does asking for a barrier of no threads, or for more threads or words than there can be.
 
 NOTES.md has the smaller rules, including what a thread's death can still cost the others.

@@ -98,7 +98,8 @@ pub fn Kernel.list_lock(edit self, thread: Thread, lock: Address) {
   proof if is_proper { listed_are(self, thread, locks) }
 }
 
-// Removes a lock that a thread is about to release from anywhere in its list.
+// Removes a lock that a thread is about to release from anywhere in its list. It has to be in that
+// list, since its links are trusted.
 pub fn Kernel.unlist_lock(edit self, thread: Thread, lock: Address) {
   spec locks = (old self).listed(thread)
   spec is_proper = (old self).is_list_whole(thread) and locks.has(u32(lock))
