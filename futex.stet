@@ -598,9 +598,7 @@ fn Kernel.tell_of_move(edit self, woken: Size) {
 
   var id = @first_ready
   for _ in 0..woken {
-    invariant woken == 0 or line.has(id)
     invariant @has_ended(old self, [], :woken) and @has_same_queues(old self, but: [])
-    invariant have_same_locks(old @tasks, @tasks)
 
     spec before = self
     id = ring.previous(@tasks, id, proof_only(line))

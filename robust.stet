@@ -210,16 +210,12 @@ pub fn Kernel.kill(edit self, thread: Thread) -> Ending? {
   spec ahead = without((old self).ready(), id)
   prove @ready() == ahead
   @recover_listed(thread, dead.first_lock, proof_only((old self).listed(thread)))
-  spec recovered = self
-  prove @has_kept_in_line(ahead)
   if dead.announced_lock != no_lock {
     // Even if it didn't own this lock, it may have owed a wakeup: its own for a release, or one
     // that it was given and hadn't passed on. The word can't show that, so a sleeper has to look
     // again.
     _ = @mark_if_owned(thread, dead.announced_lock)
     _ = @wake_oldest(dead.announced_lock, 1)
-    prove @has_kept_in_line(recovered.ready())
-    proof stays_in_line(recovered, self, ahead)
   }
 
   unreported

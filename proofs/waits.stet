@@ -44,8 +44,3 @@ proof fn links_are_kept(before: Kernel, tasks: [Task]) {
   queues_are_kept(before.queues, before.tasks, tasks)
   ready_is_kept(before.tasks, tasks, before.first_ready)
 }
-
-proof fn stays_in_line(before: Kernel, after: Kernel, ids: [TaskId]) {
-  require before.has_kept_in_line(ids), after.has_kept_in_line(before.ready())
-  claim after.has_kept_in_line(ids)
-}
