@@ -88,13 +88,13 @@ These hold for a kernel of any size, after any calls.
 - `kill` marks each lock that the dead thread owned and had listed or announced, and wakes its oldest sleeper. It changes no other word except to mark a lock that names that thread, and wakes only sleepers on such words or on the announced lock.
 - Listing a lock that overlaps none in the thread's list, or unlisting one that's in it, keeps that list whole and writes only to those locks' links.
 - `wait`, `wake`, the requeues, `interrupt`, `advance_to`, `resume` and `kill` always return if their `require` lines are met, unless a 64-bit count overflows. Neither they nor a `Caller`'s steps allocate.
-- The step that takes a mutex only takes a free one, and chooses the reply `owner_died` exactly when the mutex was marked. Locking goes on to that reply, or to `done`, only from such a step. This covers the steps that return.
+- The step that takes a mutex only takes a free one, and chooses the reply `owner_died` exactly when the mutex was marked. Until then, a step can only carry on, give up or reply `already_owner`. This covers the steps that return.
 
 The proof that `kill` finds the listed locks supposes that the list is whole. A list lives in simulated memory, so a store over a held lock's links can break it. The rest of what's proved of `kill` holds even then.
 
 ## What's only tested
 - That mutexes list, unlist and announce their locks at the right steps, that a mutex has one holder, that no wakeup is lost, that nobody passes a barrier early and that each round has one `last_to_arrive`. Small scenarios of three or four threads and up to three mutexes are run in every possible order, with kills, interruptions or timeouts at every step. Barriers are tried with an interruption or a kill. Seven threads that share two mutexes and three condition variables are run in random orders, with all of those faults at once.
-- That a condition variable's wait and a `Caller` pass the reply `owner_died` on.
+- That giving up replies `busy` or `timed_out`, and that a condition variable's wait and a `Caller` pass `owner_died` on.
 - The counts, the `address`, `left_others` and `moved_others` that `resume` reports, the order of the timeouts within one `advance_to`, and that timeouts and deaths leave the other sleepers in order. The kernel is compared with a plain version that keeps one list.
 - That uncontended calls stay out of the kernel, the count of needless wakeups, that a condition variable's and a barrier's counters use all 32 bits, that no number of deaths hides a waiter, the atomic operations, and the scheduler, including each run's counts.
 - That all the other calls are free from panics.
