@@ -52,3 +52,35 @@ test "the gate uses all 32 bits before it repeats" {
   for thread in [ann, bob] { _ = stage.call(thread, :arrive(barrier)) }
   expect stage.kernel.load(barrier.address + 1) == last +% 2
 }
+
+test "a round's sleepers pass though its last thread is killed, and the next round is as usual" {
+  var (stage, barrier) = barrier_for(3)
+  for thread in [ann, bob] { _ = stage.call(thread, :arrive(barrier)) }
+  stage.start(cat, :arrive(barrier), steps: each(1..=3))
+  _ = stage.kernel.kill(cat)
+  for thread in [ann, bob] { expect stage.carry_on(thread) == :done }
+
+  stage.restart(cat)
+  for thread in [ann, bob] { expect stage.call(thread, :arrive(barrier)) is none }
+  for thread in [ann, bob] { expect stage.carry_on(thread) is none }
+  expect stage.call(cat, :arrive(barrier)) == :last_to_arrive
+  for thread in [ann, bob] { expect stage.carry_on(thread) == :done }
+}
+
+test "a thread that's on its way to sleep passes though its round's last is killed" {
+  var (stage, barrier) = barrier_for(2)
+  steps = each(1..=5)
+  stage.start(ann, :arrive(barrier), steps)
+  expect stage.callers[u32(ann)].is_asleep == (steps == 5)
+  stage.start(bob, :arrive(barrier), steps: 1)
+  _ = stage.kernel.kill(bob)
+  expect stage.carry_on(ann) == :done
+}
+
+test "a killed sleeper still counts as having arrived, and lets nobody through early" {
+  var (stage, barrier) = barrier_for(3)
+  for thread in [ann, bob] { _ = stage.call(thread, :arrive(barrier)) }
+  _ = stage.kernel.kill(ann)
+  expect stage.carry_on(bob) is none
+  expect stage.call(cat, :arrive(barrier)) == :last_to_arrive and stage.carry_on(bob) == :done
+}

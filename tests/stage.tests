@@ -37,3 +37,15 @@ pub fn Stage.call(edit self, thread: Thread, call: Call) -> Reply? {
   @callers[u32(thread)].begin(call)
   @carry_on(thread)
 }
+
+// Begins a call, and takes its first few steps, which mustn't be enough to end it.
+pub fn Stage.start(edit self, thread: Thread, call: Call, steps: Int) {
+  edit caller = @callers[u32(thread)]
+  caller.begin(call)
+  for _ in 0..steps { expect caller.step(edit @kernel) is none }
+}
+
+pub fn Stage.restart(edit self, thread: Thread) {
+  @kernel.restart(thread)
+  @callers[u32(thread)] = Caller.new(thread)
+}
