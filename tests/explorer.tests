@@ -39,9 +39,6 @@ data World {
   has_notified_all: Bool = false,
   arrivals: Int = 0,
   at_barrier: List<Arrival?>,
-
-  // A round's last thread was killed partway through its call.
-  is_barrier_broken: Bool = false,
 }
 
 // Returns the number of states that were reached.
@@ -186,10 +183,7 @@ fn World.kill(edit self, scenario: Scenario, thread: Thread) {
     if lock.holder == thread { lock.holder = none }
   }
 
-  if @at_barrier[u32(thread)].take() is some(arrival) and arrival.is_last {
-    @is_barrier_broken = true
-  }
-
+  @at_barrier[u32(thread)] = none
   _ = @stage.kernel.kill(thread)
 
   // Forgetting where it was merges states that act alike.
@@ -206,8 +200,7 @@ fn World.check_at_rest(self, scenario: Scenario) {
     expect is_kept or kernel.wake(mutex.address, everyone) == 0
   }
 
-  expect @is_barrier_broken
-    or @at_barrier.all(each => each is not some(arrival) or @arrivals < arrival.needed)
+  expect @at_barrier.all(each => each is not some(arrival) or @arrivals < arrival.needed)
 
   // A killed thread may take one notification with it, but can't keep a broadcast from the others.
   nobody_was_killed = @faults_left.kills == scenario.faults.kills

@@ -105,8 +105,13 @@ test "a barrier lets nobody through early, leaves nobody behind and names each r
   explore_scripts([twice, twice, twice], Faults { interruptions: 1 })
 }
 
-test "no death lets anyone through a barrier early, and only a round's last can strand others" {
+test "no death lets anyone through a barrier early, or leaves anyone behind" {
   barrier = each(objects.barriers)
   twice = Script { calls: [:arrive(barrier), :arrive(barrier)] }
-  explore_scripts([twice, twice, twice], Faults { kills: 1 })
+  explore_scripts([twice, twice, twice], Faults { kills: 2 })
+}
+
+test "two rounds that open at once leave nobody behind, even if both last threads are killed" {
+  once = Script { calls: [:arrive(objects.barriers[0])] }
+  explore_scripts([once, once, once, once], Faults { kills: 2 })
 }
