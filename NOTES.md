@@ -7,9 +7,6 @@
   thread is told. Here that thread alone is told, and the lock is ordinary once it unlocks it.
 - **What is a needless wakeup?** Here it's one after which the thread sleeps again for the same
   thing: in the same call, or in a wait on the same condition variable that follows at once.
-- **Should a barrier survive the death of a round's last thread?** The spec only recovers locks. Here
-  that round's sleepers can be stranded. Recovering them would take a kernel that wakes a whole gate
-  for a dead thread.
 - **Should a killed waiter pass its notification on?** Here the next waiter sleeps until the next one.
   Passing it on would take a kernel that also wakes a sleeper on the condition variable.
 - **Should a condition variable forget killed threads?** Here one death can make every later
@@ -26,7 +23,7 @@
 4. When a lock's owner dies, the next thread to take it is told so, and nobody is told so falsely.
 5. Two threads never hold one mutex, and nobody passes a barrier early.
 6. No thread is left asleep on a free mutex, after a notification that was meant for it, or at a
-   barrier that has opened. The exceptions for killed threads are below.
+   barrier whose round is full, whoever dies. The exception for a killed waiter is below.
 7. Waiting and waking allocate nothing, and a lock that nobody else wants never enters the kernel.
 
 ## Other rules
@@ -45,15 +42,16 @@
 - A waiter that's killed after `notify_one` chose it takes that notification with it.
 - Once a thread has been killed in a wait or a notification, notifying that condition variable may
   enter the kernel for nobody, from then on.
-- A thread that's killed at a barrier still counts as having arrived. If it was its round's last, that
-  round's sleepers may sleep on, and so may those of another round that was opening at the same
-  time. A thread that comes in its place begins the next round.
+- A thread that's killed at a barrier counts as having arrived, from its call's first step. If it was
+  its round's last, the others reply `done`, nobody gets `last_to_arrive`, and a later round's
+  sleepers may be woken needlessly. A thread that comes in its place is a new arrival.
 - A thread that stalls just before sleeping can miss its wakeup if a condition variable's or a
   barrier's 32-bit counter goes all the way around meanwhile.
 - Storing into a held mutex's three words can keep its owner's other locks from being recovered, and
   can make its unlock panic or overwrite other words. So can unlisting a lock that isn't in that
   thread's list, to any thread's locks.
-- A dead thread's number shouldn't be passed to `announce` or `list_lock`. Nothing checks that.
+- A dead thread's number shouldn't be passed to `announce`, `list_lock` or `set_duty`. Nothing checks
+  that.
 - A run's counts start where the machine's last run returned, so they include steps that were taken
   by hand and a run that failed.
 - There can be up to 2^30 - 1 threads, since a lock word has 30 bits for its owner.

@@ -14,7 +14,7 @@ import ./core/task {
 import ./core/timers { Timer, Timers, earliest_is_right, timers_are_kept }
 import ./lock_word
 
-part robust, proofs/lock_lists, proofs/waits
+part robust, duties, proofs/lock_lists, proofs/waits
 
 // Threads and words are numbered from 0. Naming one that the kernel doesn't have is a panic.
 pub type Thread = distinct u32
@@ -98,6 +98,9 @@ fn add_to(edit count: Int, amount: Size) { count += amount }
 pub type Kernel {
   memory: List<u32>,
   tasks: List<Task>,
+
+  // Each thread's duty is kept apart from its task, so that waiting and waking touch less memory.
+  duties: List<Duty?>,
   queues: Queues,
   timers: Timers,
   first_ready: TaskId = nobody,
@@ -236,6 +239,7 @@ pub fn Kernel.new(threads: u32, words: u32) -> Kernel {
   Kernel {
     memory: List.filled(words, u32(0)),
     tasks: List.filled(threads, Task {}),
+    duties: List.filled(threads, none),
     queues: Queues.new(threads),
     timers: Timers.new(threads),
   }

@@ -31,7 +31,7 @@ pub type ArriveStep =
   | flag_gate
   | check_again(u32)
   | sleep(u32)
-  // The last thread does these.
+  // The last thread does these, and the kernel opens the gate if it dies first.
   | read_gate
   | open_gate(u32)
   | wake
@@ -44,7 +44,12 @@ pub fn Arriving.step(edit self, edit kernel: Kernel, thread: Thread) -> Reply? {
     :take_ticket => {
       ticket = kernel.fetch_increment(@barrier.tickets(), @barrier.last_ticket())
       @round = ticket / parties
-      if ticket % parties == parties - 1 { :read_gate } else { :check_round }
+      if ticket % parties == parties - 1 {
+        kernel.set_duty(thread, :open_gate(gate))
+        :read_gate
+      } else {
+        :check_round
+      }
     }
     :check_round => if @is_round_over(kernel) { return :done } else { :flag_gate }
     :flag_gate => :check_again(kernel.fetch_or(gate, sleepers_bit) | sleepers_bit)
@@ -55,21 +60,29 @@ pub fn Arriving.step(edit self, edit kernel: Kernel, thread: Thread) -> Reply? {
     }
     :read_gate => {
       seen = kernel.load(gate)
-      if (seen & sleepers_bit) == 0 { return :last_to_arrive }
+      if (seen & sleepers_bit) == 0 { return end_as_last(edit kernel, thread) }
       :open_gate(seen)
     }
     :open_gate(seen) => {
       // If another round's last thread got there first, that one wakes the sleepers.
-      if kernel.compare_swap(gate, seen, seen +% 1) != seen { return :last_to_arrive }
+      if kernel.compare_swap(gate, seen, seen +% 1) != seen {
+        return end_as_last(edit kernel, thread)
+      }
+
       :wake
     }
     :wake => {
       _ = kernel.wake(gate, everyone)
-      return :last_to_arrive
+      return end_as_last(edit kernel, thread)
     }
   }
 
   none
+}
+
+fn end_as_last(edit kernel: Kernel, thread: Thread) -> Reply {
+  kernel.set_duty(thread, none)
+  :last_to_arrive
 }
 
 fn Arriving.is_round_over(self, kernel: Kernel) -> Bool {

@@ -84,3 +84,13 @@ test "a killed sleeper still counts as having arrived, and lets nobody through e
   expect stage.carry_on(bob) is none
   expect stage.call(cat, :arrive(barrier)) == :last_to_arrive and stage.carry_on(bob) == :done
 }
+
+test "a thread that dies after it has passed a barrier leaves the next round alone" {
+  var (stage, barrier) = barrier_for(2)
+  stage.start(ann, :arrive(barrier), steps: each(1, 5))
+  expect stage.call(cat, :arrive(barrier)) == :last_to_arrive
+  _ = stage.call(bob, :arrive(barrier))
+  gate = stage.kernel.load(barrier.address + 1)
+  _ = stage.kernel.kill(cat)
+  expect stage.kernel.state(bob) == :asleep and stage.kernel.load(barrier.address + 1) == gate
+}

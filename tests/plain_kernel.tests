@@ -1,6 +1,6 @@
 // Compares the kernel with a plain version, which keeps all of its sleepers in one list.
 
-import futex { Address, Counts, Ending, Kernel, Requeued, Resumed, State, Thread, WaitStart }
+import futex { Address, Counts, Duty, Ending, Kernel, Requeued, Resumed, State, Thread, WaitStart }
 import random
 
 data Sleeper { thread: Thread, address: Address, deadline: Int? }
@@ -10,6 +10,7 @@ type Plain {
   sleepers: List<Sleeper> = [],
   ready: List<Resumed> = [],
   dead: List<Thread> = [],
+  duties: Map<Thread, Duty> = Map(),
   now: Int = 0,
   counts: Counts = Counts {},
 }
@@ -81,7 +82,18 @@ fn Plain.interrupt(edit self, thread: Thread) -> Bool {
 fn Plain.kill(edit self, thread: Thread) -> Ending? {
   _ = @interrupt(thread)
   @dead.push_unique(thread)
+  if @duties.swap_remove(thread) is some(duty) { @carry_out(duty) }
   @ready.remove(try @ready.find_where(each => each.thread == thread)).ending
+}
+
+fn Plain.carry_out(edit self, duty: Duty) {
+  match duty {
+    :open_gate(gate) => {
+      edit word = @memory[u32(gate)]
+      word += if word % 2 == 1 { 1 } else { 2 }
+      _ = @wake(gate, @sleepers.size)
+    }
+  }
 }
 
 fn Plain.deadlines(self) -> List<(Int, Thread)> {
@@ -105,6 +117,8 @@ type Step =
   | requeue(u8, u8, u8, u8)
   | interrupt(u8)
   | pass(u8)
+  | owe_gate(u8, u8)
+  | owe_nothing(u8)
   | kill(u8)
   | restart(u8)
   | resume
@@ -118,6 +132,15 @@ fn Pair.new(threads: u32, words: u32) -> Pair {
 fn Pair.thread(self, pick: u8) -> Thread { Thread(Int(pick) % @kernel.thread_count()) }
 
 fn Pair.address(self, pick: u8) -> Address { Address(Int(pick) % @plain.memory.size) }
+
+fn Pair.set_duty(edit self, thread: Thread, duty: Duty?) {
+  @kernel.set_duty(thread, duty)
+  if duty is some(owed) {
+    @plain.duties[thread] = owed
+  } else {
+    _ = @plain.duties.swap_remove(thread)
+  }
+}
 
 fn Pair.apply(edit self, step: Step) {
   match step {
@@ -153,6 +176,8 @@ fn Pair.apply(edit self, step: Step) {
       @kernel.advance_to(@plain.now + ticks)
       @plain.advance_to(@plain.now + ticks)
     }
+    :owe_gate(who, word) => @set_duty(@thread(who), :open_gate(@address(word)))
+    :owe_nothing(who) => @set_duty(@thread(who), none)
     :kill(who) => {
       thread = @thread(who)
       expect @kernel.kill(thread) == @plain.kill(thread)
@@ -177,6 +202,8 @@ fn Pair.expect_same_states(self) {
   for number in 0..@kernel.thread_count() {
     expect @kernel.state(Thread(number)) == @plain.state(Thread(number))
   }
+
+  for address, word in @plain.memory { expect @kernel.load(Address(address)) == word }
 }
 
 // Wakes and resumes everyone, which shows the order of every queue.
@@ -217,5 +244,28 @@ test "they still agree after a long, crowded run" {
   words: u32 = each(1, 5, 200)
   var pair = Pair.new(threads: 64, words), rng = random.new(words)
   for _ in 0..20_000 { pair.apply(busy_step(edit rng)) }
+  pair.drain()
+}
+
+// These steps add duties and more deaths. The stores undo what those write, so waits still sleep.
+fn deadly_step(edit rng: random.Rng) -> Step {
+  (a, b) = (u8(rng.below(256)), u8(rng.below(256)))
+  match rng.below(16) {
+    0 => :owe_gate(a, b)
+    1 => :owe_nothing(a)
+    2 => :kill(a)
+    3 => :restart(a)
+    4 | 5 => :store(a, rng.chance(0.2))
+    else => busy_step(edit rng)
+  }
+}
+
+test "they agree on what's done for threads that die with duties" {
+  var pair = Pair.new(threads: 8, words: 3), rng = random.new(each(0..3))
+  for _ in 0..20_000 {
+    pair.apply(deadly_step(edit rng))
+    pair.expect_same_states()
+  }
+
   pair.drain()
 }
