@@ -119,6 +119,33 @@ test "notifying a killed waiter costs one kernel entry, and the unlock none" {
   expect stage.kernel.counts.kernel_entries() == 1
 }
 
+fn entries_for_notifications(edit stage: Stage, thread: Thread, condvar: Condvar) -> Int {
+  _ = stage.kernel.take_counts()
+  for _ in 0..1000 { expect stage.call(thread, :notify_one(condvar)) == :done }
+  stage.kernel.counts.kernel_entries()
+}
+
+test "a killed waiter doesn't make later notifications enter the kernel, or hide the next waiter" {
+  var (stage, condvar) = waiting([ann], each(Delivery.all))
+  _ = stage.kernel.kill(ann)
+  expect entries_for_notifications(edit stage, bob, condvar) <= 1
+
+  stage.restart(ann)
+  _ = stage.call(ann, :lock(condvar.mutex))
+  expect stage.call(ann, :wait(condvar)) is none
+  _ = stage.call(bob, :notify_one(condvar))
+  expect stage.carry_on(ann) == :done
+}
+
+test "a killed notifier doesn't make later notifications enter the kernel" {
+  var (stage, condvar) = waiting([ann], each(Delivery.all))
+  stage.start(bob, :notify_one(condvar), steps: each(1..=3))
+  _ = stage.kernel.kill(bob)
+  _ = stage.call(cat, :notify_all(condvar))
+  expect stage.carry_on(ann) == :done and stage.call(ann, :unlock(condvar.mutex)) == :done
+  expect entries_for_notifications(edit stage, cat, condvar) <= 1
+}
+
 test "notifying nobody doesn't enter the kernel, however the last waiter left" {
   var (stage, condvar) = waiting([bob], each(Delivery.all))
   expected = each(Reply.done, Reply.timed_out, Reply.interrupted)
