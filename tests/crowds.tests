@@ -21,6 +21,9 @@ type Crowd {
   locks: Map<Mutex, Lock>,
   errands: List<Errand?> = List.filled(thread_count, none),
   calls_begun: Int = 0,
+
+  // What each condition variable's count of waiters started at.
+  first_counts: List<u32> = [0, 0, 0],
   rng: random.Rng,
 }
 
@@ -49,6 +52,8 @@ fn Crowd.age(edit self) {
       @stage.kernel.store(word, 0xffff_ffff - u32(@rng.below(12)))
     }
   }
+
+  @first_counts = @condvars.map(condvar => @stage.kernel.load(condvar.address + 1))
 }
 
 fn threads() -> List<Thread> { List.filled_by(thread_count, number => Thread(number)) }
@@ -176,6 +181,14 @@ fn Crowd.settle(edit self) {
   for mutex, lock in @locks {
     expect mutex.owner(@stage.kernel) == lock.holder
     expect lock.holder is not none or @calls_asleep_on(mutex.address) == []
+  }
+
+  // Too high a count makes notifying nobody enter the kernel, and too low a one hides a waiter.
+  // Only one that started near its top can have stuck there.
+  for which, condvar in @condvars {
+    (count, first) = (@stage.kernel.load(condvar.address + 1), @first_counts[which])
+    expect Int(count) - first == @calls_asleep_on(condvar.address).size
+      or (first > 0 and count == 0xffff_ffff)
   }
 }
 

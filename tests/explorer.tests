@@ -210,7 +210,7 @@ fn World.check_at_rest(self, scenario: Scenario) {
 
   // A condition variable's second word counts its waiters. If that drifted up, notifying nobody
   // would enter the kernel, and if it drifted down, a later waiter would be missed.
-  if nobody_was_killed and scenario.condvar() is some(condvar) {
+  if scenario.condvar() is some(condvar) {
     expect kernel.load(condvar.address + 1) == kernel.wake(condvar.address, everyone)
   }
 }
