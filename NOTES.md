@@ -9,8 +9,6 @@
   thing: in the same call, or in a wait on the same condition variable that follows at once.
 - **Should a killed waiter pass its notification on?** Here the next waiter sleeps until the next one.
   Passing it on would take a kernel that also wakes a sleeper on the condition variable.
-- **Should a condition variable forget killed threads?** Here one death can make every later
-  notification enter the kernel. Avoiding that would take a kernel that corrects the count of waiters.
 - **Should a misused or damaged lock list be refused?** Here it's trusted, as in Linux. `list_lock`
   and `unlist_lock` could check the links and the thread, and panic.
 - **Are 32-bit counters enough?** Here a thread that stalls for a whole turn of one can miss its
@@ -25,6 +23,8 @@
 6. No thread is left asleep on a free mutex, after a notification that was meant for it, or at a
    barrier whose round is full, whoever dies. The exception for a killed waiter is below.
 7. Waiting and waking allocate nothing, and a lock that nobody else wants never enters the kernel.
+8. A death in a condition variable's call costs at most one later notification that enters the
+   kernel while nobody waits (here it costs none), and no number of deaths hides a living waiter.
 
 ## Other rules
 - A wait compares the word before it looks at the deadline, and a deadline that has come doesn't sleep.
@@ -40,8 +40,6 @@
   If it had been notified, it never replies with those two.
 - An owner's death doesn't wake those who wait on a condition variable and haven't been notified.
 - A waiter that's killed after `notify_one` chose it takes that notification with it.
-- Once a thread has been killed in a wait or a notification, notifying that condition variable may
-  enter the kernel for nobody, from then on.
 - A thread that's killed at a barrier counts as having arrived, from its call's first step. If it was
   its round's last, the others reply `done`, nobody gets `last_to_arrive`, and a later round's
   sleepers may be woken needlessly. A thread that comes in its place is a new arrival.

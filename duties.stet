@@ -10,6 +10,14 @@ pub type Duty =
   // It has to change this word and wake all of its sleepers. The word's low bit says that someone
   // may be asleep, and is left clear.
   | open_gate(Address)
+  // It has to take this many off a word that counts waiters.
+  | uncount(Address, u32)
+  // It has gone to sleep on the first word, and is counted in the second. Whoever wakes or moves it
+  // takes it off the count, and otherwise it has to. Set this once `wait` has returned `asleep`.
+  | counted_sleep(Address, Address)
+
+// A count that gets this high stays here. If it wrapped around to 0, it would hide the waiters.
+pub const too_many_waiters: u32 = 0xffff_ffff
 
 // Says what `kill` has to do for a thread, in place of any earlier duty.
 pub fn Kernel.set_duty(edit self, thread: Thread, duty: Duty?) {
@@ -20,15 +28,34 @@ pub fn Kernel.set_duty(edit self, thread: Thread, duty: Duty?) {
 
 fn Duty.fits(self, words: Size) -> Bool {
   match self {
-    :open_gate(gate) => u32(gate) < words
+    :open_gate(word) | :uncount(word, _) => u32(word) < words
+    :counted_sleep(word, count) => u32(word) < words and u32(count) < words
   }
 }
 
-fn Kernel.carry_out(edit self, duty: Duty) {
+// Whether a wake or a requeue has reached a task since it went to sleep on this word.
+fn was_reached(sleeper: Task, word: Address) -> Bool {
+  sleeper.word != u32(word) or match sleeper.state {
+    :asleep => false
+    :ready(ending) => ending is :woken
+    :running | :dead => not sleeper.was_cut_short
+  }
+}
+
+// `dying` is the thread's task as it was before it was killed.
+fn Kernel.carry_out(edit self, duty: Duty, dying: Task) {
   match duty {
     :open_gate(gate) => {
       @store(gate, (@load(gate) | 1) +% 1)
       _ = @wake_oldest(u32(gate), everyone)
     }
+    :uncount(count, amount) => @uncount(count, amount)
+    :counted_sleep(word, count) => if not was_reached(dying, word) { @uncount(count, 1) }
   }
+}
+
+// A count is only too low for this if it was stored over, and that mustn't stop a kill.
+fn Kernel.uncount(edit self, count: Address, amount: u32) {
+  waiters = @load(count)
+  if amount <= waiters < too_many_waiters { @store(count, waiters - amount) }
 }

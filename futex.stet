@@ -533,6 +533,7 @@ fn Kernel.leave_ready(edit self, id: TaskId) {
 
   next = ring.remove(edit @tasks, id, proof_only(line))
   if @first_ready == id { @first_ready = next }
+  @tasks[id].was_cut_short = @tasks[id].state != :ready(:woken)
   @tasks[id].state = :running
   proof members_are(@tasks, without(line, id))
   proof queues_are_kept(@queues, old @tasks, @tasks)

@@ -195,6 +195,7 @@ pub fn Kernel.kill(edit self, thread: Thread) -> Ending? {
   }
 
   id = u32(thread)
+  dying = @tasks[id]
   _ = @interrupt(thread)
   var unreported: Ending? = none
   if @tasks[id].state is :ready(ending) {
@@ -218,7 +219,7 @@ pub fn Kernel.kill(edit self, thread: Thread) -> Ending? {
     _ = @wake_oldest(dead.announced_lock, 1)
   }
 
-  if @duties[id].take() is some(duty) { @carry_out(duty) }
+  if @duties[id].take() is some(duty) { @carry_out(duty, dying) }
   unreported
 }
 

@@ -37,6 +37,9 @@ pub data Task {
   // Whether its last sleep was ended by a requeue that also moved others.
   moved_others: Bool = false,
 
+  // Whether the last sleep that it was resumed from ended by a timeout or an interruption.
+  was_cut_short: Bool = false,
+
   // Where its deadline is in the heap of timers.
   timer: u32 = no_timer,
 

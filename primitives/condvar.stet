@@ -1,6 +1,6 @@
 // A condition variable, which can move its waiters straight to their mutex.
 
-import ../futex { Address, Kernel, Resumed, Thread, Time }
+import ../futex { Address, Kernel, Resumed, Thread, Time, too_many_waiters }
 import ../lock_word { waiters_bit }
 import ./mutex { Locking, Mutex, Unlocking }
 import ./reply { Reply }
@@ -17,12 +17,9 @@ pub data Condvar { address: Address, mutex: Mutex, delivery: Delivery }
 fn Condvar.sequence(self) -> Address { @address }
 
 // Counts the waiters that haven't been notified, so that notifying nobody is free. A notifier
-// subtracts those that it reaches, and the others subtract themselves. A death can leave it too
-// high, which only costs kernel entries.
+// subtracts those that it reaches, and the others subtract themselves. What a thread has yet to
+// subtract is its duty, so the kernel does that if it dies.
 fn Condvar.waiters(self) -> Address { @address + 1 }
-
-// A count that gets this high stays here. If it wrapped around to 0, it would hide the waiters.
-const too_many_waiters: u32 = 0xffff_ffff
 
 // This is one atomic step, as a loop around a compare-and-swap would be.
 fn Condvar.count_waiters(self, edit kernel: Kernel, change: Int) {
@@ -47,6 +44,7 @@ pub fn Waiting.step(edit self, edit kernel: Kernel, thread: Thread) -> Reply? {
     :register => {
       if mutex.owner(kernel) != thread { return :not_owner }
       @condvar.count_waiters(edit kernel, 1)
+      kernel.set_duty(thread, :uncount(@condvar.waiters(), 1))
       @next = :read_sequence
     }
     :read_sequence => @next = :unlock(kernel.load(@condvar.sequence()), Unlocking { mutex })
@@ -57,17 +55,19 @@ pub fn Waiting.step(edit self, edit kernel: Kernel, thread: Thread) -> Reply? {
       // This thread may be woken to lead others to the mutex, and die before it does.
       kernel.announce(thread, mutex.address)
       match kernel.wait(thread, @condvar.sequence(), seen, @deadline) {
-        :asleep => {}
+        :asleep => kernel.set_duty(thread, :counted_sleep(@condvar.sequence(), @condvar.waiters()))
         :changed => @next = :withdraw(:done)
         :timed_out => @next = :withdraw(:timed_out)
       }
     }
     :withdraw(reply) => {
       @condvar.count_waiters(edit kernel, -1)
+      kernel.set_duty(thread, none)
       @next = :relock(reply, Locking { mutex })
     }
     :relock(reply, locking) => {
       taken = try locking.step(edit kernel, thread)
+      kernel.set_duty(thread, none)
       return if taken is :done { reply } else { taken }
     }
   }
@@ -111,13 +111,19 @@ pub fn Notifying.step(edit self, edit kernel: Kernel, thread: Thread) -> Reply? 
       _ = kernel.fetch_add(@condvar.sequence(), 1)
       @next = :deliver
     }
-    :deliver => @next = @deliver(edit kernel, thread)
+    :deliver => {
+      @next = @deliver(edit kernel, thread)
+      if @next is :flag_mutex(reached) | :subtract(reached) {
+        kernel.set_duty(thread, :uncount(@condvar.waiters(), reached))
+      }
+    }
     :flag_mutex(reached) => {
       _ = kernel.fetch_or(@condvar.mutex.address, waiters_bit)
       @next = :subtract(reached)
     }
     :subtract(reached) => {
       @condvar.count_waiters(edit kernel, -Int(reached))
+      kernel.set_duty(thread, none)
       return :done
     }
   }

@@ -95,10 +95,8 @@ test "the sequence uses all 32 bits before it repeats" {
   expect stage.kernel.load(condvar.address) == last +% 1 and stage.carry_on(bob) == :done
 }
 
-test "a waiter is notified, however many were killed before it" {
+test "a waiter is notified, though the count has reached its top and another is killed" {
   var (stage, condvar) = waiting([], each(Delivery.all))
-
-  // Each killed waiter leaves 1 in this word, so this stands for 2^32 - 2 of them.
   stage.kernel.store(condvar.address + 1, 0xffff_fffe)
   for thread in [bob, cat] {
     _ = stage.call(thread, :lock(condvar.mutex))
@@ -110,13 +108,14 @@ test "a waiter is notified, however many were killed before it" {
   expect stage.carry_on(cat) == :done
 }
 
-test "notifying a killed waiter costs one kernel entry, and the unlock none" {
+test "notifying a waiter that has just timed out costs one kernel entry, and a killed one none" {
   var (stage, condvar) = waiting([bob], each(Delivery.all))
-  _ = stage.kernel.kill(bob)
+  is_killed = each(false, true)
+  if is_killed { _ = stage.kernel.kill(bob) } else { stage.kernel.advance_to(10) }
   _ = stage.call(ann, :lock(condvar.mutex))
   _ = stage.call(ann, :notify_one(condvar))
   _ = stage.call(ann, :unlock(condvar.mutex))
-  expect stage.kernel.counts.kernel_entries() == 1
+  expect stage.kernel.counts.kernel_entries() == if is_killed { 0 } else { 1 }
 }
 
 fn entries_for_notifications(edit stage: Stage, thread: Thread, condvar: Condvar) -> Int {

@@ -11,6 +11,9 @@ type Plain {
   ready: List<Resumed> = [],
   dead: List<Thread> = [],
   duties: Map<Thread, Duty> = Map(),
+
+  // Where each thread's latest sleep ended, and how.
+  endings: Map<Thread, (Address, Ending)> = Map(),
   now: Int = 0,
   counts: Counts = Counts {},
 }
@@ -38,6 +41,7 @@ fn Plain.end(edit self, at: Int, ending: Ending) {
   sleeper = @sleepers.remove(at)
   left_others = @oldest_on(sleeper.address) is not none
   @ready.push(Resumed { thread: sleeper.thread, ending, address: sleeper.address, left_others })
+  @endings[sleeper.thread] = (sleeper.address, ending)
   match ending {
     :woken => @counts.wakeups += 1
     :timed_out => @counts.timeouts += 1
@@ -82,18 +86,28 @@ fn Plain.interrupt(edit self, thread: Thread) -> Bool {
 fn Plain.kill(edit self, thread: Thread) -> Ending? {
   _ = @interrupt(thread)
   @dead.push_unique(thread)
-  if @duties.swap_remove(thread) is some(duty) { @carry_out(duty) }
+  if @duties.swap_remove(thread) is some(duty) { @carry_out(thread, duty) }
   @ready.remove(try @ready.find_where(each => each.thread == thread)).ending
 }
 
-fn Plain.carry_out(edit self, duty: Duty) {
+fn Plain.carry_out(edit self, thread: Thread, duty: Duty) {
   match duty {
     :open_gate(gate) => {
       edit word = @memory[u32(gate)]
       word += if word % 2 == 1 { 1 } else { 2 }
       _ = @wake(gate, @sleepers.size)
     }
+    :uncount(count, amount) => @uncount(count, amount)
+    :counted_sleep(word, count) => {
+      (address, ending) = @endings[thread]
+      if address == word and ending != :woken { @uncount(count, 1) }
+    }
   }
+}
+
+fn Plain.uncount(edit self, count: Address, amount: Int) {
+  edit word = @memory[u32(count)]
+  if word != 0xffff_ffff and u32.of(word - amount) is some(left) { word = left }
 }
 
 fn Plain.deadlines(self) -> List<(Int, Thread)> {
@@ -118,6 +132,8 @@ type Step =
   | interrupt(u8)
   | pass(u8)
   | owe_gate(u8, u8)
+  | owe_count(u8, u8, u8)
+  | wait_counted(u8, u8, u8, u8?)
   | owe_nothing(u8)
   | kill(u8)
   | restart(u8)
@@ -177,6 +193,16 @@ fn Pair.apply(edit self, step: Step) {
       @plain.advance_to(@plain.now + ticks)
     }
     :owe_gate(who, word) => @set_duty(@thread(who), :open_gate(@address(word)))
+    :owe_count(who, count, amount) => @set_duty(@thread(who), :uncount(@address(count), amount))
+    :wait_counted(who, word, count, timeout) => {
+      (thread, counter) = (@thread(who), @address(count))
+      if @plain.state(thread) != :running { return }
+      @apply(:wait(who, word, false, timeout))
+      if @plain.state(thread) != :asleep { return }
+      @plain.memory[u32(counter)] += 1
+      _ = @kernel.fetch_add(counter, 1)
+      @set_duty(thread, :counted_sleep(@address(word), counter))
+    }
     :owe_nothing(who) => @set_duty(@thread(who), none)
     :kill(who) => {
       thread = @thread(who)
@@ -256,6 +282,8 @@ fn deadly_step(edit rng: random.Rng) -> Step {
     2 => :kill(a)
     3 => :restart(a)
     4 | 5 => :store(a, rng.chance(0.2))
+    6 => :owe_count(a, b, u8(rng.below(3)))
+    7..=9 => :wait_counted(a, b, u8(rng.below(256)), u8(rng.below(9)))
     else => busy_step(edit rng)
   }
 }
