@@ -3,7 +3,7 @@
 
 import futex { Address, Thread }
 import random
-import futex/sync { Call, Caller, Condvar, Delivery, Layout, Mutex, Reply }
+import futex/sync { Call, Condvar, Delivery, Layout, Mutex, Reply }
 import ./stage { Stage, ann }
 
 const thread_count: u32 = 7
@@ -21,6 +21,11 @@ type Crowd {
   locks: Map<Mutex, Lock>,
   errands: List<Errand?> = List.filled(thread_count, none),
   calls_begun: Int = 0,
+
+  // The audiences of the calls of `notify_one` that have replied, and the waits that can't have
+  // used one up, because they were killed or gave up.
+  audiences: List<List<Int>> = [],
+  dropouts: Set<Int> = Set(),
 
   // What each condition variable's count of waiters started at.
   first_counts: List<u32> = [0, 0, 0],
@@ -119,11 +124,13 @@ fn Crowd.step(edit self, thread: Thread) {
     :lock_until(mutex, _) => if reply != :timed_out { @locks[mutex].pass_to(thread, reply) }
     :wait(condvar) | :wait_until(condvar, _) => {
       gave_up = reply is :timed_out | :interrupted
+      if gave_up { @dropouts.add(errand.number) }
       @locks[condvar.mutex].pass_to(thread, if gave_up { :done } else { reply })
     }
     :notify_one(condvar) => {
       left = @calls_asleep_on(condvar.address)
       expect errand.audience.is_empty() or errand.audience.any(number => not left.has(number))
+      @audiences.push(errand.audience)
     }
     :notify_all(condvar) => {
       expect not @calls_asleep_on(condvar.address).any(number => errand.audience.has(number))
@@ -145,10 +152,23 @@ fn Crowd.replace_thread(edit self, thread: Thread) {
     }
   }
 
+  before = copy self
   _ = @stage.kernel.kill(thread)
-  @stage.kernel.restart(thread)
-  @stage.callers[u32(thread)] = Caller.new(thread)
-  @errands[u32(thread)] = none
+  @stage.restart(thread)
+  errand = @errands[u32(thread)].take()
+  if errand is some(unfinished) { @dropouts.add(unfinished.number) }
+
+  // A death ends at most one other wait, and only on the condition variable that it was waiting on.
+  // A new sequence would end the waits of all who are on their way to sleep.
+  for condvar in @condvars {
+    left = @calls_asleep_on(condvar.address)
+    ended = before.calls_asleep_on(condvar.address)
+      .count(number => not left.has(number) and number != errand?.number)
+    was_waiting =
+      errand?.call is some(call) and call is :wait(own) | :wait_until(own, _) and own == condvar
+    expect ended <= Int(was_waiting)
+    expect @stage.kernel.load(condvar.address) == before.stage.kernel.load(condvar.address)
+  }
 }
 
 fn Crowd.is_running(self, thread: Thread) -> Bool { @stage.kernel.state(thread) is :running }
@@ -189,6 +209,20 @@ fn Crowd.settle(edit self) {
     (count, first) = (@stage.kernel.load(condvar.address + 1), @first_counts[which])
     expect Int(count) - first == @calls_asleep_on(condvar.address).size
       or (first > 0 and count == 0xffff_ffff)
+  }
+
+  @expect_no_lost_notification()
+}
+
+// If a waiter has slept through some notifications, as many others of their audiences got them.
+fn Crowd.expect_no_lost_notification(edit self) {
+  asleep = @condvars.flat_map(condvar => @calls_asleep_on(condvar.address))
+  @audiences.retain(audience => audience.any(number => asleep.has(number)))
+  for sleeper in asleep {
+    missed = @audiences.filter(audience => audience.has(sleeper))
+    waits = Set.of(missed.flat_map(audience => audience))
+    expect waits.count(number => not asleep.has(number) and not @dropouts.has(number))
+      >= missed.size
   }
 }
 

@@ -13,7 +13,8 @@ pub const deadline = 1
 pub data Faults { kills: Int = 0, interruptions: Int = 0 }
 
 // The first mutex protects a pile of tokens. A wait in a script stands for a loop that waits for a
-// token and takes it, but gives up without looking if it times out or is interrupted.
+// token and takes it, but gives up without looking if it times out or is interrupted. It looks in
+// the step that its wait replies, since a death after that has used the notification up.
 pub data Script {
   calls: List<Call>,
 
@@ -36,6 +37,9 @@ data World {
   positions: List<Int>,
   locks: [Lock; 3] = [Lock {}; 3],
   tokens: Int = 0,
+
+  // The tokens whose notifications haven't replied, and so promise nothing yet.
+  untold: Int = 0,
   has_notified_all: Bool = false,
   arrivals: Int = 0,
   at_barrier: List<Arrival?>,
@@ -136,19 +140,25 @@ fn World.step(edit self, scenario: Scenario, thread: Thread) {
 
   reply = @stage.callers[id].step(edit @stage.kernel) else return
   gave_up = reply is :timed_out | :interrupted
-  if gave_up or not is_wait { @positions[id] += 1 }
+  takes_token = is_wait and not gave_up and @tokens > 0
+  if takes_token { @tokens -= 1 }
+  if takes_token or gave_up or not is_wait { @positions[id] += 1 }
   if reply is :timed_out { expect @stage.kernel.now == deadline }
   edit lock = @locks[which]
   match call {
     :lock(_) => {
       lock.pass_to(thread, reply)
-      if which == 0 { @tokens += scenario.scripts[id].supply }
+      if which == 0 {
+        @tokens += scenario.scripts[id].supply
+        @untold += scenario.scripts[id].supply
+      }
     }
     :try_lock(_) => if reply != :busy { lock.pass_to(thread, reply) }
     :lock_until(_, _) => if reply != :timed_out { lock.pass_to(thread, reply) }
     :unlock(_) => expect reply == :done or (reply == :not_owner and not was_holder)
     :wait(_) | :wait_until(_, _) => lock.pass_to(thread, if gave_up { :done } else { reply })
-    :notify_one(_) | :work(_) => {}
+    :work(_) => {}
+    :notify_one(_) => @untold -= 1
     :notify_all(_) => @has_notified_all = true
     :arrive(_) => {
       arrival = @at_barrier[id].take() else panic("it arrived when its call began")
@@ -202,9 +212,8 @@ fn World.check_at_rest(self, scenario: Scenario) {
 
   expect @at_barrier.all(each => each is not some(arrival) or @arrivals < arrival.needed)
 
-  // A killed thread may take one notification with it, but can't keep a broadcast from the others.
-  nobody_was_killed = @faults_left.kills == scenario.faults.kills
-  if @has_notified_all or (@tokens > 0 and nobody_was_killed) {
+  // Nobody sleeps beside a token whose notification has finished.
+  if @has_notified_all or @tokens > @untold {
     expect @threads().all(thread => kernel.state(thread) is :dead)
   }
 

@@ -83,6 +83,14 @@ test "a waiter that gives up doesn't take a notification with it" {
   explore_scripts([notifier, patient, impatient], Faults { interruptions: 1 })
 }
 
+test "a waiter that's killed doesn't take a notification with it" {
+  set_time_limit(120s)
+  condvar = each(objects.condvars)
+  consumer = Script { calls: locked([:wait(condvar)]) }
+  notifier = producer(:notify_one(condvar), supply: 1, is_inside: each(true, false))
+  explore_scripts([notifier, consumer, consumer], Faults { kills: 1 })
+}
+
 test "a waiter that gives up is forgotten, wherever it or its notifier dies" {
   condvar = each(objects.condvars)
   impatient = Script { calls: locked([:wait_until(condvar, deadline), :wait(condvar)]) }
