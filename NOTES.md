@@ -7,8 +7,6 @@
   thread is told. Here that thread alone is told, and the lock is ordinary once it unlocks it.
 - **What is a needless wakeup?** Here it's one after which the thread sleeps again for the same
   thing: in the same call, or in a wait on the same condition variable that follows at once.
-- **Should a killed waiter pass its notification on?** Here the next waiter sleeps until the next one.
-  Passing it on would take a kernel that also wakes a sleeper on the condition variable.
 - **Should a misused or damaged lock list be refused?** Here it's trusted, as in Linux. `list_lock`
   and `unlist_lock` could check the links and the thread, and panic.
 - **Are 32-bit counters enough?** Here a thread that stalls for a whole turn of one can miss its
@@ -21,10 +19,13 @@
 4. When a lock's owner dies, the next thread to take it is told so, and nobody is told so falsely.
 5. Two threads never hold one mutex, and nobody passes a barrier early.
 6. No thread is left asleep on a free mutex, after a notification that was meant for it, or at a
-   barrier whose round is full, whoever dies. The exception for a killed waiter is below.
+   barrier whose round is full, whoever dies. A notification that has replied is never lost with a
+   waiter that dies before its wait replies.
 7. Waiting and waking allocate nothing, and a lock that nobody else wants never enters the kernel.
 8. A death in a condition variable's call costs at most one later notification that enters the
    kernel while nobody waits (here it costs none), and no number of deaths hides a living waiter.
+9. Apart from its locks, a death only disturbs the barrier or condition variable in whose call the
+   thread died, and ends at most one other wait on that condition variable.
 
 ## Other rules
 - A wait compares the word before it looks at the deadline, and a deadline that has come doesn't sleep.
@@ -39,7 +40,9 @@
 - A wait on a condition variable replies `owner_died` in preference to `timed_out` or `interrupted`.
   If it had been notified, it never replies with those two.
 - An owner's death doesn't wake those who wait on a condition variable and haven't been notified.
-- A waiter that's killed after `notify_one` chose it takes that notification with it.
+- If a notified waiter is killed before its wait replies, the condition variable's oldest sleeper is
+  notified in its place, even one that came later. A waiter that wasn't notified ends no other wait.
+- A notifier that's killed before its call replies promises nothing.
 - A thread that's killed at a barrier counts as having arrived, from its call's first step. If it was
   its round's last, the others reply `done`, nobody gets `last_to_arrive`, and a later round's
   sleepers may be woken needlessly. A thread that comes in its place is a new arrival.

@@ -13,7 +13,8 @@ pub type Duty =
   // It has to take this many off a word that counts waiters.
   | uncount(Address, u32)
   // It has gone to sleep on the first word, and is counted in the second. Whoever wakes or moves it
-  // takes it off the count, and otherwise it has to. Set this once `wait` has returned `asleep`.
+  // takes it off the count, and its death then wakes the next sleeper in its place. Otherwise it
+  // has to take itself off. Set this once `wait` has returned `asleep`.
   | counted_sleep(Address, Address)
 
 // A count that gets this high stays here. If it wrapped around to 0, it would hide the waiters.
@@ -50,7 +51,12 @@ fn Kernel.carry_out(edit self, duty: Duty, dying: Task) {
       _ = @wake_oldest(u32(gate), everyone)
     }
     :uncount(count, amount) => @uncount(count, amount)
-    :counted_sleep(word, count) => if not was_reached(dying, word) { @uncount(count, 1) }
+    :counted_sleep(word, count) => {
+      // The oldest sleeper has waited since before the notification, if any has. The word stays as
+      // it is, since a change would also end the wait of everyone who's on their way to sleep.
+      gone = if was_reached(dying, word) { @wake_oldest(u32(word), 1) } else { 1 }
+      @uncount(count, u32(gone))
+    }
   }
 }
 

@@ -67,6 +67,8 @@ pub fn Waiting.step(edit self, edit kernel: Kernel, thread: Thread) -> Reply? {
     }
     :relock(reply, locking) => {
       taken = try locking.step(edit kernel, thread)
+
+      // Until now, its death would have passed its notification on.
       kernel.set_duty(thread, none)
       return if taken is :done { reply } else { taken }
     }

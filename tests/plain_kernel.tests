@@ -100,7 +100,8 @@ fn Plain.carry_out(edit self, thread: Thread, duty: Duty) {
     :uncount(count, amount) => @uncount(count, amount)
     :counted_sleep(word, count) => {
       (address, ending) = @endings[thread]
-      if address == word and ending != :woken { @uncount(count, 1) }
+      was_notified = address != word or ending == :woken
+      if not was_notified or @wake(word, 1) == 1 { @uncount(count, 1) }
     }
   }
 }
