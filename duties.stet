@@ -20,9 +20,62 @@ pub type Duty =
 // A count that gets this high stays here. If it wrapped around to 0, it would hide the waiters.
 pub const too_many_waiters: u32 = 0xffff_ffff
 
+// The word that a duty is about, and the one that it may change. Only a counted sleep has two.
+spec fn Duty.subject(self) -> u32 {
+  match self {
+    :open_gate(word) | :uncount(word, _) | :counted_sleep(word, _) => u32(word)
+  }
+}
+
+spec fn Duty.written(self) -> u32 {
+  if self is :counted_sleep(_, count) { u32(count) } else { @subject() }
+}
+
+spec fn may_write(duty: Duty?, word: Int) -> Bool { duty is some(owed) and owed.written() == word }
+
+spec fn may_wake(duty: Duty?, word: Int) -> Bool {
+  duty is some(owed) and owed is not :uncount(_, _) and owed.subject() == word
+}
+
+// Exactly what a duty does to its words. `line` is the other threads that slept on its subject.
+spec fn Kernel.has_carried_out(
+  self,
+  memory: [u32],
+  line: [TaskId],
+  duty: Duty,
+  dying: Task,
+) -> Bool {
+  (was, value) = (memory[duty.written()], @memory[duty.written()])
+  match duty {
+    :open_gate(_) =>
+      value != was and value % 2 == 0 and @has_woken_only(duty.subject(), line, line.size)
+    :uncount(_, amount) => is_uncounted(was, value, amount)
+    :counted_sleep(word, _) => if was_reached(dying, word) {
+      is_uncounted(was, value, min(1, line.size))
+        and @has_woken_only(u32(word), line, min(1, line.size))
+    } else {
+      is_uncounted(was, value, 1) and @has_woken_only(u32(word), line, 0)
+    }
+  }
+}
+
+// The first few of a word's sleepers have been woken, and the rest sleep on in the same order.
+spec fn Kernel.has_woken_only(self, word: u32, line: [TaskId], count: Int) -> Bool {
+  queue(@tasks, word) == line[count..]
+    and every id in line[..count] { id < @tasks.size and @tasks[id].state == :ready(:woken) }
+}
+
+spec fn is_uncounted(was: Int, count: Int, amount: Int) -> Bool {
+  count == if was == too_many_waiters or was < amount { was } else { was - amount }
+}
+
 // Says what `kill` has to do for a thread, in place of any earlier duty.
 pub fn Kernel.set_duty(edit self, thread: Thread, duty: Duty?) {
   require duty is not some(owed) or owed.fits(@memory.size)
+
+  claim every id, each in @duties {
+    each == if id == u32(thread) { duty } else { (old @duties)[id] }
+  }
 
   @duties[u32(thread)] = duty
 }
@@ -45,8 +98,24 @@ fn was_reached(sleeper: Task, word: Address) -> Bool {
 
 // `dying` is the thread's task as it was before it was killed.
 fn Kernel.carry_out(edit self, duty: Duty, dying: Task) {
+  proved require duty.fits(@memory.size)
+
+  claim @has_carried_out(old @memory, queue(old @tasks, duty.subject()), duty, dying)
+  claim @memory.size == old @memory.size and every word in 0..@memory.size {
+    may_write(duty, word) or @memory[word] == (old @memory)[word]
+  }
+
+  claim only_sleeps_ended(old @tasks, @tasks, :woken) and have_same_locks(old @tasks, @tasks)
+  claim @has_only_shed(old self) and @has_kept_in_line((old self).ready())
+  claim every id, was in old @tasks {
+    may_wake(duty, was.word)
+      or (@tasks[id].state == was.state and @deadline(id) == (old self).deadline(id))
+  }
+
   match duty {
     :open_gate(gate) => {
+      // There are never more sleepers than `everyone`.
+      proof pigeonhole_in_range(@sleepers(gate), id => Int(id), 0, everyone)
       @store(gate, (@load(gate) | 1) +% 1)
       _ = @wake_oldest(u32(gate), everyone)
     }

@@ -125,6 +125,9 @@ pub type Kernel {
     each.announced_lock == no_lock or each.announced_lock + lock_size <= @memory.size
   }
 
+  claim @duties.size == @tasks.size
+    and every duty in @duties { duty is not some(owed) or owed.fits(@memory.size) }
+
   // No other call begins, ends or moves a wait.
   claim every pub method except [
     wait,
@@ -160,6 +163,8 @@ pub type Kernel {
   claim every pub method except [announce, list_lock, unlist_lock, kill] {
     have_same_locks(old @tasks, @tasks)
   }
+
+  claim every pub method except [set_duty, kill] { @duties == old @duties }
 
 // The claims describe a kernel by these lists of thread numbers, which are oldest first.
 spec fn Kernel.sleepers(self, address: Address) -> [TaskId] { queue(@tasks, u32(address)) }
@@ -234,6 +239,7 @@ pub fn Kernel.new(threads: u32, words: u32) -> Kernel {
   claim result.now == 0 and result.tasks.size == threads and result.memory.size == words
   claim every each in result.tasks { each.state is :running }
   claim every word in result.memory { word == 0 }
+  claim every duty in result.duties { duty is none }
   claim every thread: Thread { result.is_list_whole(thread) and result.listed(thread) == [] }
 
   Kernel {

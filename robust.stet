@@ -58,6 +58,10 @@ spec fn Kernel.is_owner(self, thread: Thread, word: Int) -> Bool {
   0 <= word < @memory.size and lock_word.owner(@memory[word]) == thread
 }
 
+spec fn Kernel.may_recover(self, thread: Thread, word: Int) -> Bool {
+  @is_owner(thread, word) or word == @tasks[u32(thread)].announced_lock
+}
+
 spec fn Kernel.is_marked(self, word: Int) -> Bool {
   0 <= word < @memory.size and @memory[word] == lock_word.owner_died_bit
 }
@@ -132,6 +136,7 @@ pub fn Kernel.unlist_lock(edit self, thread: Thread, lock: Address) {
 // report it, so this returns how it ended. Killing a dead thread does nothing.
 pub fn Kernel.kill(edit self, thread: Thread) -> Ending? {
   spec announced = (old @tasks)[u32(thread)].announced_lock
+  spec duty = (old @duties)[u32(thread)]
 
   require u32(thread) < @tasks.size
 
@@ -151,9 +156,11 @@ pub fn Kernel.kill(edit self, thread: Thread) -> Ending? {
       or ((old @tasks)[other].state is :asleep and @tasks[other].state == :ready(:woken))
   }
 
-  // No lock is freed or marked unless this thread owned it.
+  // No lock is freed or marked unless this thread owned it, and only its duty's word changes
+  // besides.
   claim @memory.size == old @memory.size and every word in 0..@memory.size {
     @memory[word] == (old @memory)[word]
+      or may_write(duty, word)
       or (lock_word.owner((old @memory)[word]) == thread
         and @memory[word] == lock_word.owner_died_bit)
   }
@@ -162,14 +169,29 @@ pub fn Kernel.kill(edit self, thread: Thread) -> Ending? {
   claim if (old self).is_list_whole(thread) {
     every lock in (old self).listed(thread) {
       if (old self).is_owner(thread, lock) {
-        @is_marked(lock) and @has_woken_first(without(queue(old @tasks, lock), u32(thread)))
+        (@is_marked(lock) or may_write(duty, lock))
+          and @has_woken_first(without(queue(old @tasks, lock), u32(thread)))
       }
     }
   }
 
   claim if announced != no_lock {
-    (@is_marked(announced) or not (old self).is_owner(thread, announced))
+    (@is_marked(announced)
+        or not (old self).is_owner(thread, announced)
+        or may_write(duty, announced))
       and @has_woken_first(without(queue(old @tasks, announced), u32(thread)))
+  }
+
+  // Its duty is carried out, so long as that doesn't name one of its locks.
+  claim if duty is some(owed)
+      and not (old self).may_recover(thread, owed.subject())
+      and not (old self).may_recover(thread, owed.written()) {
+    line = without(queue(old @tasks, owed.subject()), u32(thread))
+    @has_carried_out(old @memory, line, owed, (old @tasks)[u32(thread)])
+  }
+
+  claim every other, was in old @duties {
+    @duties[other] == if other == u32(thread) { none } else { was }
   }
 
   // A thread that's restarted under its number inherits nothing, and the others keep their lists.
@@ -189,6 +211,7 @@ pub fn Kernel.kill(edit self, thread: Thread) -> Ending? {
   // It disturbs nobody who sleeps on any other word.
   claim @has_only_shed(old self) and every other, was in old @tasks {
     other == u32(thread)
+      or may_wake(duty, was.word)
       or was.word == announced
       or (old self).is_owner(thread, was.word)
       or (@tasks[other].state == was.state and @deadline(other) == (old self).deadline(other))
@@ -219,7 +242,7 @@ pub fn Kernel.kill(edit self, thread: Thread) -> Ending? {
     _ = @wake_oldest(dead.announced_lock, 1)
   }
 
-  if @duties[id].take() is some(duty) { @carry_out(duty, dying) }
+  if @duties[id].take() is some(owed) { @carry_out(owed, dying) }
   unreported
 }
 
