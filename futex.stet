@@ -609,8 +609,6 @@ fn Kernel.tell_of_move(edit self, woken: Size) {
 
   var id = @first_ready
   for _ in 0..woken {
-    invariant @has_ended(old self, [], :woken) and @has_same_queues(old self, but: [])
-
     spec before = self
     id = ring.previous(@tasks, id, proof_only(line))
     @tasks[id].moved_others = true

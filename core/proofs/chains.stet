@@ -167,14 +167,13 @@ proof fn first_is_replaced(
 
   ids = was.chain(before, spot.bucket)
   prove was.is_bucket(before, spot.bucket, ids)
-  unfold was.is_bucket(before, spot.bucket, ids)
   at = if spot.before == nobody { 0 } else { (ids.find(spot.before) else 0) + 1 }
   prove at <= ids.size and spot.first == first_of(ids[at..])
   prove not ids.has(id)
   tail = ids[min(at + 1, ids.size)..]
   prove rest == first_of(tail)
   changed = if id == nobody { ids[..at] + tail } else { ids[..at] + [id] + tail }
-  prove is_chain(after, changed) by { cases id == nobody }
+  prove is_chain(after, changed)
   prove every other in 0..after.size {
     changed.has(other) == (other == id or (other != spot.first and ids.has(other)))
   }
