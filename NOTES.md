@@ -1,16 +1,7 @@
 # Notes
 
 ## Open questions
-- **Does a killed sleeper's wait count as ended?** The spec gives three endings, and death isn't one.
-  Here it ends by interruption.
-- **Must a dead owner's lock be declared repaired, as POSIX asks?** The spec only says that the next
-  thread is told. Here that thread alone is told, and the lock is ordinary once it unlocks it.
-- **What is a needless wakeup?** Here it's one after which the thread sleeps again for the same
-  thing: in the same call, or in a wait on the same condition variable that follows at once.
-- **Should a misused or damaged lock list be refused?** Here it's trusted, as in Linux. `list_lock`
-  and `unlist_lock` could check the links and the thread, and panic.
-- **Are 32-bit counters enough?** Here a thread that stalls for a whole turn of one can miss its
-  wakeup. Ruling that out would take wider words.
+None.
 
 ## What must always hold
 1. A thread never goes to sleep if the word has already changed.
@@ -31,26 +22,27 @@
 - A wait compares the word before it looks at the deadline, and a deadline that has come doesn't sleep.
 - Sleepers with the same deadline time out in the order of their thread numbers.
 - Interrupting a thread that isn't asleep does nothing, and isn't remembered.
+- A killed sleeper's wait ends by interruption.
+- A wakeup is needless if the thread sleeps again in the same call, or in a wait on the same condition
+  variable that follows at once.
 - A requeue from a word to itself moves nobody.
 - A mutex isn't fair: a running thread may take it ahead of one that was just woken.
 - Locking a mutex twice replies `already_owner`. Unlocking or waiting without it replies `not_owner`.
 - After a mutex was contended, one unlock may enter the kernel though its sleepers have all left.
 - A thread that exits holding a mutex counts as a dead owner.
+- Only the next taker is told of a dead owner, and the lock is ordinary once it unlocks it.
 - A thread that dies inside a mutex or condition variable call may cause one extra wakeup on the mutex.
 - A wait on a condition variable replies `owner_died` in preference to `timed_out` or `interrupted`.
   If it had been notified, it never replies with those two.
-- An owner's death doesn't wake those who wait on a condition variable and haven't been notified.
+- An owner's death doesn't wake those who wait on a condition variable and haven't been notified,
+  unless it has a notification to pass on.
 - If a notified waiter is killed before its wait replies, the condition variable's oldest sleeper is
   notified in its place, even one that came later. A waiter that wasn't notified ends no other wait.
 - A notifier that's killed before its call replies promises nothing.
 - A thread that's killed at a barrier counts as having arrived, from its call's first step. If it was
   its round's last, the others reply `done`, nobody gets `last_to_arrive`, and a later round's
   sleepers may be woken needlessly. A thread that comes in its place is a new arrival.
-- A thread that stalls just before sleeping can miss its wakeup if a condition variable's or a
-  barrier's 32-bit counter goes all the way around meanwhile.
-- Storing into a held mutex's three words can keep its owner's other locks from being recovered, and
-  can make its unlock panic or overwrite other words. So can unlisting a lock that isn't in that
-  thread's list, to any thread's locks.
+- If a count of waiters was stored over, and is less than a dead thread owes, `kill` leaves it alone.
 - A dead thread's number shouldn't be passed to `announce`, `list_lock` or `set_duty`. Nothing checks
   that.
 - A run's counts start where the machine's last run returned, so they include steps that were taken
