@@ -15,8 +15,20 @@ None.
 7. Waiting and waking allocate nothing, and a lock that nobody else wants never enters the kernel.
 8. A death in a condition variable's call costs at most one later notification that enters the
    kernel while nobody waits (here it costs none), and no number of deaths hides a living waiter.
-9. Apart from its locks, a death only disturbs the barrier or condition variable in whose call the
-   thread died, and ends at most one other wait on that condition variable.
+9. Apart from its mutexes, and the read-write locks that it held or was calling on, a death only
+   disturbs the barrier or condition variable in whose call the thread died, and ends at most one
+   other wait on that condition variable.
+10. While a writer holds a read-write lock, nobody else does, whoever dies or gives up.
+11. Nobody is left asleep for a read-write lock that nothing keeps them from, whoever dies or gives
+    up. When no writer holds or wants it, all waiting readers get in.
+12. Every taker of a read-write lock is told of a dead writer until a writer that was told has
+    released it. Nobody is told falsely, or of a reader, or of a writer that only waited.
+13. A read call that begins while writers want the lock, all of them asleep, waits until a writer has
+    released it, given up or died. A write call that begins after a reader has gone to sleep for the
+    lock waits until that reader has had it, given up or died, unless the reader is interrupted.
+14. Readers alone never keep one another out or enter the kernel, and their calls take a fixed number
+    of steps, as a lone writer's do. Once all waiting for a read-write lock has ended, at most two
+    later calls enter the kernel for nothing.
 
 ## Other rules
 - A wait compares the word before it looks at the deadline, and a deadline that has come doesn't sleep.
@@ -30,7 +42,7 @@ None.
 - Locking a mutex twice replies `already_owner`. Unlocking or waiting without it replies `not_owner`.
 - After a mutex was contended, one unlock may enter the kernel though its sleepers have all left.
 - A thread that exits holding a mutex counts as a dead owner.
-- Only the next taker is told of a dead owner, and the lock is ordinary once it unlocks it.
+- Only a mutex's next taker is told of a dead owner, and the mutex is ordinary once it unlocks it.
 - A thread that dies inside a mutex or condition variable call may cause one extra wakeup on the mutex.
 - A wait on a condition variable replies `owner_died` in preference to `timed_out` or `interrupted`.
   If it had been notified, it never replies with those two.
@@ -43,8 +55,22 @@ None.
   its round's last, the others reply `done`, nobody gets `last_to_arrive`, and a later round's
   sleepers may be woken needlessly. A thread that comes in its place is a new arrival.
 - If a count of waiters was stored over, and is less than a dead thread owes, `kill` leaves it alone.
-- A dead thread's number shouldn't be passed to `announce`, `list_lock` or `set_duty`. Nothing checks
-  that.
+- Asking again for a read-write lock, either way, replies `already_owner`, even with eight held.
+  Releasing one without a hold replies `not_owner`. Like `too_many_locks`, these change nothing.
+- A call on a read-write lock that needn't wait succeeds even after its deadline, and an interruption
+  doesn't end one. An interrupted reader loses its turn until it's asleep again.
+- Writers take turns as they would at a mutex, so a running one may get ahead of one that was just
+  woken. A turn lasts until the writer's release or refusal replies, and other writers' tries reply
+  `busy` meanwhile.
+- Only the writer whose turn it is keeps new readers out, and not if its call won't wait. So a reader
+  may get in between two turns, even while the first writer's release has yet to reply.
+- When a writer's turn ends, every sleeping reader is let in. It holds the lock from its wakeup, so its
+  call then succeeds whatever its deadline, and its death counts as a recovered lock.
+- A writer holds the lock from the step in which it sees that no readers are left, until the step of
+  its release that lets readers in. Its death at any other step tells nobody and recovers nothing.
+- A writer that dies inside a call on a read-write lock may cause one extra wakeup among its writers.
+- A dead thread's number shouldn't be passed to `announce`, `list_lock`, `set_duty` or `set_role`.
+  Nothing checks that.
 - A run's counts start where the machine's last run returned, so they include steps that were taken
   by hand and a run that failed.
 - There can be up to 2^30 - 1 threads, since a lock word has 30 bits for its owner.
