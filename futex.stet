@@ -13,8 +13,9 @@ import ./core/task {
 }
 import ./core/timers { Timer, Timers, earliest_is_right, timers_are_kept }
 import ./lock_word
+import ./rwlock_words { rwlock_size }
 
-part robust, duties, proofs/lock_lists, proofs/waits
+part robust, duties, stakes, proofs/lock_lists, proofs/waits
 
 // Threads and words are numbered from 0. Naming one that the kernel doesn't have is a panic.
 pub type Thread = distinct u32
@@ -99,8 +100,9 @@ pub type Kernel {
   memory: List<u32>,
   tasks: List<Task>,
 
-  // Each thread's duty is kept apart from its task, so that waiting and waking touch less memory.
+  // These are kept apart from each thread's task, so that waiting and waking touch less memory.
   duties: List<Duty?>,
+  stakes: List<Stakes>,
   queues: Queues,
   timers: Timers,
   first_ready: TaskId = nobody,
@@ -246,6 +248,7 @@ pub fn Kernel.new(threads: u32, words: u32) -> Kernel {
     memory: List.filled(words, u32(0)),
     tasks: List.filled(threads, Task {}),
     duties: List.filled(threads, none),
+    stakes: List.filled(threads, no_stakes),
     queues: Queues.new(threads),
     timers: Timers.new(threads),
   }

@@ -10,8 +10,11 @@ import ./primitives/barrier { Arriving, barrier_size }
 import ./primitives/condvar { Notifying, Waiting, condvar_size }
 import ./primitives/mutex { Locking, Unlocking }
 import ./primitives/reply
+import ./primitives/rwlock { Reading, Releasing, Writing }
+import ./rwlock_words { rwlock_size }
 
 pub type Mutex = mutex.Mutex
+pub type RwLock = rwlock.RwLock
 pub type Condvar = condvar.Condvar
 pub type Delivery = condvar.Delivery
 pub type Barrier = barrier.Barrier
@@ -30,6 +33,8 @@ pub fn Layout.words(edit self, count: u32) -> Address {
 }
 
 pub fn Layout.mutex(edit self) -> Mutex { Mutex { address: @words(lock_size) } }
+
+pub fn Layout.rwlock(edit self) -> RwLock { RwLock { address: @words(rwlock_size) } }
 
 // A condition variable is only ever used with one mutex.
 pub fn Layout.condvar(edit self, lock: Mutex, delivery: Delivery = :requeue) -> Condvar {
@@ -55,6 +60,16 @@ pub type Call =
   | notify_all(Condvar)
   // Waits until `parties` threads have arrived. An interruption doesn't end it.
   | arrive(Barrier)
+  // These hold the lock if they reply `done` or `owner_died`, for reading beside other readers or
+  // for writing alone. An interruption doesn't end them. A thread may hold `max_rwlocks` at once.
+  | read_lock(RwLock)
+  | try_read_lock(RwLock)
+  | read_lock_until(RwLock, Time)
+  | write_lock(RwLock)
+  | try_write_lock(RwLock)
+  | write_lock_until(RwLock, Time)
+  // Ends either kind of hold.
+  | release(RwLock)
   // Stands for the thread's own code, which keeps it busy for this many steps, and at least one.
   | work(Size)
 
@@ -65,6 +80,9 @@ type Operation =
   | waiting(Waiting)
   | notifying(Notifying)
   | arriving(Arriving)
+  | reading(Reading)
+  | writing(Writing)
+  | releasing(Releasing)
   | working(Int)
 
 // One thread's place in the library. If the thread is killed, drop its Caller.
@@ -100,6 +118,15 @@ pub fn Caller.begin(edit self, call: Call) {
     :notify_one(condition) => :notifying(Notifying { condvar: condition, limit: 1 })
     :notify_all(condition) => :notifying(Notifying { condvar: condition, limit: everyone })
     :arrive(meeting) => :arriving(Arriving { barrier: meeting })
+    :read_lock(lock) => :reading(Reading { rwlock: lock })
+    :try_read_lock(lock) =>
+      :reading(Reading { rwlock: lock, deadline: Int.min_value(), refusal: :busy })
+    :read_lock_until(lock, deadline) => :reading(Reading { rwlock: lock, deadline })
+    :write_lock(lock) => :writing(Writing { rwlock: lock })
+    :try_write_lock(lock) =>
+      :writing(Writing { rwlock: lock, deadline: Int.min_value(), refusal: :busy })
+    :write_lock_until(lock, deadline) => :writing(Writing { rwlock: lock, deadline })
+    :release(lock) => :releasing(Releasing { rwlock: lock })
     :work(steps) => :working(steps)
   }
 
@@ -123,6 +150,9 @@ pub fn Caller.step(edit self, edit kernel: Kernel) -> Reply? {
     :waiting(waiting) => waiting.step(edit kernel, @thread)
     :notifying(notifying) => notifying.step(edit kernel, @thread)
     :arriving(arriving) => arriving.step(edit kernel, @thread)
+    :reading(reading) => reading.step(edit kernel, @thread)
+    :writing(writing) => writing.step(edit kernel, @thread)
+    :releasing(releasing) => releasing.step(edit kernel, @thread)
     :working(steps_left) => {
       steps_left -= 1
       if steps_left > 0 { none } else { :done }
@@ -146,6 +176,8 @@ pub fn Caller.resume(edit self, resumed: Resumed) {
   match edit @operation {
     :locking(locking) => locking.resume(resumed)
     :waiting(waiting) => waiting.resume(resumed)
-    :idle | :unlocking(_) | :notifying(_) | :arriving(_) | :working(_) => {}
+    :reading(reading) => reading.resume(resumed)
+    :writing(writing) => writing.resume(resumed)
+    :idle | :unlocking(_) | :notifying(_) | :arriving(_) | :releasing(_) | :working(_) => {}
   }
 }

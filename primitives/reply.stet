@@ -2,9 +2,9 @@
 pub type Reply =
   // It did what was asked.
   | done
-  // The thread holds the mutex, but its last owner died, so what it protects may be half changed.
+  // The thread holds the lock, but its last owner died, so what it protects may be half changed.
   | owner_died
-  // Another thread holds the mutex, and the call was one that doesn't wait.
+  // Another thread is in the way, and the call was one that doesn't wait.
   | busy
   | timed_out
   | interrupted
@@ -13,3 +13,4 @@ pub type Reply =
   // The call was a mistake, and changed nothing.
   | not_owner
   | already_owner
+  | too_many_locks

@@ -165,6 +165,7 @@ fn World.step(edit self, scenario: Scenario, thread: Thread) {
       expect @arrivals >= arrival.needed
       expect reply == if arrival.is_last { :last_to_arrive } else { :done }
     }
+    else => panic("read-write locks have an explorer of their own")
   }
 }
 

@@ -1,0 +1,217 @@
+// A read-write lock at which readers and writers take turns, and which survives their deaths.
+//
+// The writer whose turn it is bars new readers, and waits for the others to leave. When its turn
+// ends, it wakes the readers who slept and counts them as holders, so the next writer waits for
+// them.
+//
+// As in a mutex, each step makes at most one access to a shared word or one kernel entry. A load
+// and a store of the same word are one atomic step, as a loop around a compare-and-swap would be.
+
+import ../futex { Address, Kernel, Resumed, Role, Thread, Time, everyone }
+import ../rwlock_words as words { barred_bit, one_reader, sleepers_bit }
+import ./mutex { Locking, Mutex, Unlocking }
+import ./reply { Reply }
+
+pub data RwLock { address: Address }
+
+// Why a thread can't even ask for the lock.
+fn RwLock.mistake(self, kernel: Kernel, thread: Thread) -> Reply? {
+  if kernel.role(thread, @address) is not none { return :already_owner }
+  if kernel.has_room(thread) { none } else { :too_many_locks }
+}
+
+// What a thread that holds the lock is told.
+fn RwLock.news(self, kernel: Kernel) -> Reply {
+  if kernel.load(words.mark(@address)) == 0 { :done } else { :owner_died }
+}
+
+// A number is what the thread believes the state word holds.
+pub type ReadStep = check | enter | sleep(u32) | read_mark
+
+pub data Reading {
+  rwlock: RwLock,
+  deadline: Time? = none,
+  refusal: Reply = :timed_out,
+  next: ReadStep = :check,
+}
+
+pub fn Reading.step(edit self, edit kernel: Kernel, thread: Thread) -> Reply? {
+  lock = @rwlock.address
+  state = words.state(lock)
+  @next = match @next {
+    :check => if @rwlock.mistake(kernel, thread) is some(reply) { return reply } else { :enter }
+    :enter => {
+      word = kernel.load(state)
+      if not words.is_barred(word) {
+        kernel.store(state, word +% one_reader)
+        kernel.set_role(thread, lock, :reading)
+        :read_mark
+      } else if kernel.has_passed(@deadline) {
+        kernel.set_role(thread, lock, none)
+        return @refusal
+      } else {
+        kernel.store(state, word | sleepers_bit)
+        :sleep(word | sleepers_bit)
+      }
+    }
+    :sleep(seen) => {
+      if kernel.wait(thread, state, seen, @deadline) is :asleep {
+        kernel.set_role(thread, lock, :waiting_to_read)
+      }
+
+      :enter
+    }
+    :read_mark => {
+      kernel.set_role(thread, lock, :reading)
+      return @rwlock.news(kernel)
+    }
+  }
+
+  none
+}
+
+// Whoever wakes a reader has given it the lock.
+pub fn Reading.resume(edit self, resumed: Resumed) {
+  if resumed.ending is :woken { @next = :read_mark }
+}
+
+pub type WriteStep =
+  | check
+  | queue(Locking)
+  // It flags the gate before it looks for readers. So either it sees that the last one has left, or
+  // that one changes the gate afterward.
+  | flag_gate
+  | bar
+  | sleep
+  | read_mark
+  | give_up(TurnEnd)
+
+pub data Writing {
+  rwlock: RwLock,
+  deadline: Time? = none,
+  refusal: Reply = :timed_out,
+  next: WriteStep = :check,
+}
+
+pub fn Writing.step(edit self, edit kernel: Kernel, thread: Thread) -> Reply? {
+  lock = @rwlock.address
+  match edit @next {
+    :check => {
+      if @rwlock.mistake(kernel, thread) is some(reply) { return reply }
+      kernel.set_role(thread, lock, :in_line)
+      @next = :queue(Locking { mutex: Mutex { address: lock }, deadline: @deadline })
+    }
+    :queue(locking) => {
+      // The mutex is also marked by a writer that only waited, so its `owner_died` means nothing.
+      if (try locking.step(edit kernel, thread)) is not :done | :owner_died {
+        kernel.set_role(thread, lock, none)
+        return @refusal
+      }
+
+      @next = :flag_gate
+    }
+    :flag_gate => {
+      kernel.store(words.gate(lock), 1)
+      @next = :bar
+    }
+    :bar => {
+      word = kernel.load(words.state(lock))
+      is_free = words.readers(word) == 0
+      if is_free or not kernel.has_passed(@deadline) {
+        kernel.store(words.state(lock), word | barred_bit)
+        kernel.set_role(thread, lock, if is_free { :writing } else { :barring })
+        @next = if is_free { :read_mark } else { :sleep }
+      } else {
+        @next = :give_up(:unbar)
+      }
+    }
+    :sleep => {
+      _ = kernel.wait(thread, words.gate(lock), 1, @deadline)
+      @next = :flag_gate
+    }
+    :read_mark => return @rwlock.news(kernel)
+    :give_up(ending) => if ending.step(edit kernel, thread, lock) { return @refusal }
+  }
+
+  none
+}
+
+pub fn Writing.resume(edit self, resumed: Resumed) {
+  if edit @next is :queue(locking) { locking.resume(resumed) }
+}
+
+// How a writer ends its turn, whether it held the lock or gave up. A number is how many it woke.
+pub type TurnEnd = unbar | wake | count(u32) | unlock(Unlocking)
+
+// Returns true once the turn has ended.
+fn TurnEnd.step(edit self, edit kernel: Kernel, thread: Thread, lock: Address) -> Bool {
+  state = words.state(lock)
+  unlock = TurnEnd.unlock(Unlocking { mutex: Mutex { address: lock } })
+  match edit self {
+    :unbar => {
+      has_sleepers = words.has_sleepers(kernel.swap(state, words.unbarred(kernel.load(state))))
+      kernel.set_role(thread, lock, if has_sleepers { :barring } else { :in_line })
+      self = if has_sleepers { :wake } else { unlock }
+    }
+    :wake => {
+      woken = u32(kernel.wake(state, everyone))
+      kernel.set_role(thread, lock, :admitting(woken))
+      self = :count(woken)
+    }
+    :count(woken) => {
+      _ = kernel.fetch_add(state, woken * one_reader)
+      kernel.set_role(thread, lock, :in_line)
+      self = unlock
+    }
+    :unlock(unlocking) => if unlocking.step(edit kernel, thread) is not none {
+      kernel.set_role(thread, lock, none)
+      return true
+    }
+  }
+
+  false
+}
+
+pub type ReleaseStep =
+  | let_go
+  // The last reader does these for a writer that waits, and the kernel does if it dies first.
+  | open_gate
+  | wake
+  | end_turn(TurnEnd)
+
+pub data Releasing { rwlock: RwLock, next: ReleaseStep = :let_go }
+
+pub fn Releasing.step(edit self, edit kernel: Kernel, thread: Thread) -> Reply? {
+  lock = @rwlock.address
+  match edit @next {
+    :let_go => {
+      role = kernel.role(thread, lock) else return :not_owner
+      if role is :writing {
+        // If there's a mark, this writer was told of it.
+        kernel.store(words.mark(lock), 0)
+        @next = :end_turn(:unbar)
+        return none
+      }
+
+      kernel.set_role(thread, lock, none)
+      if not words.awaits_last_reader(kernel.fetch_sub(words.state(lock), one_reader)) {
+        return :done
+      }
+
+      kernel.set_duty(thread, :open_gate(words.gate(lock)))
+      @next = :open_gate
+    }
+    :open_gate => {
+      kernel.store(words.gate(lock), 0)
+      @next = :wake
+    }
+    :wake => {
+      _ = kernel.wake(words.gate(lock), 1)
+      kernel.set_duty(thread, none)
+      return :done
+    }
+    :end_turn(ending) => if ending.step(edit kernel, thread, lock) { return :done }
+  }
+
+  none
+}
