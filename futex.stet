@@ -13,7 +13,7 @@ import ./core/task {
 }
 import ./core/timers { Timer, Timers, earliest_is_right, timers_are_kept }
 import ./lock_word
-import ./rwlock_words { rwlock_size }
+import ./rwlock_words { one_reader, rwlock_size }
 
 part robust, duties, stakes, proofs/lock_lists, proofs/waits
 
@@ -68,7 +68,7 @@ pub data Counts {
   // Wakeups after which the thread slept again for the same thing.
   needless_wakeups: Int = 0,
 
-  // Locks whose owners died.
+  // Mutexes whose owners died, and holds on read-write locks that a death freed.
   recovered_locks: Int = 0,
 }
 

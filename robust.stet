@@ -131,9 +131,10 @@ pub fn Kernel.unlist_lock(edit self, thread: Thread, lock: Address) {
   }
 }
 
-// Ends a thread, whether it exits or crashes, frees its locks with a mark for their next owners and
-// carries out its duty. A sleeper is interrupted first. If the thread was in a wait, `resume` won't
-// report it, so this returns how it ended. Killing a dead thread does nothing.
+// Ends a thread, whether it exits or crashes, frees its locks with a mark for their next owners,
+// carries out its duty and takes it out of its read-write locks. A sleeper is interrupted first. If
+// the thread was in a wait, `resume` won't report it, so this returns how it ended. Killing a dead
+// thread does nothing.
 pub fn Kernel.kill(edit self, thread: Thread) -> Ending? {
   spec announced = (old @tasks)[u32(thread)].announced_lock
   spec duty = (old @duties)[u32(thread)]
@@ -243,6 +244,7 @@ pub fn Kernel.kill(edit self, thread: Thread) -> Ending? {
   }
 
   if @duties[id].take() is some(owed) { @carry_out(owed, dying) }
+  @drop_stakes(thread, dying)
   unreported
 }
 
@@ -296,7 +298,9 @@ fn Kernel.recover_listed(edit self, thread: Thread, first_lock: u32, locks: Proo
 fn Kernel.mark_if_owned(edit self, thread: Thread, word: u32) -> Bool {
   if lock_word.owner(@memory[word]) != thread { return false }
   @memory[word] = lock_word.owner_died_bit
-  add_to(edit @counts.recovered_locks, 1)
+
+  // A writer's turn at a read-write lock isn't a hold. If it had one, `drop_stake` counts that.
+  if @role(thread, Address(word)) is none { add_to(edit @counts.recovered_locks, 1) }
   true
 }
 

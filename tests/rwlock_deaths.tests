@@ -1,0 +1,165 @@
+import futex { Thread }
+import futex/sync { Call, Layout, Reply, RwLock }
+import ./stage { Stage, ann, bob, cat, dan }
+
+fn read_by_ann() -> (Stage, RwLock) {
+  var layout = Layout.new()
+  lock = layout.rwlock()
+  var stage = Stage.new(layout)
+  expect stage.call(ann, :read_lock(lock)) == :done
+  (stage, lock)
+}
+
+// Takes up to this many steps of some calls, and stops if the thread falls asleep. Returns how many
+// of the calls have replied.
+fn take_steps(edit stage: Stage, thread: Thread, calls: [Call], steps: Int) -> Int {
+  stage.resume_all()
+  edit caller = stage.callers[u32(thread)]
+  var replies = 0
+  for _ in 0..steps {
+    if caller.is_asleep or replies == calls.size { break }
+    if caller.is_idle() { caller.begin(calls[replies]) }
+    if caller.step(edit stage.kernel) is not none { replies += 1 }
+  }
+
+  replies
+}
+
+// This is more steps than a call and its release take, unless they sleep.
+const all_steps = 16
+
+// Bob waits to write by tick 50, and Cat and Dan sleep behind him.
+fn readers_behind_bob() -> (Stage, RwLock) {
+  var (stage, lock) = read_by_ann()
+  expect stage.call(bob, :write_lock_until(lock, 50)) is none
+  for thread in [cat, dan] { expect stage.call(thread, :read_lock(lock)) is none }
+  (stage, lock)
+}
+
+fn expect_readers_get_in(edit stage: Stage, lock: RwLock) {
+  for thread in [cat, dan] { expect stage.carry_on(thread) == :done }
+  for thread in [ann, cat, dan] { expect stage.call(thread, :release(lock)) == :done }
+  expect stage.kernel.take_counts().recovered_locks == 0
+  for _ in 0..1000 {
+    expect stage.call(ann, :read_lock(lock)) == :done and stage.call(ann, :release(lock)) == :done
+  }
+
+  expect stage.call(ann, :try_write_lock(lock)) == :done
+  expect stage.kernel.counts.kernel_entries() == 0
+}
+
+test "readers get in when the writer ahead of them gives up" {
+  var (stage, lock) = readers_behind_bob()
+  stage.kernel.advance_to(50)
+  expect stage.carry_on(bob) == :timed_out
+  expect_readers_get_in(edit stage, lock)
+}
+
+test "readers get in when the writer ahead of them is killed, asleep or as it gives up" {
+  var (stage, lock) = readers_behind_bob()
+  if each(false, true) {
+    stage.kernel.advance_to(50)
+    steps = each(0..=all_steps)
+    replies = take_steps(edit stage, bob, [:write_lock_until(lock, 50)], steps)
+    expect steps < all_steps or replies == 1
+  }
+
+  _ = stage.kernel.kill(bob)
+  expect_readers_get_in(edit stage, lock)
+}
+
+test "a writer gets the lock when its last reader dies, and isn't told" {
+  var (stage, lock) = read_by_ann()
+  expect stage.call(bob, :read_lock(lock)) == :done and stage.call(cat, :write_lock(lock)) is none
+  expect stage.kernel.interrupt(cat) and stage.carry_on(cat) is none
+  _ = stage.kernel.kill(ann)
+  expect stage.carry_on(cat) is none
+  _ = stage.kernel.kill(bob)
+  expect stage.carry_on(cat) == :done and stage.kernel.counts.recovered_locks == 2
+  stage.restart(ann)
+  expect stage.call(ann, :release(lock)) == :not_owner
+}
+
+test "every taker is told of a dead writer, until a writer that was told releases the lock" {
+  var layout = Layout.new()
+  lock = layout.rwlock()
+  var stage = Stage.new(layout)
+  expect stage.call(ann, :write_lock(lock)) == :done
+  for thread in [bob, cat] { expect stage.call(thread, :read_lock(lock)) is none }
+  _ = stage.kernel.kill(ann)
+  for thread in [bob, cat] { expect stage.carry_on(thread) == :owner_died }
+  for thread in [bob, cat] { expect stage.call(thread, :release(lock)) == :done }
+  expect stage.call(dan, :read_lock(lock)) == :owner_died
+  expect stage.call(dan, :release(lock)) == :done
+  expect stage.call(bob, :write_lock(lock)) == :owner_died
+  _ = stage.kernel.kill(bob)
+  expect stage.call(cat, :write_lock(lock)) == :owner_died
+  expect stage.call(cat, :release(lock)) == :done
+  expect stage.call(dan, :read_lock(lock)) == :done and stage.kernel.counts.recovered_locks == 2
+}
+
+test "a notified waiter that's killed passes on its holds and its notification" {
+  var layout = Layout.new()
+  (a, b, mutex) = (layout.rwlock(), layout.rwlock(), layout.mutex())
+  condvar = layout.condvar(mutex, each(:requeue, :wake))
+  var stage = Stage.new(layout, threads: 5)
+  expect stage.call(ann, :read_lock(a)) == :done and stage.call(ann, :write_lock(b)) == :done
+  for thread in [ann, bob] {
+    expect stage.call(thread, :lock(mutex)) == :done and stage.call(thread, :wait(condvar)) is none
+  }
+
+  expect stage.call(cat, :write_lock(a)) is none and stage.call(dan, :read_lock(b)) is none
+  expect stage.call(Thread(4), :notify_one(condvar)) == :done
+  _ = stage.kernel.kill(ann)
+  expect stage.carry_on(bob) == :done and stage.carry_on(cat) == :done
+  expect stage.carry_on(dan) == :owner_died
+}
+
+test "a thread may hold eight locks, and its death frees them all" {
+  var layout = Layout.new()
+  locks = List.filled_by(9, _ => layout.rwlock())
+  var stage = Stage.new(layout)
+  for at, lock in locks[..8] {
+    expect stage.call(ann, if at < 4 { :read_lock(lock) } else { :write_lock(lock) }) == :done
+  }
+
+  (ninth, before) = (locks[8], stage.kernel)
+  for lock in locks {
+    refusal = if lock == ninth { Reply.too_many_locks } else { :already_owner }
+    expect stage.call(ann, :read_lock(lock)) == refusal
+    expect stage.call(ann, :write_lock(lock)) == refusal
+  }
+
+  expect stage.call(ann, :release(ninth)) == :not_owner and stage.kernel == before
+  expect stage.call(bob, :write_lock(ninth)) == :done and stage.call(bob, :release(ninth)) == :done
+  expect stage.call(ann, :release(locks[2])) == :done
+  expect stage.call(ann, :read_lock_until(ninth, -1)) == :done
+  _ = stage.kernel.kill(ann)
+  for at, lock in locks {
+    expect stage.call(bob, :write_lock(lock)) == if 4 <= at < 8 { :owner_died } else { :done }
+    expect stage.call(bob, :release(lock)) == :done
+  }
+
+  expect stage.kernel.counts.recovered_locks == 8
+}
+
+test "a reader that's killed at any step takes only its own hold with it" {
+  var (stage, lock) = read_by_ann()
+  steps = each(0..=all_steps)
+  replies = take_steps(edit stage, bob, [:read_lock(lock), :release(lock)], steps)
+  expect steps < all_steps or replies == 2
+  _ = stage.kernel.kill(bob)
+  expect stage.call(cat, :try_write_lock(lock)) == :busy
+  expect stage.call(ann, :release(lock)) == :done
+  expect stage.call(cat, :try_write_lock(lock)) == :done
+}
+
+test "a writer that's killed on its way to sleep keeps no reader out, and held nothing" {
+  var (stage, lock) = read_by_ann()
+  steps = each(0..=all_steps)
+  expect take_steps(edit stage, bob, [:write_lock(lock)], steps) == 0
+  expect steps < all_steps or stage.kernel.state(bob) == :asleep
+  _ = stage.kernel.kill(bob)
+  expect stage.call(cat, :try_read_lock(lock)) == :done
+  expect stage.kernel.counts.recovered_locks == 0
+}
