@@ -59,6 +59,7 @@ None.
   Releasing one without a hold replies `not_owner`. Like `too_many_locks`, these change nothing.
 - A call on a read-write lock that needn't wait succeeds even after its deadline, and an interruption
   doesn't end one. An interrupted reader loses its turn until it's asleep again.
+- A reader that's still asleep at its deadline has given up, even if the lock is free by its next step.
 - Writers take turns as they would at a mutex, so a running one may get ahead of one that was just
   woken. A turn lasts until the writer's release or refusal replies, and other writers' tries reply
   `busy` meanwhile.

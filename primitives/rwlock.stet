@@ -26,7 +26,7 @@ fn RwLock.news(self, kernel: Kernel) -> Reply {
 }
 
 // A number is what the thread believes the state word holds.
-pub type ReadStep = check | enter | sleep(u32) | read_mark
+pub type ReadStep = check | enter | sleep(u32) | read_mark | give_up
 
 pub data Reading {
   rwlock: RwLock,
@@ -47,8 +47,7 @@ pub fn Reading.step(edit self, edit kernel: Kernel, thread: Thread) -> Reply? {
         kernel.set_role(thread, lock, :reading)
         :read_mark
       } else if kernel.has_passed(@deadline) {
-        kernel.set_role(thread, lock, none)
-        return @refusal
+        :give_up
       } else {
         kernel.store(state, word | sleepers_bit)
         :sleep(word | sleepers_bit)
@@ -65,14 +64,23 @@ pub fn Reading.step(edit self, edit kernel: Kernel, thread: Thread) -> Reply? {
       kernel.set_role(thread, lock, :reading)
       return @rwlock.news(kernel)
     }
+    :give_up => {
+      kernel.set_role(thread, lock, none)
+      return @refusal
+    }
   }
 
   none
 }
 
-// Whoever wakes a reader has given it the lock.
 pub fn Reading.resume(edit self, resumed: Resumed) {
-  if resumed.ending is :woken { @next = :read_mark }
+  @next = match resumed.ending {
+    // Whoever wakes a reader has given it the lock.
+    :woken => :read_mark
+    // It doesn't look again, since later writers only had to wait until it gave up.
+    :timed_out => :give_up
+    :interrupted => :enter
+  }
 }
 
 pub type WriteStep =

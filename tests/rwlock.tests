@@ -92,6 +92,15 @@ test "a timed call gives up at its deadline, and an interruption doesn't end it"
   expect stage.kernel.counts.needless_wakeups == 0
 }
 
+test "a reader that later writers didn't wait for has given up" {
+  var (stage, lock) = taken_by_ann(is_writer: true)
+  expect stage.call(bob, :read_lock_until(lock, 5)) is none
+  stage.kernel.advance_to(5)
+  _ = stage.call(ann, :release(lock))
+  expect stage.call(cat, :write_lock(lock)) == :done and stage.call(cat, :release(lock)) == :done
+  expect stage.carry_on(bob) == :timed_out
+}
+
 test "a writer's wakeup is needless if readers were let in first" {
   var (stage, lock) = taken_by_ann(is_writer: true)
   expect stage.call(bob, :write_lock(lock)) is none and stage.call(cat, :read_lock(lock)) is none
