@@ -1,0 +1,284 @@
+// Runs calls on read-write locks a step at a time, and checks the rules as it goes. It goes by the
+// replies and the counts, and knows nothing of a lock's words or the threads' roles.
+
+import futex { Counts, Thread, Time }
+import futex/sync { Call, Caller, Layout, Reply, RwLock }
+import ./stage { Stage }
+
+pub type Way = reading | writing
+
+// How long a call is willing to wait.
+pub type Patience = endless | no_wait | until(Time)
+
+// A number is one of the referee's locks.
+pub type Request = ask(Int, Way, Patience) | release(Int)
+
+// A call that has begun. It has no patience if it's a release.
+data Errand {
+  lock: Int,
+  way: Way,
+  patience: Patience?,
+
+  // Whether it has overlapped with a call or a hold that could keep it out or keep it busy.
+  has_met_rival: Bool = false,
+
+  // It's a read that has gone to sleep, and hasn't been interrupted or timed out since.
+  has_turn: Bool = false,
+
+  // It's a read that has to wait for a writer to release the lock, give up or die.
+  is_behind_writer: Bool = false,
+
+  // The readers that this write has to wait for.
+  readers_ahead: List<Thread> = [],
+}
+
+data Lock {
+  holds: List<Way?>,
+  must_report_death: Bool = false,
+
+  // A writer that has begun its release, and hasn't been seen to lose the lock.
+  leaver: Thread? = none,
+
+  // Whether two calls have met since a writer last released it. Those that waited may have gone,
+  // and that release still enters the kernel for them.
+  was_contended: Bool = false,
+}
+
+pub data Referee { stage: Stage, rwlocks: List<RwLock>, locks: List<Lock>, errands: List<Errand?> }
+
+// The stage has one more thread, which is only used to look at the locks.
+pub fn Referee.new(threads: u32, locks: Size) -> Referee {
+  var layout = Layout.new()
+  rwlocks = List.filled_by(locks, _ => layout.rwlock())
+  Referee {
+    stage: Stage.new(layout, threads + 1),
+    rwlocks,
+    locks: List.filled(locks, Lock { holds: List.filled(threads, none) }),
+    errands: List.filled(threads, none),
+  }
+}
+
+pub fn Referee.threads(self) -> List<Thread> { List.filled_by(@errands.size, id => Thread(id)) }
+
+pub fn Referee.is_busy(self, thread: Thread) -> Bool { @errands[u32(thread)] is not none }
+
+pub fn Referee.can_run(self, thread: Thread) -> Bool { @stage.kernel.state(thread) is :running }
+
+pub fn Referee.holds(self, thread: Thread, lock: Int) -> Bool {
+  @locks[lock].holds[u32(thread)] is not none
+}
+
+// The threads that are asking for a lock in this way.
+fn Referee.askers(self, lock: Int, way: Way) -> List<Thread> {
+  @threads().filter(thread => {
+    @errands[u32(thread)] is some(errand)
+      and (errand.lock, errand.way) == (lock, way)
+      and errand.patience is not none
+  })
+}
+
+fn Referee.is_asleep(self, thread: Thread) -> Bool { @stage.kernel.state(thread) is :asleep }
+
+fn Referee.is_late(self, patience: Patience?) -> Bool {
+  patience is some(:until(time)) and time <= @stage.kernel.now
+}
+
+fn are_rivals(a: Way, b: Way) -> Bool { a is :writing or b is :writing }
+
+fn call_for(lock: RwLock, way: Way, patience: Patience) -> Call {
+  match (way, patience) {
+    (:reading, :endless) => :read_lock(lock)
+    (:reading, :no_wait) => :try_read_lock(lock)
+    (:reading, :until(time)) => :read_lock_until(lock, time)
+    (:writing, :endless) => :write_lock(lock)
+    (:writing, :no_wait) => :try_write_lock(lock)
+    (:writing, :until(time)) => :write_lock_until(lock, time)
+  }
+}
+
+pub fn Referee.begin(edit self, thread: Thread, request: Request) {
+  id = u32(thread)
+  var errand = match request {
+    :ask(lock, way, patience) => {
+      @stage.callers[id].begin(call_for(@rwlocks[lock], way, patience))
+      Errand { lock, way, patience }
+    }
+    :release(lock) => {
+      @stage.callers[id].begin(:release(@rwlocks[lock]))
+      way = @locks[lock].holds[id].take() else panic("only a holder is asked to release")
+      Errand { lock, way, patience: none }
+    }
+  }
+
+  lock = errand.lock
+  errand.has_met_rival = @locks[lock].keeps_out(errand.way)
+  for edit each in @errands {
+    if edit each is some(other) and other.lock == lock and are_rivals(other.way, errand.way) {
+      other.has_met_rival = true
+      errand.has_met_rival = true
+    }
+  }
+
+  if errand.has_met_rival { @locks[lock].was_contended = true }
+  match (errand.way, errand.patience) {
+    (:reading, some(_)) => {
+      writers = @askers(lock, :writing)
+      is_releasing = @errands.any(each => {
+        each is some(other) and (other.lock, other.way, other.patience) == (lock, :writing, none)
+      })
+
+      errand.is_behind_writer =
+        not is_releasing and not writers.is_empty() and writers.all(each => @is_asleep(each))
+    }
+    (:writing, some(_)) => errand.readers_ahead =
+      @askers(lock, :reading).filter(each => @errands[u32(each)]?.has_turn == true)
+    (:writing, none) => {
+      errand.has_met_rival = replace(edit @locks[lock].was_contended, errand.has_met_rival)
+      @locks[lock].leaver = thread
+      @let_readers_go(lock)
+    }
+    (:reading, none) => {}
+  }
+
+  @errands[id] = errand
+}
+
+// Returns true if the step ended the thread's call.
+pub fn Referee.step(edit self, thread: Thread) -> Bool {
+  (id, before) = (u32(thread), @stage.kernel.counts)
+  stepped = @stage.callers[id].step(edit @stage.kernel)
+  var errand = @errands[id].take() else panic("only a busy thread takes a step")
+  expect errand.has_met_rival or @stage.kernel.counts == before
+  reply = stepped else {
+    if @is_asleep(thread) {
+      expect errand.patience is some(:endless | :until(_))
+      errand.has_turn = errand.way is :reading
+    }
+
+    @errands[id] = errand
+    return false
+  }
+
+  @end_turn_of(thread)
+  if errand.patience is none {
+    expect reply == :done
+    if @locks[errand.lock].leaver == thread { @locks[errand.lock].see_off_leaver() }
+  } else if reply is :busy | :timed_out {
+    expect errand.has_met_rival
+    expect if reply is :busy { errand.patience == :no_wait } else { @is_late(errand.patience) }
+    if errand.way is :writing and reply is :timed_out { @let_readers_go(errand.lock) }
+  } else {
+    @expect_right_to(errand)
+    edit lock = @locks[errand.lock]
+    expect reply == if lock.must_report_death { :owner_died } else { :done }
+    lock.holds[id] = errand.way
+  }
+
+  true
+}
+
+// A call turns out to have taken its lock.
+fn Referee.expect_right_to(edit self, errand: Errand) {
+  @locks[errand.lock].see_off_leaver()
+  expect not @locks[errand.lock].keeps_out(errand.way)
+
+  // A writer that's giving up may let readers in before it replies.
+  expect errand.readers_ahead.is_empty()
+  expect not errand.is_behind_writer
+    or @askers(errand.lock, :writing).any(each => @is_late(@errands[u32(each)]?.patience))
+}
+
+fn Lock.keeps_out(self, way: Way) -> Bool {
+  @holds.any(hold => hold is some(held) and are_rivals(held, way))
+}
+
+fn Lock.see_off_leaver(edit self) {
+  if @leaver.take() is not none { @must_report_death = false }
+}
+
+fn Referee.let_readers_go(edit self, lock: Int) {
+  for edit each in @errands {
+    if edit each is some(errand) and errand.lock == lock { errand.is_behind_writer = false }
+  }
+}
+
+// No writer has to wait for this thread any longer.
+fn Referee.end_turn_of(edit self, thread: Thread) {
+  if edit @errands[u32(thread)] is some(own) { own.has_turn = false }
+  for edit each in @errands {
+    if edit each is some(errand) { errand.readers_ahead.retain(reader => reader != thread) }
+  }
+}
+
+pub fn Referee.interrupt(edit self, thread: Thread) {
+  if @stage.kernel.interrupt(thread) { @end_turn_of(thread) }
+}
+
+pub fn Referee.advance_to(edit self, time: Time) {
+  sleepers = @threads().filter(thread => @is_asleep(thread))
+  @stage.kernel.advance_to(time)
+  for thread in sleepers {
+    if not @is_asleep(thread) { @end_turn_of(thread) }
+  }
+}
+
+// The count of recovered locks shows whether a thread held the lock that it was calling on.
+pub fn Referee.kill(edit self, thread: Thread) {
+  (id, before, was_asleep) = (u32(thread), @stage.kernel.counts, @is_asleep(thread))
+  _ = @stage.kernel.kill(thread)
+  @stage.callers[id] = Caller.new(thread)
+  @end_turn_of(thread)
+  var recovered = @stage.kernel.counts.since(before).recovered_locks
+  for number in 0..@locks.size {
+    way = @locks[number].holds[id].take() else continue
+    recovered -= 1
+    if way is :writing { @report_death(number) }
+  }
+
+  errand = @errands[id].take() else {
+    expect recovered == 0
+    return
+  }
+
+  expect recovered == 0 or (recovered == 1 and not was_asleep)
+  if recovered == 1 and errand.patience is not none { @expect_right_to(errand) }
+  if errand.way is :reading { return }
+
+  edit lock = @locks[errand.lock]
+  if recovered == 1 and errand.patience is none { expect lock.leaver == thread }
+  if lock.leaver == thread { lock.see_off_leaver() }
+  if recovered == 1 { @report_death(errand.lock) } else { @let_readers_go(errand.lock) }
+}
+
+fn Referee.report_death(edit self, lock: Int) {
+  @locks[lock].must_report_death = true
+  @let_readers_go(lock)
+}
+
+// Every call that has begun is asleep, so it's for the holders to wake them.
+pub fn Referee.check_at_rest(self) {
+  for number, lock in @locks {
+    has_writers = not @askers(number, :writing).is_empty()
+    if has_writers { expect lock.holds.any(hold => hold is not none) }
+    if not @askers(number, :reading).is_empty() { expect has_writers or lock.holds.has(:writing) }
+    if @errands.all(errand => errand is none) { @expect_nothing_left_over(number) }
+  }
+}
+
+// All waiting has ended. Once the holders have left, the lock is free and stays out of the kernel.
+fn Referee.expect_nothing_left_over(self, number: Int) {
+  (rwlock, lock, looker) = (@rwlocks[number], @locks[number], Thread(@errands.size))
+  var stage = copy @stage
+  _ = stage.kernel.take_counts()
+  for id, hold in lock.holds {
+    if hold is not none { expect stage.call(Thread(id), :release(rwlock)) == :done }
+  }
+
+  is_told = lock.must_report_death and not lock.holds.has(:writing)
+  for call in [Call.try_read_lock(rwlock), :try_write_lock(rwlock)] {
+    expect stage.call(looker, call) == if is_told { :owner_died } else { :done }
+    expect stage.call(looker, :release(rwlock)) == :done
+  }
+
+  expect stage.kernel.counts.kernel_entries() <= 2
+}
