@@ -143,8 +143,7 @@ pub fn Referee.begin(edit self, thread: Thread, request: Request) {
   @errands[id] = errand
 }
 
-// Returns true if the step ended the thread's call.
-pub fn Referee.step(edit self, thread: Thread) -> Bool {
+pub fn Referee.step(edit self, thread: Thread) {
   (id, before) = (u32(thread), @stage.kernel.counts)
   stepped = @stage.callers[id].step(edit @stage.kernel)
   var errand = @errands[id].take() else panic("only a busy thread takes a step")
@@ -156,7 +155,7 @@ pub fn Referee.step(edit self, thread: Thread) -> Bool {
     }
 
     @errands[id] = errand
-    return false
+    return
   }
 
   @end_turn_of(thread)
@@ -173,8 +172,6 @@ pub fn Referee.step(edit self, thread: Thread) -> Bool {
     expect reply == if lock.must_report_death { :owner_died } else { :done }
     lock.holds[id] = errand.way
   }
-
-  true
 }
 
 // A call turns out to have taken its lock.

@@ -115,6 +115,26 @@ test "a notified waiter that's killed passes on its holds and its notification" 
   expect stage.carry_on(dan) == :owner_died
 }
 
+test "a thread loses its holds at any step of another object's calls" {
+  var layout = Layout.new()
+  (a, b, mutex, barrier) = (layout.rwlock(), layout.rwlock(), layout.mutex(), layout.barrier(2))
+  condvar = layout.condvar(mutex)
+  var stage = Stage.new(layout)
+  expect stage.call(ann, :read_lock(a)) == :done and stage.call(ann, :write_lock(b)) == :done
+  expect stage.call(bob, :write_lock(a)) is none and stage.call(cat, :read_lock(b)) is none
+  expect stage.call(dan, :arrive(barrier)) is none
+
+  calls: List<Call> = [:arrive(barrier), :lock(mutex), :notify_all(condvar), :wait(condvar)]
+  steps = each(1..=all_steps)
+  _ = take_steps(edit stage, ann, calls, steps)
+  expect steps < all_steps or stage.kernel.state(ann) == :asleep
+  had_mutex = mutex.owner(stage.kernel) == ann
+  _ = stage.kernel.kill(ann)
+  expect stage.carry_on(bob) == :done and stage.carry_on(cat) == :owner_died
+  expect stage.carry_on(dan) == :done and stage.kernel.counts.recovered_locks == 2 + Int(had_mutex)
+  expect stage.call(dan, :try_lock(mutex)) == if had_mutex { :owner_died } else { :done }
+}
+
 test "a thread may hold eight locks, and its death frees them all" {
   var layout = Layout.new()
   locks = List.filled_by(9, _ => layout.rwlock())

@@ -73,7 +73,7 @@ fn World.step(edit self, thread: Thread) {
     @referee.begin(thread, request)
   }
 
-  _ = @referee.step(thread)
+  @referee.step(thread)
 }
 
 fn once(way: Way, patience: Patience = :endless) -> List<Request> {

@@ -1,0 +1,64 @@
+// Runs more threads and read-write locks than can be explored, with random calls, orders and
+// faults. The scheduler is slow to resume, so a thread may be killed between its wakeup and its
+// next step.
+
+import futex { Thread }
+import random
+import ./referee { Patience, Referee, Request, Way }
+
+const thread_count: u32 = 7
+
+type Crowd { referee: Referee, rng: random.Rng }
+
+// Locks are taken in any order, so they can deadlock until a thread is killed.
+fn Crowd.choose_request(edit self, thread: Thread) -> Request {
+  lock = @rng.below(@referee.rwlocks.size)
+  if @referee.holds(thread, lock) { return :release(lock) }
+  way: Way = if @rng.below(3) == 0 { :writing } else { :reading }
+  patience: Patience = match @rng.below(6) {
+    0 => :no_wait
+    1 | 2 => :until(@referee.stage.kernel.now + @rng.below(4))
+    else => :endless
+  }
+
+  :ask(lock, way, patience)
+}
+
+fn Crowd.act(edit self) {
+  thread = Thread(@rng.below(thread_count))
+  match @rng.below(200) {
+    0 | 1 => {
+      @referee.kill(thread)
+      @referee.stage.restart(thread)
+    }
+    2 | 3 => @referee.interrupt(thread)
+    4 | 5 => @referee.advance_to(@referee.stage.kernel.now + 1)
+    6..=25 => @referee.stage.resume_all()
+    else => if @referee.can_run(thread) {
+      if not @referee.is_busy(thread) { @referee.begin(thread, @choose_request(thread)) }
+      @referee.step(thread)
+    }
+  }
+}
+
+// Lets the calls that have begun run until they end or sleep.
+fn Referee.settle(edit self) {
+  loop {
+    @stage.resume_all()
+    @step(@threads().first_where(each => @can_run(each) and @is_busy(each)) else break)
+  }
+
+  @check_at_rest()
+}
+
+test "a crowd that shares read-write locks keeps the rules, whatever goes wrong" {
+  referee = Referee.new(thread_count, locks: each(1, 3))
+  var crowd = Crowd { referee, rng: random.new(each(0..20)) }
+  for _ in 0..300 {
+    for _ in 0..crowd.rng.below(400) { crowd.act() }
+    crowd.referee.settle()
+  }
+
+  counts = crowd.referee.stage.kernel.counts
+  expect counts.wakeups > 0 and counts.timeouts > 0 and counts.recovered_locks > 0
+}
