@@ -8,7 +8,7 @@
 // and a store of the same word are one atomic step, as a loop around a compare-and-swap would be.
 
 import ../futex { Address, Kernel, Resumed, Role, Thread, Time, everyone }
-import ../rwlock_words as words { barred_bit, one_reader, sleepers_bit }
+import ../rwlock_words as words { barred_bit, one_reader, open, shut, shut_with_sleepers }
 import ./mutex { Locking, Mutex, Unlocking }
 import ./reply { Reply }
 
@@ -25,8 +25,7 @@ fn RwLock.news(self, kernel: Kernel) -> Reply {
   if kernel.load(words.mark(@address)) == 0 { :done } else { :owner_died }
 }
 
-// A number is what the thread believes the state word holds.
-pub type ReadStep = check | enter | sleep(u32) | read_mark | give_up
+pub type ReadStep = check | enter | flag_door | sleep | read_mark | give_up
 
 pub data Reading {
   rwlock: RwLock,
@@ -37,7 +36,7 @@ pub data Reading {
 
 pub fn Reading.step(edit self, edit kernel: Kernel, thread: Thread) -> Reply? {
   lock = @rwlock.address
-  state = words.state(lock)
+  (state, door) = (words.state(lock), words.door(lock))
   @next = match @next {
     :check => if @rwlock.mistake(kernel, thread) is some(reply) { return reply } else { :enter }
     :enter => {
@@ -49,12 +48,16 @@ pub fn Reading.step(edit self, edit kernel: Kernel, thread: Thread) -> Reply? {
       } else if kernel.has_passed(@deadline) {
         :give_up
       } else {
-        kernel.store(state, word | sleepers_bit)
-        :sleep(word | sleepers_bit)
+        :flag_door
       }
     }
-    :sleep(seen) => {
-      if kernel.wait(thread, state, seen, @deadline) is :asleep {
+    :flag_door => if kernel.compare_swap(door, shut, shut_with_sleepers) == open {
+      :enter
+    } else {
+      :sleep
+    }
+    :sleep => {
+      if kernel.wait(thread, door, shut_with_sleepers, @deadline) is :asleep {
         kernel.set_role(thread, lock, :waiting_to_read)
       }
 
@@ -86,6 +89,7 @@ pub fn Reading.resume(edit self, resumed: Resumed) {
 pub type WriteStep =
   | check
   | queue(Locking)
+  | shut_door
   // It flags the gate before it looks for readers. So either it sees that the last one has left, or
   // that one changes the gate afterward.
   | flag_gate
@@ -116,6 +120,11 @@ pub fn Writing.step(edit self, edit kernel: Kernel, thread: Thread) -> Reply? {
         return @refusal
       }
 
+      @next = :shut_door
+    }
+    :shut_door => {
+      kernel.store(words.door(lock), shut)
+      kernel.set_role(thread, lock, :barring)
       @next = :flag_gate
     }
     :flag_gate => {
@@ -127,7 +136,7 @@ pub fn Writing.step(edit self, edit kernel: Kernel, thread: Thread) -> Reply? {
       is_free = words.readers(word) == 0
       if is_free or not kernel.has_passed(@deadline) {
         kernel.store(words.state(lock), word | barred_bit)
-        kernel.set_role(thread, lock, if is_free { :writing } else { :barring })
+        if is_free { kernel.set_role(thread, lock, :writing) }
         @next = if is_free { :read_mark } else { :sleep }
       } else {
         @next = :give_up(:unbar)
@@ -149,20 +158,26 @@ pub fn Writing.resume(edit self, resumed: Resumed) {
 }
 
 // How a writer ends its turn, whether it held the lock or gave up. A number is how many it woke.
-pub type TurnEnd = unbar | wake | count(u32) | unlock(Unlocking)
+pub type TurnEnd = unbar | open_door | wake | count(u32) | unlock(Unlocking)
 
 // Returns true once the turn has ended.
 fn TurnEnd.step(edit self, edit kernel: Kernel, thread: Thread, lock: Address) -> Bool {
-  state = words.state(lock)
+  (state, door) = (words.state(lock), words.door(lock))
   unlock = TurnEnd.unlock(Unlocking { mutex: Mutex { address: lock } })
   match edit self {
     :unbar => {
-      has_sleepers = words.has_sleepers(kernel.swap(state, words.unbarred(kernel.load(state))))
-      kernel.set_role(thread, lock, if has_sleepers { :barring } else { :in_line })
-      self = if has_sleepers { :wake } else { unlock }
+      kernel.store(state, words.unbarred(kernel.load(state)))
+      kernel.set_role(thread, lock, :barring)
+      self = :open_door
+    }
+    :open_door => if kernel.swap(door, open) == shut_with_sleepers {
+      self = :wake
+    } else {
+      kernel.set_role(thread, lock, :in_line)
+      self = unlock
     }
     :wake => {
-      woken = u32(kernel.wake(state, everyone))
+      woken = u32(kernel.wake(door, everyone))
       kernel.set_role(thread, lock, :admitting(woken))
       self = :count(woken)
     }

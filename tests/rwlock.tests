@@ -101,6 +101,14 @@ test "a reader that later writers didn't wait for has given up" {
   expect stage.carry_on(bob) == :timed_out
 }
 
+test "a reader that leaves doesn't cost one on its way to sleep another kernel entry" {
+  var (stage, lock) = taken_by_ann(is_writer: false)
+  expect stage.call(bob, :read_lock(lock)) == :done and stage.call(cat, :write_lock(lock)) is none
+  stage.start(dan, :read_lock(lock), steps: each(0..4))
+  expect stage.call(bob, :release(lock)) == :done and stage.carry_on(dan) is none
+  expect stage.kernel.counts.kernel_entries() == 2
+}
+
 test "a writer's wakeup is needless if readers were let in first" {
   var (stage, lock) = taken_by_ann(is_writer: true)
   expect stage.call(bob, :write_lock(lock)) is none and stage.call(cat, :read_lock(lock)) is none
