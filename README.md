@@ -58,7 +58,7 @@ fn main() {
 This prints `0: woken`, `2: interrupted` and `1: timed_out`. Naming a thread or a word that doesn't exist, or waiting with a thread that isn't running, is a panic.
 
 ## What workloads cost
-`stet build demo/main.stet -o tmp/demo && tmp/demo` runs the workloads in demo/workloads.stet. In the last six, one thread posts 100 batches of jobs to 16 workers, through a condition variable that either wakes its waiters or moves them to the mutex.
+`stet build demo/main.stet -o tmp/demo && tmp/demo` runs the workloads in demo/workloads.stet. In the six with jobs, one thread posts 100 batches of jobs to 16 workers, through a condition variable that either wakes its waiters or moves them to the mutex. In the last two, 16 threads each take a lock 100 times, and write one time in 20.
 
 ```text
 workload                        entries  wakeups  needless  moved  recovered
@@ -72,6 +72,8 @@ barrier, 16 threads                1395     1275         0      0          0
 1 job, notify_all by requeue       3327     1613      1484   1598          0
 1 job, notify_one by wake           406      191        62      0          0
 1 job, notify_one by requeue        361      130         1    115          0
+1 write in 20, rwlock              1378     1140        61      0          0
+1 write in 20, mutex               3297     1595       202      0          0
 ```
 
 A *kernel entry* is a wait, a wake or a requeue. A wakeup is *needless* if the thread goes back to sleep for the same thing.

@@ -3,7 +3,7 @@
 import futex { Counts }
 import unicode
 import futex/sync { Delivery }
-import ./workloads { Queue }
+import ./workloads { Guard, Queue }
 
 fn row(name: Str, counts: Counts) -> List<Text> {
   [
@@ -33,6 +33,11 @@ fn main() {
       queue = Queue { workers: 16, batches: 100, batch_size, notifies_all, delivery }
       rows.push(row("{name} by {delivery.name}", queue.run()))
     }
+  }
+
+  for guard in Guard.all {
+    counts = workloads.mostly_reading(threads: 16, rounds: 100, guard)
+    rows.push(row("1 write in 20, {guard.name}", counts))
   }
 
   Console.print(

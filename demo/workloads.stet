@@ -35,6 +35,29 @@ pub fn dying_owners(threads: u32) -> Counts {
   repeat(layout, threads, 1, [:lock(mutex), :work(5)])
 }
 
+pub type Guard = rwlock | mutex
+
+// Each thread writes in one round out of 20, starting at a different one, and reads in the rest.
+pub fn mostly_reading(threads: u32, rounds: Int, guard: Guard) -> Counts {
+  var layout = Layout.new()
+  (rwlock, mutex) = (layout.rwlock(), layout.mutex())
+  var machine = Machine.new(layout, threads), made = List.filled(threads, 0)
+  machine.run(turn => {
+    edit count = made[u32(turn.thread)]
+    (round, position) = (count / 4, count % 4)
+    if round == rounds { return none }
+    count += 1
+    is_write = (round + u32(turn.thread)) % 20 == 0
+    match (position, guard) {
+      (0, :rwlock) => if is_write { :write_lock(rwlock) } else { :read_lock(rwlock) }
+      (0, :mutex) => :lock(mutex)
+      (2, :rwlock) => :release(rwlock)
+      (2, :mutex) => :unlock(mutex)
+      else => :work(20)
+    }
+  })
+}
+
 // Thread 0 posts batches of jobs, and the workers take one job at a time.
 pub data Queue {
   workers: u32,

@@ -21,3 +21,8 @@ test "a broadcast for one job wakes most workers for nothing" {
   expect queue.run().needless_wakeups > 10 * 20
   expect Queue { ..queue, notifies_all: false }.run().needless_wakeups < 20
 }
+
+test "data that's mostly read costs less than half as much with a read-write lock" {
+  entries = Guard.all.map(guard => mostly_reading(threads: 16, rounds: 100, guard).kernel_entries())
+  expect 0 < entries[0] * 2 < entries[1]
+}
