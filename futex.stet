@@ -130,6 +130,8 @@ pub type Kernel {
   claim @duties.size == @tasks.size
     and every duty in @duties { duty is not some(owed) or owed.fits(@memory.size) }
 
+  claim @stakes.size == @tasks.size and every own in @stakes { all_fit(own, @memory.size) }
+
   // No other call begins, ends or moves a wait.
   claim every pub method except [
     wait,
@@ -167,6 +169,7 @@ pub type Kernel {
   }
 
   claim every pub method except [set_duty, kill] { @duties == old @duties }
+  claim every pub method except [set_role, kill] { @stakes == old @stakes }
 
 // The claims describe a kernel by these lists of thread numbers, which are oldest first.
 spec fn Kernel.sleepers(self, address: Address) -> [TaskId] { queue(@tasks, u32(address)) }
@@ -242,6 +245,7 @@ pub fn Kernel.new(threads: u32, words: u32) -> Kernel {
   claim every each in result.tasks { each.state is :running }
   claim every word in result.memory { word == 0 }
   claim every duty in result.duties { duty is none }
+  claim every own in result.stakes { own == no_stakes }
   claim every thread: Thread { result.is_list_whole(thread) and result.listed(thread) == [] }
 
   Kernel {
