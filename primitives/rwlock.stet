@@ -25,6 +25,21 @@ fn RwLock.news(self, kernel: Kernel) -> Reply {
   if kernel.load(words.mark(@address)) == 0 { :done } else { :owner_died }
 }
 
+// A thread that has the lock is told whether it's marked, and no other is told that it has it.
+spec fn RwLock.is_told_truly(
+  self,
+  kernel: Kernel,
+  has_lock: Bool,
+  refusal: Reply,
+  reply: Reply?,
+) -> Bool {
+  if has_lock {
+    reply == if kernel.load(words.mark(@address)) == 0 { Reply.done } else { Reply.owner_died }
+  } else {
+    reply is none | some(:already_owner | :too_many_locks) or reply == refusal
+  }
+}
+
 pub type ReadStep = check | enter | flag_door | sleep | read_mark | give_up
 
 pub data Reading {
@@ -35,6 +50,17 @@ pub data Reading {
 }
 
 pub fn Reading.step(edit self, edit kernel: Kernel, thread: Thread) -> Reply? {
+  spec before = (old kernel).load(words.state(old @rwlock.address))
+
+  // It lets itself in exactly when readers aren't barred, and then counts itself once.
+  claim if old @next is not :read_mark {
+    (@next is :read_mark) == (old @next is :enter and before % 2 == 0)
+      and kernel.load(words.state(@rwlock.address))
+        == if @next is :read_mark { (before + 2) % (1 << 32) } else { before }
+  }
+
+  claim @rwlock.is_told_truly(old kernel, old @next is :read_mark, old @refusal, result)
+
   lock = @rwlock.address
   (state, door) = (words.state(lock), words.door(lock))
   @next = match @next {
@@ -106,6 +132,16 @@ pub data Writing {
 }
 
 pub fn Writing.step(edit self, edit kernel: Kernel, thread: Thread) -> Reply? {
+  spec before = (old kernel).load(words.state(old @rwlock.address))
+
+  // It takes the lock exactly when no readers are counted, and bars new ones in the same step.
+  claim if old @next is not :read_mark {
+    (@next is :read_mark) == (old @next is :bar and before < 2)
+      and (@next is not :read_mark or kernel.load(words.state(@rwlock.address)) == 1)
+  }
+
+  claim @rwlock.is_told_truly(old kernel, old @next is :read_mark, old @refusal, result)
+
   lock = @rwlock.address
   match edit @next {
     :check => {
