@@ -1,7 +1,8 @@
 // Runs calls on read-write locks a step at a time, and checks the rules as it goes. It goes by the
-// replies and the counts, and knows nothing of a lock's words or the threads' roles.
+// replies and the counts, and knows nothing of the threads' roles or what a lock's words mean.
 
-import futex { Counts, Thread, Time }
+import futex { Address, Counts, Thread, Time }
+import futex/rwlock_words { rwlock_size }
 import futex/sync { Call, Caller, Layout, Reply, RwLock }
 import ./stage { Stage }
 
@@ -222,7 +223,9 @@ pub fn Referee.advance_to(edit self, time: Time) {
 // The count of recovered locks shows whether a thread held the lock that it was calling on.
 pub fn Referee.kill(edit self, thread: Thread) {
   (id, before, was_asleep) = (u32(thread), @stage.kernel.counts, @is_asleep(thread))
+  bystanders = @locks_apart_from(thread)
   _ = @stage.kernel.kill(thread)
+  expect @locks_apart_from(thread) == bystanders
   @stage.callers[id] = Caller.new(thread)
   @end_turn_of(thread)
   var recovered = @stage.kernel.counts.since(before).recovered_locks
@@ -245,6 +248,22 @@ pub fn Referee.kill(edit self, thread: Thread) {
   if recovered == 1 and errand.patience is none { expect lock.leaver == thread }
   if lock.leaver == thread { lock.see_off_leaver() }
   if recovered == 1 { @report_death(errand.lock) } else { @let_readers_go(errand.lock) }
+}
+
+// The words and the sleepers of each lock that a thread neither holds nor is calling on.
+fn Referee.locks_apart_from(self, thread: Thread) -> List<(List<u32>, List<Thread>)> {
+  var all = List<(List<u32>, List<Thread>)>()
+  for number, rwlock in @rwlocks {
+    if @holds(thread, number) or @errands[u32(thread)]?.lock == number { continue }
+    all.push(
+      (
+        List.filled_by(rwlock_size, at => @stage.kernel.load(rwlock.address + Address(at))),
+        @threads().filter(each => @is_asleep(each) and @errands[u32(each)]?.lock == number),
+      )
+    )
+  }
+
+  all
 }
 
 fn Referee.report_death(edit self, lock: Int) {
