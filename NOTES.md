@@ -1,7 +1,9 @@
 # Notes
 
 ## Open questions
-None.
+- Does a read call that begins in the middle of a writer's release have to wait for the next writer, if
+  that one is asleep? Here it may get in: the release counts as the one that it waits for. Once that
+  release has replied, the next writer is awake.
 
 ## What must always hold
 1. A thread never goes to sleep if the word has already changed.
@@ -64,11 +66,11 @@ None.
   woken. A turn lasts until the writer's release or refusal replies, and other writers' tries reply
   `busy` meanwhile.
 - Only the writer whose turn it is keeps new readers out, and not if its call won't wait. So a reader
-  may get in between two turns, even while the first writer's release has yet to reply.
+  may get in between two turns.
 - When a writer's turn ends, every sleeping reader is let in. It holds the lock from its wakeup, so its
   call then succeeds whatever its deadline, and its death counts as a recovered lock.
 - A writer holds the lock from the step in which it sees that no readers are left, until the step of
-  its release that lets readers in. Its death at any other step tells nobody and recovers nothing.
+  its release that stops keeping readers out. Its death at any other step tells nobody and recovers nothing.
 - A writer that dies inside a call on a read-write lock may cause one extra wakeup among its writers.
 - A dead thread's number shouldn't be passed to `announce`, `list_lock`, `set_duty` or `set_role`.
   Nothing checks that.

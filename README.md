@@ -1,16 +1,17 @@
 # futex
-A wait-queue core for simulated threads. A thread sleeps on a 32-bit word if it still holds an expected value, and others wake the sleepers or move them to another word. If a lock's owner dies, the next thread to take it is told. Mutexes, condition variables and barriers are built on top, and every run counts its kernel entries and needless wakeups.
+A wait-queue core for simulated threads. A thread sleeps on a 32-bit word if it still holds an expected value, and others wake the sleepers or move them to another word. If a lock's owner dies, the next thread to take it is told. Mutexes, read-write locks, condition variables and barriers are built on top, and every run counts its kernel entries and needless wakeups.
 
-All three survive a thread's death at any step. A barrier still opens for a full round, a notification passes to another waiter if the one that it reached dies before its wait replies, and notifying nobody still stays out of the kernel.
+All four survive a thread's death at any step. A read-write lock loses the dead thread's holds, a barrier still opens for a full round, a notification passes to another waiter if the one that it reached dies before its wait replies, and notifying nobody still stays out of the kernel.
 
 Add it to a project with `stet add PATH/TO/THIS/FOLDER local/futex`.
 
 | Module | What it has |
 |-|-|
-| `futex` | `Kernel`: memory, `wait`, `wake`, `requeue`, timeouts, `interrupt`, `kill` and the counts. With `set_duty`, a thread says what `kill` should finish for it (see duties.stet) |
-| `futex/sync` | Mutexes, condition variables and barriers. A `Caller` runs a thread's call one atomic step at a time |
+| `futex` | `Kernel`: memory, `wait`, `wake`, `requeue`, timeouts, `interrupt`, `kill` and the counts. With `set_duty`, a thread says what `kill` should finish for it (see duties.stet), and with `set_role`, what it is to a read-write lock (see stakes.stet) |
+| `futex/sync` | Mutexes, read-write locks, condition variables and barriers. A `Caller` runs a thread's call one atomic step at a time |
 | `futex/machine` | A seeded scheduler for workloads, which can kill or interrupt a thread between any two steps |
 | `futex/lock_word` | The format of a lock word, for building a recoverable lock of your own (see robust.stet) |
+| `futex/rwlock_words` | The format of a read-write lock's words |
 
 ## Running a workload
 A workload is a function that gives each thread's next call, or none to end the thread. Here four threads each take a mutex, and thread 0 exits without unlocking it.
@@ -37,6 +38,19 @@ fn main() {
 }
 ```
 `run` fails with `Deadlock` if threads are left asleep for good.
+
+## Read-write locks
+Make one with `layout.rwlock()`. Any number of threads may hold it for reading, or one for writing, and `:release(lock)` ends either hold.
+
+| To | Read | Write |
+|-|-|-|
+| Wait | `:read_lock(lock)` | `:write_lock(lock)` |
+| Reply `busy` instead | `:try_read_lock(lock)` | `:try_write_lock(lock)` |
+| Reply `timed_out` at a deadline | `:read_lock_until(lock, time)` | `:write_lock_until(lock, time)` |
+
+Neither side starves. A waiting writer keeps new readers out, and when it releases the lock, gives up or dies, all the readers who slept get in before the next writer. Readers alone never enter the kernel.
+
+If a writer dies holding the lock, every taker gets it with `owner_died`, until a writer that was told has released it. Nobody is told of a dead reader, or of a writer that only waited.
 
 ## Using the kernel from your own scheduler
 Stop running a thread when its wait returns `:asleep`. `resume` says which thread may run again, and why.
@@ -81,6 +95,8 @@ A *kernel entry* is a wait, a wake or a requeue. A wakeup is *needless* if the t
 To time it, run `stet build bench/main.stet -o tmp/bench && tmp/bench`. On one machine, a wait, wake and resume took about 15 ns with 100 threads, and 25 to 50 ns with a million. With timeouts in random order it took 100 and 500 ns.
 
 ## Limits
+- **A thread may hold eight read-write locks at once,** beside any number of mutexes. Asking for a ninth replies `too_many_locks`.
+- **A read-write lock's words are its own.** A reader that's woken takes that to mean that it has the lock, so don't store into those words, or wake or move their sleepers.
 - **Lock lists are trusted,** as in Linux. Storing into a held mutex's three words can keep its owner's other locks from being recovered, and can make its unlock panic or overwrite other words. Unlisting a lock that isn't in that thread's list can do the same to any thread's locks.
 - **Counters have 32 bits.** A thread that stalls just before sleeping can miss its wakeup if a condition variable's or a barrier's counter goes all the way around meanwhile.
 
@@ -93,23 +109,26 @@ These hold for a kernel of any size, after any calls.
 - `advance_to` times out exactly those whose deadlines have come, `next_deadline` is the earliest deadline, and `interrupt` ends only the sleep that it names.
 - A sleep can't end twice. `resume` reports the endings in the order that they happened, each as it sets its thread running, and `kill` reports one that hadn't been reported. No other call begins, ends or moves a wait, and a sleeper's deadline never changes.
 - Only `advance_to` moves the clock. Only the stores, the atomic operations, `list_lock`, `unlist_lock` and `kill` write to memory.
-- `kill` marks each lock that the dead thread owned and had listed or announced, and wakes its oldest sleeper. Apart from its duty, it changes no other word except to mark a lock that names that thread, and wakes only sleepers on such words or on the announced lock.
+- `kill` marks each lock that the dead thread owned and had listed or announced, and wakes its oldest sleeper. Apart from its duty and its read-write locks, it changes no other word except to mark a lock that names that thread, and wakes only sleepers on such words or on the announced lock.
 - `kill` carries out the dead thread's duty, once. It changes a gate and wakes all who sleep on it, or takes what the thread owed off a count of waiters. If the kernel's record says that a wake or a move had reached a counted sleeper, it wakes just the oldest one left, and takes that one off the count instead. Otherwise that duty wakes nobody. A duty writes to one word at most, and wakes the sleepers of one at most. Only `set_duty` and `kill` change a duty.
+- Of the read-write locks in which the dead thread had recorded a role, `kill` changes only the words, and wakes only the sleepers, that the role calls for. It sets a lock's mark for each role of a writer that holds it, and for no other. If the thread held or barred a lock as a writer, readers are left neither barred nor asleep for it. The thread keeps no role, and the others keep theirs. Only `set_role` and `kill` change a role.
 - Listing a lock that overlaps none in the thread's list, or unlisting one that's in it, keeps that list whole and writes only to those locks' links.
 - `wait`, `wake`, the requeues, `interrupt`, `advance_to`, `resume` and `kill` always return if their `require` lines are met, unless a 64-bit count overflows. Neither they nor a `Caller`'s steps allocate.
 - The step that takes a mutex only takes a free one, and chooses the reply `owner_died` exactly when the mutex was marked. Until then, a step can only carry on, give up or reply `already_owner`. This covers the steps that return.
+- A writer's step takes a read-write lock only when no readers are counted, and bars new ones as it does. A reader's step lets it in only when readers aren't barred, and counts it once. A call that has the lock replies `owner_died` exactly when the lock is marked, and one that hasn't can only carry on, give up or reply `already_owner` or `too_many_locks`. This too covers the steps that return, and leaves out how a sleeping reader is given the lock.
 
-The proof that `kill` finds the listed locks supposes that the list is whole. A list lives in simulated memory, so a store over a held lock's links can break it. The rest of what's proved of `kill` holds even then. The proofs that it marks the locks and carries out the duty also suppose that the duty doesn't name the word of a lock that the thread owns or has announced.
+The proof that `kill` finds the listed locks supposes that the list is whole. A list lives in simulated memory, so a store over a held lock's links can break it. The rest of what's proved of `kill` holds even then. The proofs that it marks the locks and carries out the duty also suppose that the duty doesn't name the word of a lock that the thread owns or has announced. What's proved of `kill`'s effects on a read-write lock, a mutex or a duty supposes that the thread's read-write locks overlap neither one another nor those, except for the mutex that each begins with.
 
 ## What's only tested
 - That mutexes list, unlist and announce their locks at the right steps, that a mutex has one holder, that no wakeup is lost, that nobody passes a barrier early and that each round has one `last_to_arrive`. Small scenarios of three or four threads and up to three mutexes are run in every possible order, with kills, interruptions or timeouts at every step. Barriers are tried with an interruption or two kills. Seven threads that share two mutexes and three condition variables are run in random orders, with all of those faults at once.
 - That barriers and condition variables set and clear their duties at the right steps, and that the kernel's record of whether a sleeper was reached is right. So it's those same runs that show that a death strands nobody in a full round, loses no notification, ends at most one other wait and leaves the count of waiters exact.
+- That a writer holds a read-write lock alone, that nobody is left asleep for one, that neither side starves and that just the right takers are told of a dead writer. Those rest on each thread recording the right role at each step, and on the count of readers being right, after a death too. Three or four threads on one lock are run in every possible order, with kills, interruptions or timeouts at every step, and seven threads on up to three locks in random orders. The same runs check the count of recovered locks, that a death leaves other read-write locks alone, and what calls cost once waiting has ended. The limit of eight and the replies to mistaken calls have examples.
 - That giving up replies `busy` or `timed_out`, and that a condition variable's wait and a `Caller` pass `owner_died` on.
 - The counts, the `address`, `left_others` and `moved_others` that `resume` reports, the order of the timeouts within one `advance_to`, and that timeouts and deaths leave the other sleepers in order. The kernel is compared with a plain version that keeps one list.
 - That uncontended calls stay out of the kernel, the count of needless wakeups, that a condition variable's and a barrier's counters use all 32 bits, that a count of waiters stops at its top, the atomic operations, and the scheduler, including each run's counts.
 - That all the other calls are free from panics.
 
 ## What's checked at run time
-A call panics if it names a thread or a word that doesn't exist, waits with a thread that isn't running, restarts one that isn't dead, moves the clock back, steps a `Caller` that's idle or asleep, begins a call on one that's busy, or resumes one that isn't asleep. So does asking for a barrier of no threads, or for more threads or words than there can be.
+A call panics if it names a thread or a word that doesn't exist, waits with a thread that isn't running, restarts one that isn't dead, moves the clock back, steps a `Caller` that's idle or asleep, begins a call on one that's busy, resumes one that isn't asleep, or sets a role in a ninth read-write lock. So does asking for a barrier of no threads, or for more threads or words than there can be.
 
 NOTES.md has the smaller rules, including what a thread's death can still cost the others.
