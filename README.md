@@ -111,7 +111,7 @@ These hold for a kernel of any size, after any calls.
 - Only `advance_to` moves the clock. Only the stores, the atomic operations, `list_lock`, `unlist_lock` and `kill` write to memory.
 - `kill` marks each lock that the dead thread owned and had listed or announced, and wakes its oldest sleeper. Apart from its duty and its read-write locks, it changes no other word except to mark a lock that names that thread, and wakes only sleepers on such words or on the announced lock.
 - `kill` carries out the dead thread's duty, once. It changes a gate and wakes all who sleep on it, or takes what the thread owed off a count of waiters. If the kernel's record says that a wake or a move had reached a counted sleeper, it wakes just the oldest one left, and takes that one off the count instead. Otherwise that duty wakes nobody. A duty writes to one word at most, and wakes the sleepers of one at most. Only `set_duty` and `kill` change a duty.
-- Of the read-write locks in which the dead thread had recorded a role, `kill` changes only the words, and wakes only the sleepers, that the role calls for. It sets a lock's mark for each role of a writer that holds it, and for no other. If the thread held or barred a lock as a writer, readers are left neither barred nor asleep for it. The thread keeps no role, and the others keep theirs. Only `set_role` and `kill` change a role.
+- Of the read-write locks in which the dead thread had recorded a role, `kill` changes only the words, and wakes only the sleepers, that the role calls for. It marks each one that the thread had recorded as writing, and no other. If the thread held or barred a lock as a writer, readers are left neither barred nor asleep for it. The thread keeps no role, and the others keep theirs. Only `set_role` and `kill` change a role.
 - Listing a lock that overlaps none in the thread's list, or unlisting one that's in it, keeps that list whole and writes only to those locks' links.
 - `wait`, `wake`, the requeues, `interrupt`, `advance_to`, `resume` and `kill` always return if their `require` lines are met, unless a 64-bit count overflows. Neither they nor a `Caller`'s steps allocate.
 - The step that takes a mutex only takes a free one, and chooses the reply `owner_died` exactly when the mutex was marked. Until then, a step can only carry on, give up or reply `already_owner`. This covers the steps that return.
