@@ -1,9 +1,11 @@
 # Notes
 
 ## Open questions
-- Does a read call that begins in the middle of a writer's release have to wait for the next writer, if
-  that one is asleep? Here it may get in: the release counts as the one that it waits for. Once that
-  release has replied, the next writer is awake.
+- Should a read that begins after a downgrade get ahead of a writer that's waiting? The ticket lets in
+  "anyone who asks to read before the thread releases, without waiting", but rule 13 has that read wait,
+  or a stream of readers could starve the writer. Here rule 13 wins, as it does behind any other reader.
+- May a downgrade enter the kernel for waiters that have all given up or died? The ticket says that it
+  stays out "with nobody waiting". Here it may, as a release does, within the two calls of rule 14.
 
 ## What must always hold
 1. A thread never goes to sleep if the word has already changed.
@@ -24,13 +26,17 @@
 11. Nobody is left asleep for a read-write lock that nothing keeps them from, whoever dies or gives
     up. When no writer holds or wants it, all waiting readers get in.
 12. Every taker of a read-write lock is told of a dead writer until a writer that was told has
-    released it. Nobody is told falsely, or of a reader, or of a writer that only waited.
+    released or downgraded it. Nobody is told falsely, or of a reader, or of a writer that only waited.
 13. A read call that begins while writers want the lock, all of them asleep, waits until a writer has
-    released it, given up or died. A write call that begins after a reader has gone to sleep for the
-    lock waits until that reader has had it, given up or died, unless the reader is interrupted.
+    released or downgraded it, given up or died. A write call that begins after a reader has gone to
+    sleep for the lock waits until that reader has had it, given up or died, unless the reader is
+    interrupted.
 14. Readers alone never keep one another out or enter the kernel, and their calls take a fixed number
     of steps, as a lone writer's do. Once all waiting for a read-write lock has ended, at most two
     later calls enter the kernel for nothing.
+15. No other writer gets a read-write lock from the moment that a thread takes it for writing until
+    that thread releases it or dies, even if it downgrades.
+16. No taker of a read-write lock is told of the death of a thread whose downgrade of it has replied.
 
 ## Other rules
 - A wait compares the word before it looks at the deadline, and a deadline that has come doesn't sleep.
@@ -63,14 +69,20 @@
   doesn't end one. An interrupted reader loses its turn until it's asleep again.
 - A reader that's still asleep at its deadline has given up, even if the lock is free by its next step.
 - Writers take turns as they would at a mutex, so a running one may get ahead of one that was just
-  woken. A turn lasts until the writer's release or refusal replies, and other writers' tries reply
-  `busy` meanwhile.
+  woken. A turn lasts until the writer's release, downgrade or refusal replies, and other writers' tries
+  reply `busy` meanwhile.
+- A read call that begins in the middle of a writer's release or downgrade may get in ahead of a writer
+  that's asleep, since that call counts as the one that it waits for. Once it has replied, the next
+  writer is awake.
+- A downgrade wakes the next writer so that it can keep new readers out. That wakeup is needless if the
+  lock is still being read by then.
 - Only the writer whose turn it is keeps new readers out, and not if its call won't wait. So a reader
   may get in between two turns.
 - When a writer's turn ends, every sleeping reader is let in. It holds the lock from its wakeup, so its
   call then succeeds whatever its deadline, and its death counts as a recovered lock.
 - A writer holds the lock from the step in which it sees that no readers are left, until the step of
-  its release that stops keeping readers out. Its death at any other step tells nobody and recovers nothing.
+  its release or downgrade that stops keeping readers out. Its death at any other step tells nobody, and
+  recovers nothing unless it downgraded, which makes it a reader in that same step.
 - A writer that dies inside a call on a read-write lock may cause one extra wakeup among its writers.
 - A dead thread's number shouldn't be passed to `announce`, `list_lock`, `set_duty` or `set_role`.
   Nothing checks that.
