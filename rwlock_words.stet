@@ -18,7 +18,8 @@ pub fn door(lock: Address) -> Address { state(lock) + 1 }
 // A writer sleeps on this word until the readers have left. It's 1 if that may have begun.
 pub fn gate(lock: Address) -> Address { state(lock) + 2 }
 
-// This word is 1 from a writer's death until another writer releases the lock, and otherwise 0.
+// This word is 1 from a writer's death until another writer releases or downgrades the lock, and
+// otherwise 0.
 pub fn mark(lock: Address) -> Address { state(lock) + 3 }
 
 // What the door can hold.

@@ -10,7 +10,7 @@ import ./primitives/barrier { Arriving, barrier_size }
 import ./primitives/condvar { Notifying, Waiting, condvar_size }
 import ./primitives/mutex { Locking, Unlocking }
 import ./primitives/reply
-import ./primitives/rwlock { Reading, Releasing, Writing }
+import ./primitives/rwlock { Downgrading, Reading, Releasing, Writing }
 import ./rwlock_words { rwlock_size }
 
 pub type Mutex = mutex.Mutex
@@ -68,6 +68,8 @@ pub type Call =
   | write_lock(RwLock)
   | try_write_lock(RwLock)
   | write_lock_until(RwLock, Time)
+  // Turns a hold for writing into one for reading, with no other writer in between or any sleep.
+  | downgrade(RwLock)
   // Ends either kind of hold.
   | release(RwLock)
   // Stands for the thread's own code, which keeps it busy for this many steps, and at least one.
@@ -82,6 +84,7 @@ type Operation =
   | arriving(Arriving)
   | reading(Reading)
   | writing(Writing)
+  | downgrading(Downgrading)
   | releasing(Releasing)
   | working(Int)
 
@@ -126,6 +129,7 @@ pub fn Caller.begin(edit self, call: Call) {
     :try_write_lock(lock) =>
       :writing(Writing { rwlock: lock, deadline: Int.min_value(), refusal: :busy })
     :write_lock_until(lock, deadline) => :writing(Writing { rwlock: lock, deadline })
+    :downgrade(lock) => :downgrading(Downgrading { rwlock: lock })
     :release(lock) => :releasing(Releasing { rwlock: lock })
     :work(steps) => :working(steps)
   }
@@ -152,6 +156,7 @@ pub fn Caller.step(edit self, edit kernel: Kernel) -> Reply? {
     :arriving(arriving) => arriving.step(edit kernel, @thread)
     :reading(reading) => reading.step(edit kernel, @thread)
     :writing(writing) => writing.step(edit kernel, @thread)
+    :downgrading(downgrading) => downgrading.step(edit kernel, @thread)
     :releasing(releasing) => releasing.step(edit kernel, @thread)
     :working(steps_left) => {
       steps_left -= 1
@@ -178,6 +183,12 @@ pub fn Caller.resume(edit self, resumed: Resumed) {
     :waiting(waiting) => waiting.resume(resumed)
     :reading(reading) => reading.resume(resumed)
     :writing(writing) => writing.resume(resumed)
-    :idle | :unlocking(_) | :notifying(_) | :arriving(_) | :releasing(_) | :working(_) => {}
+    :idle
+      | :unlocking(_)
+      | :notifying(_)
+      | :arriving(_)
+      | :downgrading(_)
+      | :releasing(_)
+      | :working(_) => {}
   }
 }

@@ -2,7 +2,7 @@
 //
 // The writer whose turn it is bars new readers, and waits for the others to leave. When its turn
 // ends, it wakes the readers who slept and counts them as holders, so the next writer waits for
-// them.
+// them. A writer that downgrades ends its turn in the same way, and counts itself too.
 //
 // As in a mutex, each step makes at most one access to a shared word or one kernel entry. A load
 // and a store of the same word are one atomic step, as a loop around a compare-and-swap would be.
@@ -196,34 +196,41 @@ pub fn Writing.resume(edit self, resumed: Resumed) {
 // How a writer ends its turn, whether it held the lock or gave up. A number is how many it woke.
 pub type TurnEnd = unbar | open_door | wake | count(u32) | unlock(Unlocking)
 
-// Returns true once the turn has ended.
-fn TurnEnd.step(edit self, edit kernel: Kernel, thread: Thread, lock: Address) -> Bool {
+// Returns true once the turn has ended. A writer that stays becomes a reader as it unbars the lock.
+fn TurnEnd.step(
+  edit self,
+  edit kernel: Kernel,
+  thread: Thread,
+  lock: Address,
+  stays: Bool = false,
+) -> Bool {
   (state, door) = (words.state(lock), words.door(lock))
   unlock = TurnEnd.unlock(Unlocking { mutex: Mutex { address: lock } })
+  unlocker: Role = if stays { :reading } else { :in_line }
   match edit self {
     :unbar => {
-      kernel.store(state, words.unbarred(kernel.load(state)))
-      kernel.set_role(thread, lock, :barring)
+      kernel.store(state, words.unbarred(kernel.load(state)) +% if stays { one_reader } else { 0 })
+      kernel.set_role(thread, lock, if stays { :downgrading(0) } else { :barring })
       self = :open_door
     }
     :open_door => if kernel.swap(door, open) == shut_with_sleepers {
       self = :wake
     } else {
-      kernel.set_role(thread, lock, :in_line)
+      kernel.set_role(thread, lock, unlocker)
       self = unlock
     }
     :wake => {
       woken = u32(kernel.wake(door, everyone))
-      kernel.set_role(thread, lock, :admitting(woken))
+      kernel.set_role(thread, lock, if stays { :downgrading(woken) } else { :admitting(woken) })
       self = :count(woken)
     }
     :count(woken) => {
       _ = kernel.fetch_add(state, woken * one_reader)
-      kernel.set_role(thread, lock, :in_line)
+      kernel.set_role(thread, lock, unlocker)
       self = unlock
     }
     :unlock(unlocking) => if unlocking.step(edit kernel, thread) is not none {
-      kernel.set_role(thread, lock, none)
+      if not stays { kernel.set_role(thread, lock, none) }
       return true
     }
   }
@@ -270,6 +277,26 @@ pub fn Releasing.step(edit self, edit kernel: Kernel, thread: Thread) -> Reply? 
       return :done
     }
     :end_turn(ending) => if ending.step(edit kernel, thread, lock) { return :done }
+  }
+
+  none
+}
+
+pub type DowngradeStep = check | end_turn(TurnEnd)
+
+pub data Downgrading { rwlock: RwLock, next: DowngradeStep = :check }
+
+pub fn Downgrading.step(edit self, edit kernel: Kernel, thread: Thread) -> Reply? {
+  lock = @rwlock.address
+  match edit @next {
+    :check => {
+      if kernel.role(thread, lock) is not some(:writing) { return :not_owner }
+
+      // If there's a mark, this writer was told of it.
+      kernel.store(words.mark(lock), 0)
+      @next = :end_turn(:unbar)
+    }
+    :end_turn(ending) => if ending.step(edit kernel, thread, lock, stays: true) { return :done }
   }
 
   none
