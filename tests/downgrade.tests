@@ -20,12 +20,6 @@ fn step(edit stage: Stage, thread: Thread) -> Reply? {
   stage.callers[u32(thread)].step(edit stage.kernel)
 }
 
-// What a call would reply, without making it.
-fn would_reply(stage: Stage, thread: Thread, call: Call) -> Reply? {
-  var trial = copy stage
-  trial.call(thread, call)
-}
-
 test "a writer that meets nobody downgrades without entering the kernel" {
   var layout = Layout.new()
   lock = layout.rwlock()
@@ -168,7 +162,7 @@ test "a death at any step of a downgrade frees one hold, and is told only while 
   }
 
   expect steps < all_steps or reply == :done
-  was_alone = would_reply(stage, eve, :try_read_lock(lock)) == :busy
+  was_alone = stage.would_reply(eve, :try_read_lock(lock)) == :busy
   _ = stage.kernel.kill(ann)
   expect stage.kernel.counts.recovered_locks == 1
   news = if was_alone { Reply.owner_died } else { :done }

@@ -12,13 +12,14 @@ pub type Way = reading | writing
 pub type Patience = endless | no_wait | until(Time)
 
 // A number is one of the referee's locks.
-pub type Request = ask(Int, Way, Patience) | release(Int)
+pub type Request = ask(Int, Way, Patience) | downgrade(Int) | release(Int)
 
-// A call that has begun. It has no patience if it's a release.
+// A call that has begun. It has no patience if it's a release or a downgrade.
 data Errand {
   lock: Int,
   way: Way,
   patience: Patience?,
+  is_downgrade: Bool = false,
 
   // Whether it has overlapped with a call or a hold that could keep it out or keep it busy.
   has_met_rival: Bool = false,
@@ -29,7 +30,7 @@ data Errand {
   // It's a read that has to wait for a writer to release the lock, give up or die.
   is_behind_writer: Bool = false,
 
-  // The readers that this write has to wait for.
+  // The readers that this write has to wait for, or that this downgrade has to let in.
   readers_ahead: List<Thread> = [],
 }
 
@@ -37,7 +38,7 @@ data Lock {
   holds: List<Way?>,
   must_report_death: Bool = false,
 
-  // A writer that has begun its release, and hasn't been seen to lose the lock.
+  // A writer that has begun its release or downgrade, and hasn't been seen to stop writing.
   leaver: Thread? = none,
 
   // Whether two calls have met since a writer last released it. Those that waited may have gone,
@@ -69,6 +70,12 @@ pub fn Referee.holds(self, thread: Thread, lock: Int) -> Bool {
   @locks[lock].holds[u32(thread)] is not none
 }
 
+pub fn Referee.is_writing(self, thread: Thread, lock: Int) -> Bool {
+  @locks[lock].holds[u32(thread)] == :writing
+}
+
+fn Referee.looker(self) -> Thread { Thread(@errands.size) }
+
 // The threads that are asking for a lock in this way.
 fn Referee.askers(self, lock: Int, way: Way) -> List<Thread> {
   @threads().filter(thread => {
@@ -76,6 +83,10 @@ fn Referee.askers(self, lock: Int, way: Way) -> List<Thread> {
       and (errand.lock, errand.way) == (lock, way)
       and errand.patience is not none
   })
+}
+
+fn Referee.readers_with_turns(self, lock: Int) -> List<Thread> {
+  @askers(lock, :reading).filter(each => @errands[u32(each)]?.has_turn == true)
 }
 
 fn Referee.is_asleep(self, thread: Thread) -> Bool { @stage.kernel.state(thread) is :asleep }
@@ -104,6 +115,11 @@ pub fn Referee.begin(edit self, thread: Thread, request: Request) {
       @stage.callers[id].begin(call_for(@rwlocks[lock], way, patience))
       Errand { lock, way, patience }
     }
+    :downgrade(lock) => {
+      @stage.callers[id].begin(:downgrade(@rwlocks[lock]))
+      expect @locks[lock].holds[id].take() == :writing
+      Errand { lock, way: :writing, patience: none, is_downgrade: true }
+    }
     :release(lock) => {
       @stage.callers[id].begin(:release(@rwlocks[lock]))
       way = @locks[lock].holds[id].take() else panic("only a holder is asked to release")
@@ -131,12 +147,16 @@ pub fn Referee.begin(edit self, thread: Thread, request: Request) {
       errand.is_behind_writer =
         not is_releasing and not writers.is_empty() and writers.all(each => @is_asleep(each))
     }
-    (:writing, some(_)) => errand.readers_ahead =
-      @askers(lock, :reading).filter(each => @errands[u32(each)]?.has_turn == true)
+    (:writing, some(_)) => errand.readers_ahead = @readers_with_turns(lock)
     (:writing, none) => {
       errand.has_met_rival = replace(edit @locks[lock].was_contended, errand.has_met_rival)
       @locks[lock].leaver = thread
       @let_readers_go(lock)
+      if errand.is_downgrade {
+        // This hold has to keep writers out at every step.
+        @locks[lock].holds[id] = :reading
+        errand.readers_ahead = @readers_with_turns(lock)
+      }
     }
     (:reading, none) => {}
   }
@@ -149,6 +169,10 @@ pub fn Referee.step(edit self, thread: Thread) {
   stepped = @stage.callers[id].step(edit @stage.kernel)
   var errand = @errands[id].take() else panic("only a busy thread takes a step")
   expect errand.has_met_rival or @stage.kernel.counts == before
+  if errand.is_downgrade {
+    @watch_downgrade(thread, errand, has_replied: stepped is not none)
+  }
+
   reply = stepped else {
     if @is_asleep(thread) {
       expect errand.patience is some(:endless | :until(_))
@@ -172,6 +196,19 @@ pub fn Referee.step(edit self, thread: Thread) {
     edit lock = @locks[errand.lock]
     expect reply == if lock.must_report_death { :owner_died } else { :done }
     lock.holds[id] = errand.way
+  }
+}
+
+// The lock is its thread's alone until another could read it. That has to be so by its reply.
+fn Referee.watch_downgrade(edit self, thread: Thread, errand: Errand, has_replied: Bool) {
+  if @locks[errand.lock].leaver == thread {
+    seen = @stage.would_reply(@looker(), :try_read_lock(@rwlocks[errand.lock]))
+    expect seen == :done or (seen == :busy and not has_replied)
+    if seen == :done { @locks[errand.lock].see_off_leaver() }
+  }
+
+  if has_replied {
+    expect not errand.readers_ahead.any(reader => @is_asleep(reader))
   }
 }
 
@@ -240,6 +277,17 @@ pub fn Referee.kill(edit self, thread: Thread) {
     return
   }
 
+  if errand.is_downgrade {
+    // Its one hold was counted above.
+    expect recovered == 0
+    if @locks[errand.lock].leaver == thread {
+      @locks[errand.lock].see_off_leaver()
+      @report_death(errand.lock)
+    }
+
+    return
+  }
+
   expect recovered == 0 or (recovered == 1 and not was_asleep)
   if recovered == 1 and errand.patience is not none { @expect_right_to(errand) }
   if errand.way is :reading { return }
@@ -283,7 +331,7 @@ pub fn Referee.check_at_rest(self) {
 
 // All waiting has ended. Once the holders have left, the lock is free and stays out of the kernel.
 fn Referee.expect_nothing_left_over(self, number: Int) {
-  (rwlock, lock, looker) = (@rwlocks[number], @locks[number], Thread(@errands.size))
+  (rwlock, lock, looker) = (@rwlocks[number], @locks[number], @looker())
   var stage = copy @stage
   _ = stage.kernel.take_counts()
   for id, hold in lock.holds {

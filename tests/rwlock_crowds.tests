@@ -8,11 +8,15 @@ import ./referee { Patience, Referee, Request, Way }
 
 const thread_count: u32 = 7
 
-type Crowd { referee: Referee, rng: random.Rng }
+type Crowd { referee: Referee, rng: random.Rng, downgrades: Bool }
 
 // Locks are taken in any order, so they can deadlock until a thread is killed.
 fn Crowd.choose_request(edit self, thread: Thread) -> Request {
   lock = @rng.below(@referee.rwlocks.size)
+  if @downgrades and @referee.is_writing(thread, lock) and @rng.below(3) > 0 {
+    return :downgrade(lock)
+  }
+
   if @referee.holds(thread, lock) { return :release(lock) }
   way: Way = if @rng.below(3) == 0 { :writing } else { :reading }
   patience: Patience = match @rng.below(6) {
@@ -53,7 +57,7 @@ fn Referee.settle(edit self) {
 
 test "a crowd that shares read-write locks keeps the rules, whatever goes wrong" {
   referee = Referee.new(thread_count, locks: each(1, 3))
-  var crowd = Crowd { referee, rng: random.new(each(0..20)) }
+  var crowd = Crowd { referee, rng: random.new(each(0..20)), downgrades: each(false, true) }
   for _ in 0..300 {
     for _ in 0..crowd.rng.below(400) { crowd.act() }
     crowd.referee.settle()

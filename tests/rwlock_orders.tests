@@ -63,13 +63,13 @@ fn World.after(self, change: fn(edit World)) -> World {
   next
 }
 
-// A thread skips the release of a lock that it didn't get, and exits at the end of its script.
+// A thread skips the calls that need a lock that it didn't get, and exits at the end of its script.
 fn World.step(edit self, thread: Thread) {
   if not @referee.is_busy(thread) {
     edit script = @scripts[u32(thread)]
     if script.is_empty() { return @referee.kill(thread) }
     request = script.remove(0)
-    if request is :release(lock) and not @referee.holds(thread, lock) { return }
+    if request is :downgrade(lock) | :release(lock) and not @referee.holds(thread, lock) { return }
     @referee.begin(thread, request)
   }
 
@@ -82,6 +82,7 @@ fn once(way: Way, patience: Patience = :endless) -> List<Request> {
 
 const reader = once(:reading)
 const writer = once(:writing)
+const downgrader: List<Request> = [:ask(0, :writing, :endless), :downgrade(0), :release(0)]
 
 test "two readers and a writer keep the rules, when any two are killed" {
   explore([reader, reader, writer], Faults { kills: 2, interruptions: 1 })
@@ -109,4 +110,18 @@ test "a writer that gives up passes its turn to the next, after the readers in b
   set_time_limit(120s)
   leaver: List<Request> = [:ask(0, :reading, :endless)]
   explore([leaver, once(:writing, :until(deadline)), reader, writer], Faults { kills: 1 })
+}
+
+test "a writer that downgrades keeps the rules, when any two are killed" {
+  (second, third) = each((reader, reader), (reader, writer), (reader, downgrader), (writer, writer))
+  explore([downgrader, second, third], Faults { kills: 2, interruptions: 1 })
+}
+
+test "a writer that downgrades keeps the rules beside threads that won't wait for long" {
+  hasty = once(each(Way.all), each(Patience.no_wait, :until(deadline)))
+  explore([downgrader, hasty, once(each(Way.all))], Faults { kills: 1 })
+}
+
+test "a thread that downgrades again and again doesn't get ahead of a reader" {
+  explore([downgrader + downgrader, reader, once(each(Way.all))], Faults { kills: 1 })
 }

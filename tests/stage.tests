@@ -38,6 +38,12 @@ pub fn Stage.call(edit self, thread: Thread, call: Call) -> Reply? {
   @carry_on(thread)
 }
 
+// What a call would reply, without making it.
+pub fn Stage.would_reply(self, thread: Thread, call: Call) -> Reply? {
+  var trial = copy self
+  trial.call(thread, call)
+}
+
 // Begins a call, and takes its first few steps, which mustn't be enough to end it.
 pub fn Stage.start(edit self, thread: Thread, call: Call, steps: Int) {
   edit caller = @callers[u32(thread)]
