@@ -286,7 +286,44 @@ pub type DowngradeStep = check | end_turn(TurnEnd)
 
 pub data Downgrading { rwlock: RwLock, next: DowngradeStep = :check }
 
+// The hold that its thread has before each step. Only `writing` leaves a mark at a death.
+spec fn Downgrading.has_hold(self, kernel: Kernel, thread: Thread) -> Bool {
+  role = kernel.role(thread, @rwlock.address)
+  match @next {
+    :check | :end_turn(:unbar) => role is some(:writing)
+    :end_turn(:open_door | :wake | :count(_)) => role is some(:downgrading(_))
+    :end_turn(:unlock(_)) => role is some(:reading)
+  }
+}
+
 pub fn Downgrading.step(edit self, edit kernel: Kernel, thread: Thread) -> Reply? {
+  spec before = (old kernel).load(words.state(old @rwlock.address))
+  spec had_hold = (old self).has_hold(old kernel, thread)
+
+  // It never sleeps.
+  claim if (old kernel).state(thread) is :running { kernel.state(thread) is :running }
+
+  // Just those who aren't writing are refused, and that changes nothing.
+  claim if old @next is :check and not had_hold {
+    result == :not_owner and identical(kernel, old kernel)
+  } else {
+    result is none | some(:done)
+  }
+
+  // A writer is never without a hold, and is an ordinary reader by its reply.
+  claim if had_hold { @has_hold(kernel, thread) }
+  claim if had_hold and result is not none { kernel.role(thread, @rwlock.address) == :reading }
+
+  // The data counts as repaired before any reader can get in.
+  claim if old @next is :check and had_hold {
+    @next is :end_turn(:unbar) and kernel.load(words.mark(@rwlock.address)) == 0
+  }
+
+  // The step that lets readers in also counts this one, so the lock isn't free in between.
+  claim if old @next is :end_turn(:unbar) and before == 1 {
+    kernel.load(words.state(@rwlock.address)) == 2
+  }
+
   lock = @rwlock.address
   match edit @next {
     :check => {
