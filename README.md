@@ -48,9 +48,11 @@ Make one with `layout.rwlock()`. Any number of threads may hold it for reading, 
 | Reply `busy` instead | `:try_read_lock(lock)` | `:try_write_lock(lock)` |
 | Reply `timed_out` at a deadline | `:read_lock_until(lock, time)` | `:write_lock_until(lock, time)` |
 
-Neither side starves. A waiting writer keeps new readers out, and when it releases the lock, gives up or dies, all the readers who slept get in before the next writer. Readers alone never enter the kernel.
+Neither side starves. A waiting writer keeps new readers out, and when it releases or downgrades the lock, gives up or dies, all the readers who slept get in before the next writer. Readers alone never enter the kernel.
 
-If a writer dies holding the lock, every taker gets it with `owner_died`, until a writer that was told has released it. Nobody is told of a dead reader, or of a writer that only waited.
+If a writer dies holding the lock, every taker gets it with `owner_died`, until a writer that was told has released or downgraded it. Nobody is told of a dead reader, or of a writer that only waited.
+
+A writer that only needs to read from now on calls `:downgrade(lock)`. That turns its hold into one for reading, with no other writer in between, and replies `done`. It never sleeps, and stays out of the kernel unless someone has waited for the lock. The readers who slept get in beside it, and so do new ones, unless a writer is waiting, which keeps them out as it would behind any reader. The thread is then an ordinary reader, and ends its hold with `:release(lock)`. It has one hold throughout, so it can downgrade with eight locks held. A thread that isn't writing the lock gets `not_owner`.
 
 ## Using the kernel from your own scheduler
 Stop running a thread when its wait returns `:asleep`. `resume` says which thread may run again, and why.
@@ -111,11 +113,12 @@ These hold for a kernel of any size, after any calls.
 - Only `advance_to` moves the clock. Only the stores, the atomic operations, `list_lock`, `unlist_lock` and `kill` write to memory.
 - `kill` marks each lock that the dead thread owned and had listed or announced, and wakes its oldest sleeper. Apart from its duty and its read-write locks, it changes no other word except to mark a lock that names that thread, and wakes only sleepers on such words or on the announced lock.
 - `kill` carries out the dead thread's duty, once. It changes a gate and wakes all who sleep on it, or takes what the thread owed off a count of waiters. If the kernel's record says that a wake or a move had reached a counted sleeper, it wakes just the oldest one left, and takes that one off the count instead. Otherwise that duty wakes nobody. A duty writes to one word at most, and wakes the sleepers of one at most. Only `set_duty` and `kill` change a duty.
-- Of the read-write locks in which the dead thread had recorded a role, `kill` changes only the words, and wakes only the sleepers, that the role calls for. It marks each one that the thread had recorded as writing, and no other. If the thread held or barred a lock as a writer, readers are left neither barred nor asleep for it. The thread keeps no role, and the others keep theirs. Only `set_role` and `kill` change a role.
+- Of the read-write locks in which the dead thread had recorded a role, `kill` changes only the words, and wakes only the sleepers, that the role calls for. It marks each one that the thread had recorded as writing, and no other. If the thread held or barred a lock as a writer, or had recorded that it was downgrading, readers are left neither barred nor asleep for it. The thread keeps no role, and the others keep theirs. Only `set_role` and `kill` change a role.
 - Listing a lock that overlaps none in the thread's list, or unlisting one that's in it, keeps that list whole and writes only to those locks' links.
 - `wait`, `wake`, the requeues, `interrupt`, `advance_to`, `resume` and `kill` always return if their `require` lines are met, unless a 64-bit count overflows. Neither they nor a `Caller`'s steps allocate.
 - The step that takes a mutex only takes a free one, and chooses the reply `owner_died` exactly when the mutex was marked. Until then, a step can only carry on, give up or reply `already_owner`. This covers the steps that return.
 - A writer's step takes a read-write lock only when no readers are counted, and bars new ones as it does. A reader's step lets it in only when readers aren't barred, and counts it once. A call that has the lock replies `owner_died` exactly when the lock is marked, and one that hasn't can only carry on, give up or reply `already_owner` or `too_many_locks`. This too covers the steps that return, and leaves out how a sleeping reader is given the lock.
+- A downgrade never sleeps. It replies `not_owner`, and changes nothing, exactly when its thread isn't recorded as writing the lock, and otherwise can only reply `done`. A writer's first step clears the mark, and its second lets readers in and counts it as one. The thread is recorded as a holder after every step, and as an ordinary reader by its reply, so its death then doesn't mark the lock. This covers the steps that return, and supposes that nothing else changes the thread's role between them, and that the lock is barred with no readers counted, as a writer took it.
 
 The proof that `kill` finds the listed locks supposes that the list is whole. A list lives in simulated memory, so a store over a held lock's links can break it. The rest of what's proved of `kill` holds even then. The proofs that it marks the locks and carries out the duty also suppose that the duty doesn't name the word of a lock that the thread owns or has announced. What's proved of `kill`'s effects on a read-write lock, a mutex or a duty supposes that the thread's read-write locks overlap neither one another nor those, except for the mutex that each begins with.
 
@@ -123,6 +126,7 @@ The proof that `kill` finds the listed locks supposes that the list is whole. A 
 - That mutexes list, unlist and announce their locks at the right steps, that a mutex has one holder, that no wakeup is lost, that nobody passes a barrier early and that each round has one `last_to_arrive`. Small scenarios of three or four threads and up to three mutexes are run in every possible order, with kills, interruptions or timeouts at every step. Barriers are tried with an interruption or two kills. Seven threads that share two mutexes and three condition variables are run in random orders, with all of those faults at once.
 - That barriers and condition variables set and clear their duties at the right steps, and that the kernel's record of whether a sleeper was reached is right. So it's those same runs that show that a death strands nobody in a full round, loses no notification, ends at most one other wait and leaves the count of waiters exact.
 - That a writer holds a read-write lock alone, that nobody is left asleep for one, that neither side starves and that just the right takers are told of a dead writer. Those rest on each thread recording the right role at each step, and on the count of readers being right, after a death too. Three or four threads on one lock are run in every possible order, with kills, interruptions or timeouts at every step, and seven threads on up to three locks in random orders. The same runs check the count of recovered locks, that a death leaves other read-write locks alone, and what calls cost once waiting has ended. The limit of eight and the replies to mistaken calls have examples.
+- That no other writer gets in during or after a downgrade, that the readers who slept do, and that a death in one recovers one lock and is told only while the lock was still that thread's alone. Those same runs include downgrades, with three threads in every possible order. That a downgrade works with eight locks held, and takes five steps if nobody has waited, has examples.
 - That giving up replies `busy` or `timed_out`, and that a condition variable's wait and a `Caller` pass `owner_died` on.
 - The counts, the `address`, `left_others` and `moved_others` that `resume` reports, the order of the timeouts within one `advance_to`, and that timeouts and deaths leave the other sleepers in order. The kernel is compared with a plain version that keeps one list.
 - That uncontended calls stay out of the kernel, the count of needless wakeups, that a condition variable's and a barrier's counters use all 32 bits, that a count of waiters stops at its top, the atomic operations, and the scheduler, including each run's counts.
