@@ -111,16 +111,28 @@ These hold for a kernel of any size, after any calls.
 - `advance_to` times out exactly those whose deadlines have come, `next_deadline` is the earliest deadline, and `interrupt` ends only the sleep that it names.
 - A sleep can't end twice. `resume` reports the endings in the order that they happened, each as it sets its thread running, and `kill` reports one that hadn't been reported. No other call begins, ends or moves a wait, and a sleeper's deadline never changes.
 - Only `advance_to` moves the clock. Only the stores, the atomic operations, `list_lock`, `unlist_lock` and `kill` write to memory.
-- `kill` marks each lock that the dead thread owned and had listed or announced, and wakes its oldest sleeper. Apart from its duty and its read-write locks, it changes no other word except to mark a lock that names that thread, and wakes only sleepers on such words or on the announced lock.
-- `kill` carries out the dead thread's duty, once. It changes a gate and wakes all who sleep on it, or takes what the thread owed off a count of waiters. If the kernel's record says that a wake or a move had reached a counted sleeper, it wakes just the oldest one left, and takes that one off the count instead. Otherwise that duty wakes nobody. A duty writes to one word at most, and wakes the sleepers of one at most. Only `set_duty` and `kill` change a duty.
-- Of the read-write locks in which the dead thread had recorded a role, `kill` changes only the words, and wakes only the sleepers, that the role calls for. It marks each one that the thread had recorded as writing, and no other. If the thread held or barred a lock as a writer, or had recorded that it was downgrading, readers are left neither barred nor asleep for it. The thread keeps no role, and the others keep theirs. Only `set_role` and `kill` change a role.
 - Listing a lock that overlaps none in the thread's list, or unlisting one that's in it, keeps that list whole and writes only to those locks' links.
 - `wait`, `wake`, the requeues, `interrupt`, `advance_to`, `resume` and `kill` always return if their `require` lines are met, unless a 64-bit count overflows. Neither they nor a `Caller`'s steps allocate.
-- The step that takes a mutex only takes a free one, and chooses the reply `owner_died` exactly when the mutex was marked. Until then, a step can only carry on, give up or reply `already_owner`. This covers the steps that return.
-- A writer's step takes a read-write lock only when no readers are counted, and bars new ones as it does. A reader's step lets it in only when readers aren't barred, and counts it once. A call that has the lock replies `owner_died` exactly when the lock is marked, and one that hasn't can only carry on, give up or reply `already_owner` or `too_many_locks`. This too covers the steps that return, and leaves out how a sleeping reader is given the lock.
-- A downgrade never sleeps. It replies `not_owner`, and changes nothing, exactly when its thread isn't recorded as writing the lock, and otherwise can only reply `done`. A writer's first step clears the mark, and its second lets readers in and counts it as one. The thread is recorded as a holder after every step, and as an ordinary reader by its reply, so its death then doesn't mark the lock. This covers the steps that return, and supposes that nothing else changes the thread's role between them, and that the lock is barred with no readers counted, as a writer took it.
 
-The proof that `kill` finds the listed locks supposes that the list is whole. A list lives in simulated memory, so a store over a held lock's links can break it. The rest of what's proved of `kill` holds even then. The proofs that it marks the locks and carries out the duty also suppose that the duty doesn't name the word of a lock that the thread owns or has announced. What's proved of `kill`'s effects on a read-write lock, a mutex or a duty supposes that the thread's read-write locks overlap neither one another nor those, except for the mutex that each begins with.
+### When a thread is killed
+- Each mutex that it owned, and had listed or announced, is marked as having a dead owner, and its oldest sleeper is woken.
+- Its duty is carried out, once. If it had to open a gate, the gate changes and all who sleep on it are woken. If it was counted as a waiter, or had yet to take others off that count, the count goes down by what it owed. But if the kernel recorded that a wake or a move had reached it, just the oldest sleeper left is woken, and is taken off the count instead.
+- Of the read-write locks in which it had recorded a role, those that it was writing are marked, and no others. If it held or barred one as a writer, or was downgrading it, readers are left neither barred nor asleep for it.
+- It's left with no duty or role, and the others keep theirs. Apart from `kill`, only `set_duty` and `set_role` change those.
+- Nothing else is disturbed. Words change and sleepers wake only on the mutexes that it owned or had announced, and where its duty and its roles call for it.
+
+Those proofs have three gaps.
+- **They can't tell a mutex from a word that looks like one.** Any word whose low 30 bits hold the dead thread's number plus 1 counts as a mutex that it owns, such as a count of one waiter when thread 0 dies. So it's only tested that `kill` leaves such a word and its sleepers alone, and that it carries out a duty on one.
+- Finding the listed locks supposes that the thread's list is whole. A list lives in simulated memory, so a store over a held lock's links can break it. What else is proved of `kill` holds even then.
+- They suppose that the thread's mutexes, its read-write locks and its duty's words don't overlap, apart from the mutex that each read-write lock begins with.
+
+### A step of a call on a lock
+- A step only takes a mutex that's free, and the reply is then `owner_died` exactly when the mutex was marked. Until then, a step can only carry on, give up or reply `already_owner`.
+- A writer's step takes a read-write lock only when no readers are counted, and bars new ones as it does. A reader's step lets it in only when readers aren't barred, and counts it as it does. A call that has the lock replies `owner_died` exactly when the lock is marked. One that hasn't can only carry on, give up or reply `already_owner` or `too_many_locks`. How a sleeping reader is given the lock is only tested.
+- A downgrade never sleeps. It replies `not_owner`, and changes nothing, exactly when its thread isn't recorded as writing the lock. Otherwise it can only reply `done`.
+- A writer's downgrade first clears the mark. Its second step stops barring readers and counts the thread as one, if the lock is still as the writer took it. The thread is recorded as a holder after every step, and as an ordinary reader by its reply, so its death then doesn't mark the lock. That supposes that nothing else changes its role meanwhile.
+
+These cover one step at a time, and only those that return. It's only tested that a call goes on to reply, and that it gives up only when it should.
 
 ## What's only tested
 - That mutexes list, unlist and announce their locks at the right steps, that a mutex has one holder, that no wakeup is lost, that nobody passes a barrier early and that each round has one `last_to_arrive`. Small scenarios of three or four threads and up to three mutexes are run in every possible order, with kills, interruptions or timeouts at every step. Barriers are tried with an interruption or two kills. Seven threads that share two mutexes and three condition variables are run in random orders, with all of those faults at once.
