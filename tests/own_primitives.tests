@@ -1,0 +1,59 @@
+// Kills threads that have set a duty or a role by hand, as a user's own primitive would.
+
+import futex { Address, Kernel, Thread }
+import futex/rwlock_words { door, shut_with_sleepers }
+import futex/sync { Layout }
+import ./stage { Stage, ann, bob, cat }
+
+const word = Address(0)
+const count = Address(1)
+const elsewhere = Address(2)
+
+fn sleep_counted(edit kernel: Kernel, thread: Thread, deadline: Int? = none) {
+  _ = kernel.fetch_add(count, 1)
+  expect kernel.wait(thread, word, 0, deadline) == :asleep
+  kernel.set_duty(thread, :counted_sleep(word, count))
+}
+
+test "a waiting reader that timed out held nothing, though it has slept elsewhere since" {
+  var layout = Layout.new()
+  (lock, unrelated) = (layout.rwlock(), layout.words(1))
+  var stage = Stage.new(layout)
+  expect stage.call(bob, :read_lock(lock)) == :done and stage.call(cat, :write_lock(lock)) is none
+  stage.kernel.store(door(lock.address), shut_with_sleepers)
+  expect stage.kernel.wait(ann, door(lock.address), shut_with_sleepers, deadline: 10) == :asleep
+  stage.kernel.set_role(ann, lock.address, :waiting_to_read)
+  stage.kernel.advance_to(10)
+  expect stage.kernel.resume()?.ending == :timed_out
+  expect stage.kernel.wait(ann, unrelated, 0) == :asleep
+
+  _ = stage.kernel.kill(ann)
+  expect stage.carry_on(cat) is none and stage.kernel.counts.recovered_locks == 0
+  expect stage.call(bob, :release(lock)) == :done and stage.carry_on(cat) == :done
+}
+
+test "a counted sleeper that gave up passes nothing on, though it has slept elsewhere since" {
+  var kernel = Kernel.new(threads: 2, words: 3)
+  sleep_counted(edit kernel, ann, deadline: 10)
+  sleep_counted(edit kernel, bob)
+  if each(false, true) { kernel.advance_to(10) } else { _ = kernel.interrupt(ann) }
+  expect kernel.resume()?.thread == ann and kernel.wait(ann, elsewhere, 0) == :asleep
+  if each(false, true) {
+    expect kernel.wake(elsewhere, 1) == 1 and kernel.resume()?.thread == ann
+  }
+
+  _ = kernel.kill(ann)
+  expect kernel.load(count) == 1 and kernel.state(bob) == :asleep
+}
+
+test "a counted sleeper that was moved away and back passes its notification on" {
+  var kernel = Kernel.new(threads: 2, words: 3)
+  sleep_counted(edit kernel, ann)
+  expect kernel.requeue(word, elsewhere, wake: 0, move: 1).moved == 1
+  _ = kernel.fetch_sub(count, 1)
+  sleep_counted(edit kernel, bob)
+  expect kernel.requeue(elsewhere, word, wake: 0, move: 1).moved == 1
+
+  _ = kernel.kill(ann)
+  expect kernel.state(bob) == :ready(:woken) and kernel.load(count) == 0
+}
