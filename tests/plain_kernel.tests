@@ -2,8 +2,10 @@
 
 import futex { Address, Counts, Duty, Ending, Kernel, Requeued, Resumed, State, Thread, WaitStart }
 import random
+import futex/rwlock_words { door, one_reader, rwlock_size, state }
 
-data Sleeper { thread: Thread, address: Address, deadline: Int? }
+// Every sleep has a number of its own.
+data Sleeper { thread: Thread, address: Address, deadline: Int?, sleep: Int }
 
 type Plain {
   memory: List<u32>,
@@ -12,8 +14,13 @@ type Plain {
   dead: List<Thread> = [],
   duties: Map<Thread, Duty> = Map(),
 
-  // Where each thread's latest sleep ended, and how.
-  endings: Map<Thread, (Address, Ending)> = Map(),
+  // The sleep that each counted sleeper's duty was set for, and each waiting reader's role in a
+  // lock.
+  counted_sleeps: Map<Thread, Int> = Map(),
+  waiting_readers: Map<(Thread, Address), Int> = Map(),
+
+  // The sleeps that were ever woken or moved.
+  reached: Set<Int> = Set(),
   now: Int = 0,
   counts: Counts = Counts {},
 }
@@ -41,7 +48,7 @@ fn Plain.end(edit self, at: Int, ending: Ending) {
   sleeper = @sleepers.remove(at)
   left_others = @oldest_on(sleeper.address) is not none
   @ready.push(Resumed { thread: sleeper.thread, ending, address: sleeper.address, left_others })
-  @endings[sleeper.thread] = (sleeper.address, ending)
+  if ending is :woken { @reached.add(sleeper.sleep) }
   match ending {
     :woken => @counts.wakeups += 1
     :timed_out => @counts.timeouts += 1
@@ -69,6 +76,7 @@ fn Plain.requeue(edit self, from: Address, to: Address, wake: Int, move: Int) ->
   while from != to and moved < move and @oldest_on(from) is some(at) {
     sleeper = @sleepers.remove(at)
     @sleepers.push(Sleeper { ..sleeper, address: to })
+    @reached.add(sleeper.sleep)
     moved += 1
   }
 
@@ -87,6 +95,14 @@ fn Plain.kill(edit self, thread: Thread) -> Ending? {
   _ = @interrupt(thread)
   @dead.push_unique(thread)
   if @duties.swap_remove(thread) is some(duty) { @carry_out(thread, duty) }
+  for (reader, lock), sleep in @waiting_readers {
+    if reader == thread and @reached.has(sleep) {
+      @memory[u32(state(lock))] -%= one_reader
+      @counts.recovered_locks += 1
+    }
+  }
+
+  @waiting_readers.retain((key, _) => key.0 != thread)
   @ready.remove(try @ready.find_where(each => each.thread == thread)).ending
 }
 
@@ -99,8 +115,7 @@ fn Plain.carry_out(edit self, thread: Thread, duty: Duty) {
     }
     :uncount(count, amount) => @uncount(count, amount)
     :counted_sleep(word, count) => {
-      (address, ending) = @endings[thread]
-      was_notified = address != word or ending == :woken
+      was_notified = @reached.has(@counted_sleeps[thread])
       if not was_notified or @wake(word, 1) == 1 { @uncount(count, 1) }
     }
   }
@@ -136,19 +151,40 @@ type Step =
   | owe_count(u8, u8, u8)
   | wait_counted(u8, u8, u8, u8?)
   | owe_nothing(u8)
+  | wait_as_reader(u8, u8, u8?)
+  | clear_role(u8, u8)
   | kill(u8)
   | restart(u8)
   | resume
 
-type Pair { kernel: Kernel, plain: Plain }
+// Steps name the plain words and the locks' doors.
+type Pair { kernel: Kernel, plain: Plain, locks: List<Address>, addresses: List<Address> }
 
-fn Pair.new(threads: u32, words: u32) -> Pair {
-  Pair { kernel: Kernel.new(threads, words), plain: Plain { memory: List.filled(words, u32(0)) } }
+fn Pair.new(threads: u32, words: u32, lock_count: u32 = 0) -> Pair {
+  size = words + lock_count * rwlock_size
+  locks = List.filled_by(lock_count, number => Address(words + number * rwlock_size))
+  Pair {
+    kernel: Kernel.new(threads, size),
+    plain: Plain { memory: List.filled(size, u32(0)) },
+    addresses: List.filled_by(words, word => Address(word)) + locks.map(door),
+    locks,
+  }
 }
 
 fn Pair.thread(self, pick: u8) -> Thread { Thread(Int(pick) % @kernel.thread_count()) }
 
-fn Pair.address(self, pick: u8) -> Address { Address(Int(pick) % @plain.memory.size) }
+fn Pair.address(self, pick: u8) -> Address { @addresses[Int(pick) % @addresses.size] }
+
+fn Pair.lock(self, pick: u8) -> Address { @locks[Int(pick) % @locks.size] }
+
+// Returns the sleep's number, if the thread was running and has gone to sleep.
+fn Pair.wait(edit self, thread: Thread, address: Address, expected: u32, timeout: u8?) -> Int? {
+  if @plain.state(thread) != :running { return none }
+  (deadline, sleep) = (timeout.map(ticks => @plain.now + ticks), @plain.counts.sleeps)
+  start = @plain.wait(Sleeper { thread, address, deadline, sleep }, expected)
+  expect @kernel.wait(thread, address, expected, deadline) == start
+  if start is :asleep { sleep } else { none }
+}
 
 fn Pair.set_duty(edit self, thread: Thread, duty: Duty?) {
   @kernel.set_duty(thread, duty)
@@ -166,13 +202,8 @@ fn Pair.apply(edit self, step: Step) {
       @kernel.store(address, u32(value))
       @plain.memory[u32(address)] = u32(value)
     }
-    :wait(who, word, expected, timeout) => {
-      deadline = timeout.map(ticks => @plain.now + ticks)
-      sleeper = Sleeper { thread: @thread(who), address: @address(word), deadline }
-      if @plain.state(sleeper.thread) != :running { return }
-      expect @kernel.wait(sleeper.thread, sleeper.address, u32(expected), deadline)
-        == @plain.wait(sleeper, u32(expected))
-    }
+    :wait(who, word, expected, timeout) =>
+      _ = @wait(@thread(who), @address(word), u32(expected), timeout)
     :wake(word, limit) => {
       address = @address(word)
       @plain.counts.wake_calls += 1
@@ -197,14 +228,26 @@ fn Pair.apply(edit self, step: Step) {
     :owe_count(who, count, amount) => @set_duty(@thread(who), :uncount(@address(count), amount))
     :wait_counted(who, word, count, timeout) => {
       (thread, counter) = (@thread(who), @address(count))
-      if @plain.state(thread) != :running { return }
-      @apply(:wait(who, word, false, timeout))
-      if @plain.state(thread) != :asleep { return }
-      @plain.memory[u32(counter)] += 1
-      _ = @kernel.fetch_add(counter, 1)
-      @set_duty(thread, :counted_sleep(@address(word), counter))
+      if @wait(thread, @address(word), 0, timeout) is some(sleep) {
+        @plain.memory[u32(counter)] += 1
+        _ = @kernel.fetch_add(counter, 1)
+        @set_duty(thread, :counted_sleep(@address(word), counter))
+        @plain.counted_sleeps[thread] = sleep
+      }
     }
     :owe_nothing(who) => @set_duty(@thread(who), none)
+    :wait_as_reader(who, which, timeout) => {
+      (thread, lock) = (@thread(who), @lock(which))
+      if @wait(thread, door(lock), 0, timeout) is some(sleep) {
+        @kernel.set_role(thread, lock, :waiting_to_read)
+        @plain.waiting_readers[(thread, lock)] = sleep
+      }
+    }
+    :clear_role(who, which) => {
+      (thread, lock) = (@thread(who), @lock(which))
+      @kernel.set_role(thread, lock, none)
+      _ = @plain.waiting_readers.swap_remove((thread, lock))
+    }
     :kill(who) => {
       thread = @thread(who)
       expect @kernel.kill(thread) == @plain.kill(thread)
@@ -235,13 +278,13 @@ fn Pair.expect_same_states(self) {
 
 // Wakes and resumes everyone, which shows the order of every queue.
 fn Pair.drain(edit self) {
-  for word in 0..@plain.memory.size { @apply(:wake(u8(word), 255)) }
+  for word in 0..@addresses.size { @apply(:wake(u8(word), 255)) }
   for _ in 0..=@kernel.thread_count() { @apply(:resume) }
   @expect_same_states()
 }
 
 test "the kernel agrees with the plain version" (steps: List<Step>) {
-  var pair = Pair.new(threads: 4, words: 6)
+  var pair = Pair.new(threads: 4, words: 6, lock_count: 2)
   for step in steps {
     pair.apply(step)
     pair.expect_same_states()
@@ -293,6 +336,35 @@ test "they agree on what's done for threads that die with duties" {
   var pair = Pair.new(threads: 8, words: 3), rng = random.new(each(0..3))
   for _ in 0..20_000 {
     pair.apply(deadly_step(edit rng))
+    pair.expect_same_states()
+  }
+
+  pair.drain()
+}
+
+// Deaths are rare here, so a thread has often slept again since it set a duty, and has many roles.
+fn restless_step(edit rng: random.Rng) -> Step {
+  (a, b, c) = (u8(rng.below(256)), u8(rng.below(256)), u8(rng.below(256)))
+  match rng.below(64) {
+    0 => :kill(a)
+    1..=4 => :restart(a)
+    5 => :clear_role(a, b)
+    6..=9 => :store(a, false)
+    10 | 11 => :wait_counted(a, b, c, c % 4)
+    12..=23 => :wait_as_reader(a, b, c % 4)
+    24..=27 => :wait(a, b, false, c % 4)
+    28..=35 => :wake(a, 1)
+    36..=43 => :requeue(a, b, 0, 1)
+    44 | 45 => :interrupt(a)
+    46..=51 => :pass(1)
+    else => :resume
+  }
+}
+
+test "they agree on which sleeps were reached, whatever a thread has done since" {
+  var pair = Pair.new(threads: 2, words: 2, lock_count: each(1, 8)), rng = random.new(each(0..3))
+  for _ in 0..50_000 {
+    pair.apply(restless_step(edit rng))
     pair.expect_same_states()
   }
 
