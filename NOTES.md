@@ -62,6 +62,8 @@
 - A thread that's killed at a barrier counts as having arrived, from its call's first step. If it was
   its round's last, the others reply `done`, nobody gets `last_to_arrive`, and a later round's
   sleepers may be woken needlessly. A thread that comes in its place is a new arrival.
+- A `counted_sleep` duty or a `waiting_to_read` role is about the thread's latest sleep when it's set.
+  That sleep was reached if a wake or any move reached it, whatever the thread has done since.
 - If a count of waiters was stored over, and is less than a dead thread owes, `kill` leaves it alone.
 - Asking again for a read-write lock, either way, replies `already_owner`, even with eight held.
   Releasing one without a hold replies `not_owner`. Like `too_many_locks`, these change nothing.

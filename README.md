@@ -116,7 +116,7 @@ These hold for a kernel of any size, after any calls.
 
 ### When a thread is killed
 - Each mutex that it owned, and had listed or announced, is marked as having a dead owner, and its oldest sleeper is woken.
-- Its duty is carried out, once. If it had to open a gate, the gate changes and all who sleep on it are woken. If it was counted as a waiter, or had yet to take others off that count, the count goes down by what it owed. But if the kernel recorded that a wake or a move had reached it, just the oldest sleeper left is woken, and is taken off the count instead.
+- Its duty is carried out, once. If it had to open a gate, the gate changes and all who sleep on it are woken. If it was counted as a waiter, or had yet to take others off that count, the count goes down by what it owed. But if the kernel recorded that a wake or a move had reached the sleep that the duty was set for, just the oldest sleeper left is woken, and is taken off the count instead.
 - Of the read-write locks in which it had recorded a role, those that it was writing are marked, and no others. If it held or barred one as a writer, or was downgrading it, readers are left neither barred nor asleep for it.
 - It's left with no duty or role, and the others keep theirs. Apart from `kill`, only `set_duty` and `set_role` change those.
 - Nothing else is disturbed. Words change and sleepers wake only on the mutexes that it owned or had announced, and where its duty and its roles call for it.
@@ -140,7 +140,7 @@ These cover one step at a time, and only those that return. It's only tested tha
 - That a writer holds a read-write lock alone, that nobody is left asleep for one, that neither side starves and that just the right takers are told of a dead writer. Those rest on each thread recording the right role at each step, and on the count of readers being right, after a death too. Three or four threads on one lock are run in every possible order, with kills, interruptions or timeouts at every step, and seven threads on up to three locks in random orders. The same runs check the count of recovered locks, that a death leaves other read-write locks alone, and what calls cost once waiting has ended. The limit of eight and the replies to mistaken calls have examples.
 - That no other writer gets in during or after a downgrade, that the readers who slept do, and that a death in one recovers one lock and is told only while the lock was still that thread's alone. Those same runs include downgrades, with three threads in every possible order. That a downgrade works with eight locks held, and takes five steps if nobody has waited, has examples.
 - That giving up replies `busy` or `timed_out`, and that a condition variable's wait and a `Caller` pass `owner_died` on.
-- The counts, the `address`, `left_others` and `moved_others` that `resume` reports, the order of the timeouts within one `advance_to`, and that timeouts and deaths leave the other sleepers in order. The kernel is compared with a plain version that keeps one list.
+- The counts, the `address`, `left_others` and `moved_others` that `resume` reports, the order of the timeouts within one `advance_to`, and that timeouts and deaths leave the other sleepers in order. The kernel is compared with a plain version that keeps one list. That version also remembers every sleep, which shows that a duty or a role goes by the one that it was set for.
 - That uncontended calls stay out of the kernel, the count of needless wakeups, that a condition variable's and a barrier's counters use all 32 bits, that a count of waiters stops at its top, the atomic operations, and the scheduler, including each run's counts.
 - That all the other calls are free from panics.
 

@@ -14,11 +14,14 @@ pub type Duty =
   | uncount(Address, u32)
   // It has gone to sleep on the first word, and is counted in the second. Whoever wakes or moves it
   // takes it off the count, and its death then wakes the next sleeper in its place. Otherwise it
-  // has to take itself off. Set this once `wait` has returned `asleep`.
+  // has to take itself off. Set this once `wait` has returned `asleep`. Later sleeps don't matter.
   | counted_sleep(Address, Address)
 
 // A count that gets this high stays here. If it wrapped around to 0, it would hide the waiters.
 pub const too_many_waiters: u32 = 0xffff_ffff
+
+// A role's watcher is its slot among the thread's stakes, and the duty's comes after those.
+const duty_watcher = max_rwlocks
 
 // The word that a duty is about, and the one that it may change. Only a counted sleep has two.
 spec fn Duty.subject(self) -> u32 {
@@ -50,7 +53,7 @@ spec fn Kernel.has_carried_out(
     :open_gate(_) =>
       value != was and value % 2 == 0 and @has_woken_only(duty.subject(), line, line.size)
     :uncount(_, amount) => is_uncounted(was, value, amount)
-    :counted_sleep(word, _) => if was_reached(dying, word) {
+    :counted_sleep(word, _) => if dying.reach.was_reached(duty_watcher) {
       is_uncounted(was, value, min(1, line.size))
         and @has_woken_only(u32(word), line, min(1, line.size))
     } else {
@@ -78,21 +81,14 @@ pub fn Kernel.set_duty(edit self, thread: Thread, duty: Duty?) {
   }
 
   @duties[u32(thread)] = duty
+  @tasks[u32(thread)].reach.set_watch(duty_watcher, duty is some(:counted_sleep(_, _)))
+  proof links_are_kept(old self, @tasks)
 }
 
 fn Duty.fits(self, words: Size) -> Bool {
   match self {
     :open_gate(word) | :uncount(word, _) => u32(word) < words
     :counted_sleep(word, count) => u32(word) < words and u32(count) < words
-  }
-}
-
-// Whether a wake or a requeue has reached a task since it went to sleep on this word.
-fn was_reached(sleeper: Task, word: Address) -> Bool {
-  sleeper.word != u32(word) or match sleeper.state {
-    :asleep => false
-    :ready(ending) => ending is :woken
-    :running | :dead => not sleeper.was_cut_short
   }
 }
 
@@ -123,7 +119,8 @@ fn Kernel.carry_out(edit self, duty: Duty, dying: Task) {
     :counted_sleep(word, count) => {
       // The oldest sleeper has waited since before the notification, if any has. The word stays as
       // it is, since a change would also end the wait of everyone who's on their way to sleep.
-      gone = if was_reached(dying, word) { @wake_oldest(u32(word), 1) } else { 1 }
+      was_reached = dying.reach.was_reached(duty_watcher)
+      gone = if was_reached { @wake_oldest(u32(word), 1) } else { 1 }
       @uncount(count, u32(gone))
     }
   }

@@ -346,6 +346,7 @@ pub fn Kernel.wait(
   spec timed = @tasks
   @tasks[id].state = :asleep
   @tasks[id].moved_others = false
+  @tasks[id].reach.begin_sleep()
   proof timers_are_kept(@timers, timed, @tasks)
   proof queues_are_kept(@queues, queued, @tasks)
   proof ready_is_kept(old @tasks, @tasks, @first_ready)
@@ -546,7 +547,6 @@ fn Kernel.leave_ready(edit self, id: TaskId) {
 
   next = ring.remove(edit @tasks, id, proof_only(line))
   if @first_ready == id { @first_ready = next }
-  @tasks[id].was_cut_short = @tasks[id].state != :ready(:woken)
   @tasks[id].state = :running
   proof members_are(@tasks, without(line, id))
   proof queues_are_kept(@queues, old @tasks, @tasks)
@@ -667,6 +667,7 @@ fn end_sleep(
   deadlines.cancel(edit tasks, id)
   spec untimed = tasks
   tasks[id].state = :ready(ending)
+  if ending is :woken { tasks[id].reach = tasks[id].reach.once_reached() }
   first_ready = ring.push(edit tasks, first_ready, id, proof_only(line))
   proof members_are(tasks, line + [id])
   proof queues_are_kept(table, old tasks, tasks)

@@ -135,8 +135,8 @@ pub fn Queues.remove(edit self, edit tasks: [Task], id: TaskId) {
 }
 
 // Moves up to `limit` tasks from the front of one word's queue to the back of another's, and
-// returns how many it moved. They move as one run of the ring, so the cost for each is a single
-// store.
+// returns how many it moved. They move as one run of the ring, so only the links at its ends
+// change.
 pub fn Queues.move(edit self, edit tasks: [Task], from: u32, to: u32, limit: Size) -> Size {
   spec before = old tasks
   spec line = queue(old tasks, from)
@@ -207,12 +207,12 @@ fn Queues.detach(edit self, edit tasks: [Task], source: Spot, to: u32, limit: Si
     invariant 1 <= taken <= min(limit, line.size) and tasks.size == before.size
     invariant rest == line[if taken == line.size { 0 } else { taken }]
     invariant every id in 0..tasks.size {
-      tasks[id] == if line[1..taken].has(id) { Task { ..before[id], word: to } } else { before[id] }
+      tasks[id] == if line[1..taken].has(id) { before[id].moved_to(to) } else { before[id] }
     }
 
     decreases line.size - taken
 
-    tasks[rest].word = to
+    tasks[rest] = tasks[rest].moved_to(to)
     rest = tasks[rest].next
     taken += 1
   }
@@ -231,7 +231,7 @@ fn Queues.detach(edit self, edit tasks: [Task], source: Spot, to: u32, limit: Si
   proof table_is_kept(self, before, tasks)
   @set_first(edit tasks, source, rest)
   spec unchained = tasks
-  tasks[source.first].word = to
+  tasks[source.first] = tasks[source.first].moved_to(to)
   proof table_is_kept(self, unchained, tasks)
   proof ring_is_kept(split, tasks, left)
   taken

@@ -1,6 +1,8 @@
 // The record that the kernel keeps for each thread. Every list of threads is linked through these
 // records, so joining one never allocates.
 
+import ./reach { Reach }
+
 // A thread's position among the task records.
 pub type TaskId = u32
 
@@ -37,8 +39,8 @@ pub data Task {
   // Whether its last sleep was ended by a requeue that also moved others.
   moved_others: Bool = false,
 
-  // Whether the last sleep that it was resumed from ended by a timeout or an interruption.
-  was_cut_short: Bool = false,
+  // Which of its sleeps a wake or a move has reached.
+  reach: Reach = Reach {},
 
   // Where its deadline is in the heap of timers.
   timer: u32 = no_timer,
@@ -46,6 +48,10 @@ pub data Task {
   // The addresses of the latest lock that it took, and of the one that it's working on.
   first_lock: u32 = no_lock,
   announced_lock: u32 = no_lock,
+}
+
+pub fn Task.moved_to(self, word: u32) -> Task {
+  Task { ..self, word, reach: @reach.once_reached() }
 }
 
 pub spec fn have_same_states(before: [Task], after: [Task]) -> Bool {

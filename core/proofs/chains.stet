@@ -183,8 +183,11 @@ proof fn first_is_replaced(
     queues.is_bucket(after, bucket, queues.chain(after, bucket))
   } by {
     if bucket != spot.bucket {
-      prove was.is_bucket(before, bucket, was.chain(before, bucket))
-      chain_is(queues, after, bucket, was.chain(before, bucket))
+      kept = was.chain(before, bucket)
+      prove was.is_bucket(before, bucket, kept)
+      prove not kept.has(id) and not kept.has(spot.before) and not kept.has(spot.first)
+      prove is_chain(after, kept)
+      chain_is(queues, after, bucket, kept)
     }
   }
 }
