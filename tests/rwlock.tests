@@ -124,3 +124,19 @@ test "a mistaken call on a read-write lock changes nothing" {
   for call in every_way_to_ask(lock) { expect stage.call(ann, call) == :already_owner }
   expect stage.kernel == before
 }
+
+test "a call that won't wait doesn't get ahead of a writer that has slept, or delay it" {
+  var (stage, lock) = taken_by_ann(is_writer: true)
+  expect stage.call(bob, :write_lock(lock)) is none and stage.call(ann, :release(lock)) == :done
+  expect stage.call(cat, :try_write_lock(lock)) == :busy
+  expect stage.call(cat, :write_lock_until(lock, each(-1, 0))) == :timed_out
+  expect stage.carry_on(bob) == :done and stage.kernel.counts.sleeps == 1
+}
+
+test "a try succeeds once the writer ahead of it has given up" {
+  var (stage, lock) = taken_by_ann(is_writer: each(false, true))
+  expect stage.call(bob, :write_lock_until(lock, 5)) is none
+  stage.kernel.advance_to(5)
+  expect stage.carry_on(bob) == :timed_out and stage.call(ann, :release(lock)) == :done
+  expect stage.call(cat, :try_write_lock(lock)) == :done
+}

@@ -183,3 +183,21 @@ test "a writer that's killed on its way to sleep keeps no reader out, and held n
   expect stage.call(cat, :try_read_lock(lock)) == :done
   expect stage.kernel.counts.recovered_locks == 0
 }
+
+test "a try succeeds once the writer ahead of it has died, at any step before it held the lock" {
+  var layout = Layout.new()
+  lock = layout.rwlock()
+  var stage = Stage.new(layout)
+  expect stage.call(ann, :write_lock(lock)) == :done
+  stage.start(bob, :write_lock(lock), steps: 0)
+  is_woken = each(false, true)
+  if is_woken {
+    expect stage.carry_on(bob) is none and stage.call(ann, :release(lock)) == :done
+  }
+
+  // It sleeps in its fourth step, and takes the lock in the fifth after its wakeup.
+  expect take_steps(edit stage, bob, [:write_lock(lock)], each(0..=4)) == 0
+  _ = stage.kernel.kill(bob)
+  if not is_woken { expect stage.call(ann, :release(lock)) == :done }
+  expect stage.call(cat, :try_write_lock(lock)) == :done
+}
