@@ -32,6 +32,12 @@ data Errand {
 
   // The readers that this write has to wait for, or that this downgrade has to let in.
   readers_ahead: List<Thread> = [],
+
+  // It's a write that has gone to sleep.
+  is_ahead_of_tries: Bool = false,
+
+  // If this write won't wait, the writers that had slept before it began and are still asking.
+  writers_ahead: List<Thread> = [],
 }
 
 data Lock {
@@ -147,7 +153,13 @@ pub fn Referee.begin(edit self, thread: Thread, request: Request) {
       errand.is_behind_writer =
         not is_releasing and not writers.is_empty() and writers.all(each => @is_asleep(each))
     }
-    (:writing, some(_)) => errand.readers_ahead = @readers_with_turns(lock)
+    (:writing, some(patience)) => {
+      errand.readers_ahead = @readers_with_turns(lock)
+      if patience is :no_wait or @is_late(patience) {
+        errand.writers_ahead =
+          @askers(lock, :writing).filter(each => @errands[u32(each)]?.is_ahead_of_tries == true)
+      }
+    }
     (:writing, none) => {
       errand.has_met_rival = replace(edit @locks[lock].was_contended, errand.has_met_rival)
       @locks[lock].leaver = thread
@@ -166,8 +178,17 @@ pub fn Referee.begin(edit self, thread: Thread, request: Request) {
 
 pub fn Referee.step(edit self, thread: Thread) {
   (id, before) = (u32(thread), @stage.kernel.counts)
-  stepped = @stage.callers[id].step(edit @stage.kernel)
   var errand = @errands[id].take() else panic("only a busy thread takes a step")
+
+  // A try leaves no trace that could delay a writer ahead of it, unless that one is giving up.
+  is_behind = errand.writers_ahead.any(each => not @is_late(@errands[u32(each)]?.patience))
+  words = if is_behind { some(@words_of(errand.lock)) } else { none }
+  stepped = @stage.callers[id].step(edit @stage.kernel)
+  if is_behind {
+    expect stepped is none | some(:busy | :timed_out)
+    expect @words_of(errand.lock) == words and @stage.kernel.counts == before
+  }
+
   expect errand.has_met_rival or @stage.kernel.counts == before
   if errand.is_downgrade {
     @watch_downgrade(thread, errand, has_replied: stepped is not none)
@@ -177,6 +198,7 @@ pub fn Referee.step(edit self, thread: Thread) {
     if @is_asleep(thread) {
       expect errand.patience is some(:endless | :until(_))
       errand.has_turn = errand.way is :reading
+      errand.is_ahead_of_tries = errand.way is :writing
     }
 
     @errands[id] = errand
@@ -184,6 +206,7 @@ pub fn Referee.step(edit self, thread: Thread) {
   }
 
   @end_turn_of(thread)
+  @let_tries_pass(thread)
   if errand.patience is none {
     expect reply == :done
     if @locks[errand.lock].leaver == thread { @locks[errand.lock].see_off_leaver() }
@@ -245,6 +268,13 @@ fn Referee.end_turn_of(edit self, thread: Thread) {
   }
 }
 
+// A writer has had the lock, given up or died.
+fn Referee.let_tries_pass(edit self, thread: Thread) {
+  for edit each in @errands {
+    if edit each is some(errand) { errand.writers_ahead.retain(writer => writer != thread) }
+  }
+}
+
 pub fn Referee.interrupt(edit self, thread: Thread) {
   if @stage.kernel.interrupt(thread) { @end_turn_of(thread) }
 }
@@ -265,6 +295,7 @@ pub fn Referee.kill(edit self, thread: Thread) {
   expect @locks_apart_from(thread) == bystanders
   @stage.callers[id] = Caller.new(thread)
   @end_turn_of(thread)
+  @let_tries_pass(thread)
   var recovered = @stage.kernel.counts.since(before).recovered_locks
   for number in 0..@locks.size {
     way = @locks[number].holds[id].take() else continue
@@ -301,17 +332,21 @@ pub fn Referee.kill(edit self, thread: Thread) {
 // The words and the sleepers of each lock that a thread neither holds nor is calling on.
 fn Referee.locks_apart_from(self, thread: Thread) -> List<(List<u32>, List<Thread>)> {
   var all = List<(List<u32>, List<Thread>)>()
-  for number, rwlock in @rwlocks {
+  for number in 0..@rwlocks.size {
     if @holds(thread, number) or @errands[u32(thread)]?.lock == number { continue }
     all.push(
       (
-        List.filled_by(rwlock_size, at => @stage.kernel.load(rwlock.address + Address(at))),
+        @words_of(number),
         @threads().filter(each => @is_asleep(each) and @errands[u32(each)]?.lock == number),
       )
     )
   }
 
   all
+}
+
+fn Referee.words_of(self, lock: Int) -> List<u32> {
+  List.filled_by(rwlock_size, at => @stage.kernel.load(@rwlocks[lock].address + Address(at)))
 }
 
 fn Referee.report_death(edit self, lock: Int) {

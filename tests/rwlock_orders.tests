@@ -106,6 +106,14 @@ test "a thread that comes straight back doesn't get ahead of the other side" {
   explore([writer + again, reader, once(each(Way.all))], Faults { kills: 1 })
 }
 
+test "a try stays behind a writer that has slept, until that one has had the lock or gone" {
+  patient = once(:writing, each(Patience.endless, :until(deadline)))
+  explore([once(each(Way.all)), patient, once(:writing, :no_wait)], Faults {
+    kills: 1,
+    interruptions: 1,
+  })
+}
+
 test "a writer that gives up passes its turn to the next, after the readers in between" {
   set_time_limit(120s)
   leaver: List<Request> = [:ask(0, :reading, :endless)]

@@ -1,8 +1,9 @@
 // Runs threads that never stop asking for a read-write lock, beside one that only wants it once.
 
 import futex { Thread }
+import graph { Graph }
 import futex/sync { Call, Layout, Reply, RwLock }
-import ./stage { Stage }
+import ./stage { Stage, ann }
 
 // A thread that makes the same calls over and over. It starts again at once if it's refused.
 data Routine { calls: List<Call>, at: Int = 0 }
@@ -22,6 +23,79 @@ fn new_stage(threads: u32) -> (Stage, RwLock) {
   var layout = Layout.new()
   lock = layout.rwlock()
   (Stage.new(layout, threads), lock)
+}
+
+data World { stage: Stage, routines: List<Routine> }
+
+// A thread's step, and the number of the state that it leads to.
+data Move { thread: Thread, to: Int }
+
+// Every state that the threads can reach, in any order, before Ann's first call replies.
+fn all_moves(start: World) -> List<List<Move>> {
+  var numbers = Map.of_pairs([(start, 0)]), all = List<List<Move>>()
+  while all.size < numbers.size {
+    var moves = List<Move>()
+    for id in 0..start.routines.size {
+      var next = copy numbers.key_at(all.size)
+      if next.stage.callers[id].is_asleep { continue }
+      reply = next.routines[id].step(edit next.stage, Thread(id))
+      next.stage.resume_all()
+      _ = next.stage.kernel.take_counts()  // They would tell apart states that act alike.
+      has_won = Thread(id) == ann and reply is not none
+      if has_won { expect reply == :done }
+      to = if has_won { won } else { numbers.get_or_insert(next, numbers.size) }
+      moves.push(Move { thread: Thread(id), to })
+    }
+
+    all.push(moves)
+  }
+
+  all
+}
+
+const won = -1
+
+// There are only so many states, so to keep Ann out for good the threads have to go around some of
+// them forever. That's starvation unless it leaves out a thread that could have run.
+fn can_starve(take stage: Stage, call: Call, others: List<Routine>) -> Bool {
+  moves = all_moves(World { stage, routines: [Routine { calls: [call] }] + others })
+  targets = moves.map(each => each.map(move => move.to).filter(to => to != won))
+  loops = Graph.of_lists(targets).strongly_connected_components()
+  loops.to_lists().any(states => {
+    runners = Set.of(states.flat_map(state => {
+      moves[state]
+        .filter(move => move.to != won and loops.labels[move.to] == loops.labels[state])
+        .map(move => move.thread)
+    }))
+
+    moves[states[0]].all(move => runners.has(move.thread))
+  })
+}
+
+fn once_each(ask: Call, lock: RwLock) -> Routine { Routine { calls: [ask, :release(lock)] } }
+
+// Readers, and writers that won't wait.
+fn hasty_routines(lock: RwLock) -> List<Routine> {
+  [
+    once_each(:read_lock(lock), lock),
+    once_each(:try_read_lock(lock), lock),
+    once_each(:try_write_lock(lock), lock),
+    once_each(:write_lock_until(lock, 0), lock),
+    Routine { calls: [:try_write_lock(lock), :downgrade(lock), :release(lock)] },
+  ]
+}
+
+test "no schedule lets readers and tries keep a writer out for good" {
+  (stage, lock) = new_stage(threads: 3)
+  routines = hasty_routines(lock)
+  first = each(0..routines.size)
+  others = [routines[first], each(routines[first..])]
+  expect not can_starve(stage, each(:write_lock(lock), :write_lock_until(lock, 1)), others)
+}
+
+test "a writer that's willing to wait can keep another out for good" {
+  (stage, lock) = new_stage(threads: 2)
+  expect can_starve(stage, :write_lock(lock), [once_each(:write_lock(lock), lock)])
 }
 
 test "a writer gets in among two readers and six threads that keep trying to write" {
