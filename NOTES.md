@@ -37,6 +37,11 @@
 15. No other writer gets a read-write lock from the moment that a thread takes it for writing until
     that thread releases it or dies, even if it downgrades.
 16. No taker of a read-write lock is told of the death of a thread whose downgrade of it has replied.
+17. However the threads are scheduled, so long as each keeps running and holders release, readers and
+    tries can't keep a writer out for good, whether it has slept or not.
+18. A try at writing that begins after a writer has gone to sleep for the lock is refused, without
+    delaying that writer, until it has had the lock, given up or died. A write that begins after its
+    own deadline is such a try.
 
 ## Other rules
 - A wait compares the word before it looks at the deadline, and a deadline that has come doesn't sleep.
@@ -70,9 +75,12 @@
 - A call on a read-write lock that needn't wait succeeds even after its deadline, and an interruption
   doesn't end one. An interrupted reader loses its turn until it's asleep again.
 - A reader that's still asleep at its deadline has given up, even if the lock is free by its next step.
-- Writers take turns as they would at a mutex, so a running one may get ahead of one that was just
-  woken. A turn lasts until the writer's release, downgrade or refusal replies, and other writers' tries
-  reply `busy` meanwhile.
+- Writers that are willing to wait take turns as they would at a mutex, so a running one may get ahead
+  of one that was just woken. A turn lasts until the writer's release, downgrade or refusal replies,
+  and other writers' tries reply `busy` meanwhile.
+- Tries at writing are refused from a waiting writer's first step, even if nobody holds the lock. One
+  that had already begun may still get ahead of that writer. A write counts as a try if its deadline
+  has come by its first step.
 - A read call that begins in the middle of a writer's release or downgrade may get in ahead of a writer
   that's asleep, since that call counts as the one that it waits for. Once it has replied, the next
   writer is awake.

@@ -50,6 +50,8 @@ Make one with `layout.rwlock()`. Any number of threads may hold it for reading, 
 
 Neither side starves. A waiting writer keeps new readers out, and when it releases or downgrades the lock, gives up or dies, all the readers who slept get in before the next writer. Readers alone never enter the kernel.
 
+A try at writing stays behind a writer that's waiting. If it begins after that writer has gone to sleep, it replies `busy` without delaying it, until that writer has had the lock, given up or died. So does a write that begins after its own deadline, but it replies `timed_out`.
+
 If a writer dies holding the lock, every taker gets it with `owner_died`, until a writer that was told has released or downgraded it. Nobody is told of a dead reader, or of a writer that only waited.
 
 A writer that only needs to read from now on calls `:downgrade(lock)`. That turns its hold into one for reading, with no other writer in between, and replies `done`. It never sleeps, and stays out of the kernel unless someone has waited for the lock. The readers who slept get in beside it, and so do new ones, unless a writer is waiting, which keeps them out as it would behind any reader. The thread is then an ordinary reader, and ends its hold with `:release(lock)`. It has one hold throughout, so it can downgrade with eight locks held. A thread that isn't writing the lock gets `not_owner`.

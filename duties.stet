@@ -128,6 +128,10 @@ fn Kernel.carry_out(edit self, duty: Duty, dying: Task) {
 
 // A count is only too low for this if it was stored over, and that mustn't stop a kill.
 fn Kernel.uncount(edit self, count: Address, amount: u32) {
+  proved require u32(count) < @memory.size
+
+  claim never panics
+
   waiters = @load(count)
   if amount <= waiters < too_many_waiters { @store(count, waiters - amount) }
 }

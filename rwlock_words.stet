@@ -4,8 +4,8 @@ pub module
 
 import ./futex { Address, lock_size }
 
-// The first words are a mutex, at which writers take turns. Four more follow it.
-pub const rwlock_size: u32 = lock_size + 4
+// The first words are a mutex, at which writers take turns. Five more follow it.
+pub const rwlock_size: u32 = lock_size + 5
 
 // This word counts the readers that hold the lock. Its low bit says that the writer whose turn it
 // is has barred new ones.
@@ -21,6 +21,10 @@ pub fn gate(lock: Address) -> Address { state(lock) + 2 }
 // This word is 1 from a writer's death until another writer releases or downgrades the lock, and
 // otherwise 0.
 pub fn mark(lock: Address) -> Address { state(lock) + 3 }
+
+// This word counts the writers that are willing to wait, and haven't got their turns yet. A write
+// that won't wait stays away from the mutex unless it's 0.
+pub fn line(lock: Address) -> Address { state(lock) + 4 }
 
 // What the door can hold.
 pub const open: u32 = 0

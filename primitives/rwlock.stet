@@ -115,6 +115,7 @@ pub fn Reading.resume(edit self, resumed: Resumed) {
 pub type WriteStep =
   | check
   | queue(Locking)
+  | leave_line
   | shut_door
   // It flags the gate before it looks for readers. So either it sees that the last one has left, or
   // that one changes the gate afterward.
@@ -146,17 +147,37 @@ pub fn Writing.step(edit self, edit kernel: Kernel, thread: Thread) -> Reply? {
   match edit @next {
     :check => {
       if @rwlock.mistake(kernel, thread) is some(reply) { return reply }
-      kernel.set_role(thread, lock, :in_line)
+      if kernel.has_passed(@deadline) {
+        // Tries that took the turn whenever it was free could keep a waiting writer out for good.
+        if kernel.load(words.line(lock)) > 0 { return @refusal }
+        kernel.set_role(thread, lock, :in_line)
+      } else {
+        _ = kernel.fetch_add(words.line(lock), 1)
+        kernel.set_role(thread, lock, :waiting_to_write)
+      }
+
       @next = :queue(Locking { mutex: Mutex { address: lock }, deadline: @deadline })
     }
     :queue(locking) => {
       // The mutex is also marked by a writer that only waited, so its `owner_died` means nothing.
-      if (try locking.step(edit kernel, thread)) is not :done | :owner_died {
+      has_turn = (try locking.step(edit kernel, thread)) is :done | :owner_died
+      is_counted = kernel.role(thread, lock) is some(:waiting_to_write)
+      if has_turn {
+        // The mutex keeps tries out now. Its last step only listed it, so this access is the first.
+        if is_counted { _ = kernel.fetch_sub(words.line(lock), 1) }
+        kernel.set_role(thread, lock, :in_line)
+        @next = :shut_door
+      } else if is_counted {
+        @next = :leave_line
+      } else {
         kernel.set_role(thread, lock, none)
         return @refusal
       }
-
-      @next = :shut_door
+    }
+    :leave_line => {
+      _ = kernel.fetch_sub(words.line(lock), 1)
+      kernel.set_role(thread, lock, none)
+      return @refusal
     }
     :shut_door => {
       kernel.store(words.door(lock), shut)
