@@ -3,7 +3,7 @@
 import futex { Thread }
 import graph { Graph }
 import futex/sync { Call, Layout, Reply, RwLock }
-import ./stage { Stage, ann }
+import ./stage { Stage, ann, bob }
 
 // A thread that makes the same calls over and over. It starts again at once if it's refused.
 data Routine { calls: List<Call>, at: Int = 0 }
@@ -113,4 +113,33 @@ test "a writer gets in among two readers and six threads that keep trying to wri
   }
 
   expect reply == :done
+}
+
+// The round in which Bob's read replies, if that's before round 300. In each round, Ann takes some
+// steps as a writer, and then he takes one.
+fn round_of_read(speed: Int, work: Size, start: Int) -> Int? {
+  var (stage, lock) = new_stage(threads: 2)
+  var writer = Routine { calls: [:write_lock(lock), :work(work), :release(lock)] }
+  var reader = Routine { calls: [:read_lock(lock)] }
+  for round in 0..300 {
+    for _ in 0..speed { _ = writer.step(edit stage, ann) }
+    if round >= start and reader.step(edit stage, bob) is some(reply) {
+      expect reply == :done
+      return round
+    }
+  }
+
+  none
+}
+
+test "a reader gets in behind a writer that's sixteen times as fast" {
+  expect round_of_read(speed: 16, work: 20, start: 1) is some(round) and round < 50
+}
+
+test "a reader gets in behind a writer of any speed" {
+  for speed in 1..=64 {
+    for work in 1..=40 {
+      for start in 0..=7 { expect round_of_read(speed, work, start) is not none }
+    }
+  }
 }
