@@ -42,6 +42,17 @@ spec fn RwLock.is_told_truly(
 
 pub type ReadStep = check | enter | flag_door | sleep | read_mark | give_up
 
+// The most steps that a read can still take before it has replied or gone to sleep.
+spec fn ReadStep.steps_left(self) -> Int {
+  match self {
+    :check => 5
+    :enter => 4
+    :flag_door => 3
+    :sleep => 2
+    :read_mark | :give_up => 1
+  }
+}
+
 pub data Reading {
   rwlock: RwLock,
   deadline: Time? = none,
@@ -60,6 +71,11 @@ pub fn Reading.step(edit self, edit kernel: Kernel, thread: Thread) -> Reply? {
   }
 
   claim @rwlock.is_told_truly(old kernel, old @next is :read_mark, old @refusal, result)
+
+  // Whatever other threads have done, each step brings it nearer to a reply or a sleep.
+  claim result is not none
+    or kernel.state(thread) is :asleep
+    or 0 < @next.steps_left() < (old @next).steps_left()
 
   lock = @rwlock.address
   (state, door) = (words.state(lock), words.door(lock))

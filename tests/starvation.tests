@@ -93,6 +93,18 @@ test "no schedule lets readers and tries keep a writer out for good" {
   expect not can_starve(stage, each(:write_lock(lock), :write_lock_until(lock, 1)), others)
 }
 
+test "no schedule lets writers keep a reader out for good" {
+  (stage, lock) = new_stage(threads: 3)
+  writers: List<Routine> = [
+    once_each(:write_lock(lock), lock),
+    Routine { calls: [:write_lock(lock), :downgrade(lock), :release(lock)] },
+    once_each(:try_write_lock(lock), lock),
+  ]
+
+  others = [each(writers), each(writers + [once_each(:read_lock(lock), lock)])]
+  expect not can_starve(stage, each(:read_lock(lock), :read_lock_until(lock, 1)), others)
+}
+
 test "a writer that's willing to wait can keep another out for good" {
   (stage, lock) = new_stage(threads: 2)
   expect can_starve(stage, :write_lock(lock), [once_each(:write_lock(lock), lock)])
