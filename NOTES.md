@@ -42,6 +42,9 @@
 18. A try at writing that begins after a writer has gone to sleep for the lock is refused, without
     delaying that writer, until it has had the lock, given up or died. A write that begins after its
     own deadline is such a try.
+19. Whatever other threads do, a read call has replied or gone to sleep within a fixed number of its own
+    steps (here four), counted afresh after an interruption. So as long as each thread keeps running and
+    holders release, writers can't keep an uninterrupted reader out for good.
 
 ## Other rules
 - A wait compares the word before it looks at the deadline, and a deadline that has come doesn't sleep.
@@ -74,6 +77,8 @@
   Releasing one without a hold replies `not_owner`. Like `too_many_locks`, these change nothing.
 - A call on a read-write lock that needn't wait succeeds even after its deadline, and an interruption
   doesn't end one. An interrupted reader loses its turn until it's asleep again.
+- A reader that finds the lock barred, and is willing to wait, enters the kernel once even if the writer
+  has gone by its next step. It then gets in without sleeping.
 - A reader that's still asleep at its deadline has given up, even if the lock is free by its next step.
 - Writers that are willing to wait take turns as they would at a mutex, so a running one may get ahead
   of one that was just woken. A turn lasts until the writer's release, downgrade or refusal replies,

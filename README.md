@@ -7,7 +7,7 @@ Add it to a project with `stet add PATH/TO/THIS/FOLDER local/futex`.
 
 | Module | What it has |
 |-|-|
-| `futex` | `Kernel`: memory, `wait`, `wake`, `requeue`, timeouts, `interrupt`, `kill` and the counts. With `set_duty`, a thread says what `kill` should finish for it (see duties.stet), and with `set_role`, what it is to a read-write lock (see stakes.stet) |
+| `futex` | `Kernel`: memory, `wait`, `wake`, `requeue`, timeouts, `interrupt`, `kill` and the counts. With `set_duty`, a thread says what `kill` should finish for it (see duties.stet), and with `set_role`, what it is to a read-write lock. `wait_to_read` lets a reader in or puts it to sleep, in one entry (see stakes.stet) |
 | `futex/sync` | Mutexes, read-write locks, condition variables and barriers. A `Caller` runs a thread's call one atomic step at a time |
 | `futex/machine` | A seeded scheduler for workloads, which can kill or interrupt a thread between any two steps |
 | `futex/lock_word` | The format of a lock word, for building a recoverable lock of your own (see robust.stet) |
@@ -90,11 +90,11 @@ barrier, 16 threads                1395     1275         0      0          0
 1 job, notify_all by requeue       3327     1613      1484   1598          0
 1 job, notify_one by wake           406      191        62      0          0
 1 job, notify_one by requeue        361      130         1    115          0
-1 write in 20, rwlock              1378     1140        61      0          0
+1 write in 20, rwlock              1365     1133        56      0          0
 1 write in 20, mutex               3297     1595       202      0          0
 ```
 
-A *kernel entry* is a wait, a wake or a requeue. A wakeup is *needless* if the thread goes back to sleep for the same thing.
+A *kernel entry* is a wait of either kind, a wake or a requeue. A wakeup is *needless* if the thread goes back to sleep for the same thing.
 
 To time it, run `stet build bench/main.stet -o tmp/bench && tmp/bench`. On one machine, a wait, wake and resume took about 15 ns with 100 threads, and 25 to 50 ns with a million. With timeouts in random order it took 100 and 500 ns.
 
@@ -108,13 +108,14 @@ To time it, run `stet build bench/main.stet -o tmp/bench && tmp/bench`. On one m
 These hold for a kernel of any size, after any calls.
 - No thread is lost. Every sleeper is in its word's queue, once, and every thread whose sleep has ended is in line for `resume`, once. Only a sleeper has a deadline, and nobody sleeps past theirs.
 - `wait` puts its thread to sleep exactly when the word holds the expected value and the deadline hasn't come. The thread joins the back of that word's queue.
+- `wait_to_read` counts its thread as one more reader exactly when readers aren't barred. Otherwise, unless the deadline has come, it flags the lock's door and puts the thread to sleep at the back of that queue. It writes nothing else.
 - `wake` ends the sleeps of that word's oldest sleepers, as many as were asked for or as there are, and nobody else's.
 - A requeue wakes in the same way, and then moves the next oldest to the back of the other word's queue, still asleep and with the same deadlines.
 - `advance_to` times out exactly those whose deadlines have come, `next_deadline` is the earliest deadline, and `interrupt` ends only the sleep that it names.
 - A sleep can't end twice. `resume` reports the endings in the order that they happened, each as it sets its thread running, and `kill` reports one that hadn't been reported. No other call begins, ends or moves a wait, and a sleeper's deadline never changes.
-- Only `advance_to` moves the clock. Only the stores, the atomic operations, `list_lock`, `unlist_lock` and `kill` write to memory.
+- Only `advance_to` moves the clock. Only the stores, the atomic operations, `wait_to_read`, `list_lock`, `unlist_lock` and `kill` write to memory.
 - Listing a lock that overlaps none in the thread's list, or unlisting one that's in it, keeps that list whole and writes only to those locks' links.
-- `wait`, `wake`, the requeues, `interrupt`, `advance_to`, `resume` and `kill` always return if their `require` lines are met, unless a 64-bit count overflows. Neither they nor a `Caller`'s steps allocate.
+- Both waits, `wake`, the requeues, `interrupt`, `advance_to`, `resume` and `kill` always return if their `require` lines are met, unless a 64-bit count overflows. Neither they nor a `Caller`'s steps allocate.
 
 ### When a thread is killed
 - Each mutex that it owned, and had listed or announced, is marked as having a dead owner, and its oldest sleeper is woken.
@@ -131,10 +132,11 @@ Those proofs have three gaps.
 ### A step of a call on a lock
 - A step only takes a mutex that's free, and the reply is then `owner_died` exactly when the mutex was marked. Until then, a step can only carry on, give up or reply `already_owner`.
 - A writer's step takes a read-write lock only when no readers are counted, and bars new ones as it does. A reader's step lets it in only when readers aren't barred, and counts it as it does. A call that has the lock replies `owner_died` exactly when the lock is marked. One that hasn't can only carry on, give up or reply `already_owner` or `too_many_locks`. How a sleeping reader is given the lock is only tested.
+- A read call has replied or gone to sleep within four of its own steps, whatever other threads do in between.
 - A downgrade never sleeps. It replies `not_owner`, and changes nothing, exactly when its thread isn't recorded as writing the lock. Otherwise it can only reply `done`.
 - A writer's downgrade first clears the mark. Its second step stops barring readers and counts the thread as one, if the lock is still as the writer took it. The thread is recorded as a holder after every step, and as an ordinary reader by its reply, so its death then doesn't mark the lock. That supposes that nothing else changes its role meanwhile.
 
-These cover one step at a time, and only those that return. It's only tested that a call goes on to reply, and that it gives up only when it should.
+These cover one step at a time, and only those that return. Apart from a read's four steps, it's only tested that a call goes on to reply. So is that it gives up only when it should.
 
 ## What's only tested
 - That mutexes list, unlist and announce their locks at the right steps, that a mutex has one holder, that no wakeup is lost, that nobody passes a barrier early and that each round has one `last_to_arrive`. Small scenarios of three or four threads and up to three mutexes are run in every possible order, with kills, interruptions or timeouts at every step. Barriers are tried with an interruption or two kills. Seven threads that share two mutexes and three condition variables are run in random orders, with all of those faults at once.

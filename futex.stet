@@ -13,7 +13,7 @@ import ./core/task {
 }
 import ./core/timers { Timer, Timers, earliest_is_right, timers_are_kept }
 import ./lock_word
-import ./rwlock_words { one_reader, rwlock_size }
+import ./rwlock_words { one_reader, rwlock_size, shut_with_sleepers }
 
 part robust, duties, stakes, proofs/lock_lists, proofs/waits
 
@@ -135,6 +135,7 @@ pub type Kernel {
   // No other call begins, ends or moves a wait.
   claim every pub method except [
     wait,
+    wait_to_read,
     wake,
     requeue,
     compare_requeue,
@@ -158,6 +159,7 @@ pub type Kernel {
     fetch_sub,
     fetch_increment,
     fetch_or,
+    wait_to_read,
     list_lock,
     unlist_lock,
     kill,
@@ -215,6 +217,30 @@ spec fn Kernel.has_only_shed(self, before: Kernel) -> Bool {
 // These threads are still first in line for `resume`, in the same order.
 spec fn Kernel.has_kept_in_line(self, ids: [TaskId]) -> Bool {
   ids.size <= @ready().size and @ready()[..ids.size] == ids
+}
+
+// A new sleeper goes to the back of its word's queue, with the deadline that it asked for. No other
+// thread is touched.
+spec fn Kernel.has_waited(
+  self,
+  before: Kernel,
+  thread: Thread,
+  address: Address,
+  deadline: Time?,
+  has_slept: Bool,
+) -> Bool {
+  @tasks.size == before.tasks.size
+    and @sleepers(address)
+      == before.sleepers(address) + (if has_slept { [u32(thread)] } else { [] })
+    and @has_same_queues(before, but: [address])
+    and @ready() == before.ready()
+    and every id in 0..@tasks.size {
+      if id == u32(thread) and has_slept {
+        @tasks[id].state is :asleep and @deadline(id) == deadline
+      } else {
+        @tasks[id].state == before.tasks[id].state and @deadline(id) == before.deadline(id)
+      }
+    }
 }
 
 // The oldest on `from` were woken, the next went to the back of `to`, and nothing else changed.
@@ -320,19 +346,7 @@ pub fn Kernel.wait(
   claim (result is :changed) == (@memory[u32(address)] != expected)
   claim (result is :asleep)
     == (@memory[u32(address)] == expected and (deadline is not some(time) or time > @now))
-  claim @state(thread) == if result is :asleep { State.asleep } else { State.running }
-  claim every other in 0..@tasks.size {
-    other == u32(thread) or @tasks[other].state == (old @tasks)[other].state
-  }
-
-  // A new sleeper goes to the back of its word's queue, with the deadline that it asked for.
-  claim @sleepers(address)
-    == (old self).sleepers(address) + if result is :asleep { [u32(thread)] } else { [] }
-  claim @has_same_queues(old self, but: [address]) and @ready() == (old self).ready()
-  claim every id in 0..@tasks.size {
-    @deadline(id)
-      == if id == u32(thread) and result is :asleep { deadline } else { (old self).deadline(id) }
-  }
+  claim @has_waited(old self, thread, address, deadline, has_slept: result is :asleep)
 
   add_to(edit @counts.wait_calls, 1)
   if @load(address) != expected { return :changed }

@@ -40,15 +40,14 @@ spec fn RwLock.is_told_truly(
   }
 }
 
-pub type ReadStep = check | enter | flag_door | sleep | read_mark | give_up
+pub type ReadStep = check | enter | wait | read_mark | give_up
 
 // The most steps that a read can still take before it has replied or gone to sleep.
 spec fn ReadStep.steps_left(self) -> Int {
   match self {
-    :check => 5
-    :enter => 4
-    :flag_door => 3
-    :sleep => 2
+    :check => 4
+    :enter => 3
+    :wait => 2
     :read_mark | :give_up => 1
   }
 }
@@ -65,7 +64,7 @@ pub fn Reading.step(edit self, edit kernel: Kernel, thread: Thread) -> Reply? {
 
   // It lets itself in exactly when readers aren't barred, and then counts itself once.
   claim if old @next is not :read_mark {
-    (@next is :read_mark) == (old @next is :enter and before % 2 == 0)
+    (@next is :read_mark) == (old @next is :enter | :wait and before % 2 == 0)
       and kernel.load(words.state(@rwlock.address))
         == if @next is :read_mark { (before + 2) % (1 << 32) } else { before }
   }
@@ -78,7 +77,7 @@ pub fn Reading.step(edit self, edit kernel: Kernel, thread: Thread) -> Reply? {
     or 0 < @next.steps_left() < (old @next).steps_left()
 
   lock = @rwlock.address
-  (state, door) = (words.state(lock), words.door(lock))
+  state = words.state(lock)
   @next = match @next {
     :check => if @rwlock.mistake(kernel, thread) is some(reply) { return reply } else { :enter }
     :enter => {
@@ -90,20 +89,19 @@ pub fn Reading.step(edit self, edit kernel: Kernel, thread: Thread) -> Reply? {
       } else if kernel.has_passed(@deadline) {
         :give_up
       } else {
-        :flag_door
+        :wait
       }
     }
-    :flag_door => if kernel.compare_swap(door, shut, shut_with_sleepers) == open {
-      :enter
-    } else {
-      :sleep
-    }
-    :sleep => {
-      if kernel.wait(thread, door, shut_with_sleepers, @deadline) is :asleep {
+    :wait => match kernel.wait_to_read(thread, lock, @deadline) {
+      :entered => {
+        kernel.set_role(thread, lock, :reading)
+        :read_mark
+      }
+      :asleep => {
         kernel.set_role(thread, lock, :waiting_to_read)
+        :wait
       }
-
-      :enter
+      :timed_out => :give_up
     }
     :read_mark => {
       kernel.set_role(thread, lock, :reading)

@@ -109,6 +109,18 @@ test "a reader that leaves doesn't cost one on its way to sleep another kernel e
   expect stage.kernel.counts.kernel_entries() == 2
 }
 
+test "a reader on its way to sleep gets in if the writer has gone, and gives up if it's late" {
+  var (stage, lock) = taken_by_ann(is_writer: true)
+  stage.start(bob, :read_lock_until(lock, 5), steps: 2)
+  (has_left, is_late) = each((true, false), (true, true), (false, true))
+  if has_left { expect stage.call(ann, :release(lock)) == :done }
+  if is_late { stage.kernel.advance_to(5) }
+  expect stage.carry_on(bob) == if has_left { :done } else { :timed_out }
+  if not has_left { expect stage.call(ann, :release(lock)) == :done }
+  expect stage.would_reply(cat, :try_write_lock(lock)) == if has_left { :busy } else { :done }
+  expect stage.kernel.counts == Counts { wait_calls: 1 }
+}
+
 test "a writer's wakeup is needless if readers were let in first" {
   var (stage, lock) = taken_by_ann(is_writer: true)
   expect stage.call(bob, :write_lock(lock)) is none and stage.call(cat, :read_lock(lock)) is none
