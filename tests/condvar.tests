@@ -174,6 +174,32 @@ test "a notification passes to one waiter, and not to those who are on their way
   for thread in [bob, dan] { expect stage.carry_on(thread) is none }
 }
 
+test "a waiter that was notified before it slept passes that on, at any step before its reply" {
+  var (stage, condvar) = waiting([], each(Delivery.all))
+  stall_before_sleep(edit stage, condvar)
+  expect stage.call(cat, :notify_one(condvar)) == :done
+  expect stage.call(ann, :lock(condvar.mutex)) == :done and stage.call(ann, :wait(condvar)) is none
+
+  // The fourth step would reply.
+  for _ in 0..each(0..4) {
+    expect stage.callers[u32(bob)].step(edit stage.kernel) is none
+  }
+
+  had_mutex = condvar.mutex.owner(stage.kernel) == bob
+  _ = stage.kernel.kill(bob)
+  expect stage.carry_on(ann) == if had_mutex { :owner_died } else { :done }
+  expect entries_for_notifications(edit stage, cat, condvar) == 0
+}
+
+test "a waiter that's killed just before it sleeps ends no other wait, unless it was notified" {
+  var (stage, condvar) = waiting([], each(Delivery.all))
+  stall_before_sleep(edit stage, condvar)
+  expect stage.call(ann, :lock(condvar.mutex)) == :done and stage.call(ann, :wait(condvar)) is none
+  _ = stage.kernel.kill(bob)
+  expect stage.carry_on(ann) is none
+  expect stage.call(cat, :notify_one(condvar)) == :done and stage.carry_on(ann) == :done
+}
+
 test "a waiter that times out on the mutex and is killed still passes its notification on" {
   var (stage, condvar) = waiting([ann])
   _ = stage.call(bob, :lock(condvar.mutex))
