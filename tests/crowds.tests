@@ -1,7 +1,7 @@
 // Runs more threads and objects than the explorer can, with random calls, orders and faults. The
 // scheduler is slow to resume, so a thread may also be killed between its wakeup and its next step.
 
-import futex { Address, Thread }
+import futex { Address, Thread, everyone }
 import random
 import futex/sync { Call, Condvar, Delivery, Layout, Mutex, Reply }
 import ./stage { Stage, ann }
@@ -158,16 +158,39 @@ fn Crowd.replace_thread(edit self, thread: Thread) {
   errand = @errands[u32(thread)].take()
   if errand is some(unfinished) { @dropouts.add(unfinished.number) }
 
-  // A death ends at most one other wait, and only on the condition variable that it was waiting on.
-  // A new sequence would end the waits of all who are on their way to sleep.
+  // A notified waiter's death ends the wait of its condition variable's oldest sleeper, and no
+  // death ends any other. A new sequence would end the waits of all who are on their way to sleep.
   for condvar in @condvars {
-    left = @calls_asleep_on(condvar.address)
-    ended = before.calls_asleep_on(condvar.address)
-      .count(number => not left.has(number) and number != errand?.number)
+    others = before.sleepers_on(condvar.address).filter(each => each != thread)
+    left = @sleepers_on(condvar.address)
     was_waiting =
       errand?.call is some(call) and call is :wait(own) | :wait_until(own, _) and own == condvar
-    expect ended <= Int(was_waiting)
+    was_notified = if was_waiting { before.is_notified(thread, condvar) } else { false }
+    ended = others.size - left.size
+    expect 0 <= ended <= 1 and left == others[ended..]
+    if was_notified is some(yes) { expect ended == Int(yes and not others.is_empty()) }
     expect @stage.kernel.load(condvar.address) == before.stage.kernel.load(condvar.address)
+  }
+}
+
+// Oldest first.
+fn Crowd.sleepers_on(self, address: Address) -> List<Thread> {
+  var kernel = copy @stage.kernel
+  while kernel.resume() is not none {}
+  List.filled_by(kernel.wake(address, everyone), _ => {
+    kernel.resume()?.thread else panic("each one that was woken is ready")
+  })
+}
+
+// Whether a wait would reply `done` if nothing more reached it. It's none if the thread has already
+// taken the mutex from a dead owner, since that reply hides the other.
+fn Crowd.is_notified(self, thread: Thread, condvar: Condvar) -> Bool? {
+  var trial = copy @stage
+  loop {
+    if condvar.mutex.owner(trial.kernel) != thread { trial.kernel.store(condvar.mutex.address, 0) }
+    _ = trial.kernel.interrupt(thread)
+    reply = trial.carry_on(thread) else continue
+    return if reply is :owner_died { none } else { reply is :done }
   }
 }
 
@@ -223,6 +246,19 @@ fn Crowd.expect_no_lost_notification(edit self) {
     waits = Set.of(missed.flat_map(audience => audience))
     expect waits.count(number => not asleep.has(number) and not @dropouts.has(number))
       >= missed.size
+  }
+}
+
+test "a waiter's death passes on just what it had been told, at any moment of a crowd's run" {
+  var crowd = Crowd.new(seed: each(0..10), mutex_count: 1)
+  for _ in 0..20_000 {
+    crowd.act()
+    thread = Thread(crowd.rng.below(thread_count))
+    if crowd.errands[u32(thread)]?.call is some(:wait(_) | :wait_until(_, _)) {
+      var trial = copy crowd
+      trial.replace_thread(thread)
+      trial.settle()
+    }
   }
 }
 
