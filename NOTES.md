@@ -64,8 +64,11 @@
   If it had been notified, it never replies with those two.
 - An owner's death doesn't wake those who wait on a condition variable and haven't been notified,
   unless it has a notification to pass on.
-- If a notified waiter is killed before its wait replies, the condition variable's oldest sleeper is
-  notified in its place, even one that came later. A waiter that wasn't notified ends no other wait.
+- A waiter counts as notified once its wait would reply `done` if it lived, whether or not it slept. If
+  it's then killed before it replies, the condition variable's oldest sleeper is notified in its place,
+  even one that came later. A waiter that wasn't notified ends no other wait.
+- One notification may reach a sleeper and also those who are on their way to sleep. Each of them passes
+  it on if it's killed.
 - A notifier that's killed before its call replies promises nothing.
 - A thread that's killed at a barrier counts as having arrived, from its call's first step. If it was
   its round's last, the others reply `done`, nobody gets `last_to_arrive`, and a later round's

@@ -102,7 +102,7 @@ To time it, run `stet build bench/main.stet -o tmp/bench && tmp/bench`. On one m
 - **A thread may hold eight read-write locks at once,** beside any number of mutexes. Asking for a ninth replies `too_many_locks`.
 - **A read-write lock's words are its own.** A reader that's woken takes that to mean that it has the lock, so don't store into those words, or wake or move their sleepers.
 - **Lock lists are trusted,** as in Linux. Storing into a held mutex's three words can keep its owner's other locks from being recovered, and can make its unlock panic or overwrite other words. Unlisting a lock that isn't in that thread's list can do the same to any thread's locks.
-- **Counters have 32 bits.** A thread that stalls just before sleeping can miss its wakeup if a condition variable's or a barrier's counter goes all the way around meanwhile.
+- **Counters have 32 bits.** A thread that stalls just before sleeping can miss its wakeup if a condition variable's or a barrier's counter goes all the way around meanwhile. If it's killed then, it passes no notification on.
 
 ## What's proved
 These hold for a kernel of any size, after any calls.
@@ -119,7 +119,7 @@ These hold for a kernel of any size, after any calls.
 
 ### When a thread is killed
 - Each mutex that it owned, and had listed or announced, is marked as having a dead owner, and its oldest sleeper is woken.
-- Its duty is carried out, once. If it had to open a gate, the gate changes and all who sleep on it are woken. If it was counted as a waiter, or had yet to take others off that count, the count goes down by what it owed. But if the kernel recorded that a wake or a move had reached the sleep that the duty was set for, just the oldest sleeper left is woken, and is taken off the count instead.
+- Its duty is carried out, once. If it had to open a gate, the gate changes and all who sleep on it are woken. If it was counted as a waiter, or had yet to take others off that count, the count goes down by what it owed. But if the kernel recorded that a wake or a move had reached the sleep that the duty was set for, just the oldest sleeper left is woken, and is taken off the count instead. If it was about to sleep on a word that has since changed, or had a notification to pass on, the oldest sleeper there is woken too, and is taken off the count.
 - Of the read-write locks in which it had recorded a role, those that it was writing are marked, and no others. If it held or barred one as a writer, or was downgrading it, readers are left neither barred nor asleep for it.
 - It's left with no duty or role, and the others keep theirs. Apart from `kill`, only `set_duty` and `set_role` change those.
 - Nothing else is disturbed. Words change and sleepers wake only on the mutexes that it owned or had announced, and where its duty and its roles call for it.
@@ -140,7 +140,7 @@ These cover one step at a time, and only those that return. Apart from a read's 
 
 ## What's only tested
 - That mutexes list, unlist and announce their locks at the right steps, that a mutex has one holder, that no wakeup is lost, that nobody passes a barrier early and that each round has one `last_to_arrive`. Small scenarios of three or four threads and up to three mutexes are run in every possible order, with kills, interruptions or timeouts at every step. Barriers are tried with an interruption or two kills. Seven threads that share two mutexes and three condition variables are run in random orders, with all of those faults at once.
-- That barriers and condition variables set and clear their duties at the right steps, and that the kernel's record of whether a sleeper was reached is right. So it's those same runs that show that a death strands nobody in a full round, loses no notification, ends at most one other wait and leaves the count of waiters exact.
+- That barriers and condition variables set and clear their duties at the right steps, and that the kernel's record of whether a sleeper was reached is right. So it's those same runs that show that a death strands nobody in a full round, ends the oldest sleeper's wait just if the dead thread's would have replied `done`, ends no other and leaves the count of waiters exact.
 - That a writer holds a read-write lock alone, that nobody is left asleep for one, that neither side starves and that just the right takers are told of a dead writer. Those rest on each thread recording the right role at each step, and on the count of readers being right, after a death too. Three or four threads on one lock are run in every possible order, with kills, interruptions or timeouts at every step, and seven threads on up to three locks in random orders. The same runs check the count of recovered locks, that a death leaves other read-write locks alone, and what calls cost once waiting has ended. The limit of eight and the replies to mistaken calls have examples.
 - That no other writer gets in during or after a downgrade, that the readers who slept do, and that a death in one recovers one lock and is told only while the lock was still that thread's alone. Those same runs include downgrades, with three threads in every possible order. That a downgrade works with eight locks held, and takes five steps if nobody has waited, has examples.
 - That giving up replies `busy` or `timed_out`, and that a condition variable's wait and a `Caller` pass `owner_died` on.

@@ -16,6 +16,12 @@ pub type Duty =
   // takes it off the count, and its death then wakes the next sleeper in its place. Otherwise it
   // has to take itself off. Set this once `wait` has returned `asleep`. Later sleeps don't matter.
   | counted_sleep(Address, Address)
+  // It's counted in the second word, and has to take itself off. It has been notified if the first
+  // no longer holds this value, and its death then wakes the next sleeper there in its place.
+  | about_to_sleep(Address, Address, u32)
+  // It was notified without sleeping, and is no longer counted in the second word. Its death wakes
+  // the next sleeper on the first in its place.
+  | pass_on(Address, Address)
 
 // A count that gets this high stays here. If it wrapped around to 0, it would hide the waiters.
 pub const too_many_waiters: u32 = 0xffff_ffff
@@ -23,15 +29,20 @@ pub const too_many_waiters: u32 = 0xffff_ffff
 // A role's watcher is its slot among the thread's stakes, and the duty's comes after those.
 const duty_watcher = max_rwlocks
 
-// The word that a duty is about, and the one that it may change. Only a counted sleep has two.
+// The word that a duty is about, and the one that it may change. Only a waiter's has two.
 spec fn Duty.subject(self) -> u32 {
   match self {
-    :open_gate(word) | :uncount(word, _) | :counted_sleep(word, _) => u32(word)
+    :open_gate(word) | :uncount(word, _) => u32(word)
+    :counted_sleep(word, _) | :about_to_sleep(word, _, _) | :pass_on(word, _) => u32(word)
   }
 }
 
 spec fn Duty.written(self) -> u32 {
-  if self is :counted_sleep(_, count) { u32(count) } else { @subject() }
+  if self is :counted_sleep(_, count) | :about_to_sleep(_, count, _) | :pass_on(_, count) {
+    u32(count)
+  } else {
+    @subject()
+  }
 }
 
 spec fn may_write(duty: Duty?, word: Int) -> Bool { duty is some(owed) and owed.written() == word }
@@ -59,6 +70,12 @@ spec fn Kernel.has_carried_out(
     } else {
       is_uncounted(was, value, 1) and @has_woken_only(u32(word), line, 0)
     }
+    :about_to_sleep(word, _, seen) => {
+      heirs = if memory[u32(word)] == seen { 0 } else { min(1, line.size) }
+      is_uncounted(was, value, 1 + heirs) and @has_woken_only(u32(word), line, heirs)
+    }
+    :pass_on(word, _) => is_uncounted(was, value, min(1, line.size))
+      and @has_woken_only(u32(word), line, min(1, line.size))
   }
 }
 
@@ -88,7 +105,8 @@ pub fn Kernel.set_duty(edit self, thread: Thread, duty: Duty?) {
 fn Duty.fits(self, words: Size) -> Bool {
   match self {
     :open_gate(word) | :uncount(word, _) => u32(word) < words
-    :counted_sleep(word, count) => u32(word) < words and u32(count) < words
+    :counted_sleep(word, count) | :about_to_sleep(word, count, _) | :pass_on(word, count) =>
+      u32(word) < words and u32(count) < words
   }
 }
 
@@ -117,14 +135,19 @@ fn Kernel.carry_out(edit self, duty: Duty, dying: Task) {
     }
     :uncount(count, amount) => @uncount(count, amount)
     :counted_sleep(word, count) => {
-      // The oldest sleeper has waited since before the notification, if any has. The word stays as
-      // it is, since a change would also end the wait of everyone who's on their way to sleep.
       was_reached = dying.reach.was_reached(duty_watcher)
-      gone = if was_reached { @wake_oldest(u32(word), 1) } else { 1 }
-      @uncount(count, u32(gone))
+      @uncount(count, if was_reached { @notify_next(word) } else { 1 })
     }
+    :about_to_sleep(word, count, seen) =>
+      @uncount(count, 1 + if @load(word) != seen { @notify_next(word) } else { 0 })
+    :pass_on(word, count) => @uncount(count, @notify_next(word))
   }
 }
+
+// Passes a dead waiter's notification on, and returns how many it woke. The oldest sleeper has
+// waited since before the notification, if any has. The word stays as it is, since a change would
+// also end the wait of everyone who's on their way to sleep.
+fn Kernel.notify_next(edit self, word: Address) -> u32 { u32(@wake_oldest(u32(word), 1)) }
 
 // A count is only too low for this if it was stored over, and that mustn't stop a kill.
 fn Kernel.uncount(edit self, count: Address, amount: u32) {

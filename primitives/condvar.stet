@@ -39,30 +39,38 @@ pub type WaitStep =
 pub data Waiting { condvar: Condvar, deadline: Time? = none, next: WaitStep = :register }
 
 pub fn Waiting.step(edit self, edit kernel: Kernel, thread: Thread) -> Reply? {
-  mutex = @condvar.mutex
+  (mutex, sequence, waiters) = (@condvar.mutex, @condvar.sequence(), @condvar.waiters())
   match edit @next {
     :register => {
       if mutex.owner(kernel) != thread { return :not_owner }
       @condvar.count_waiters(edit kernel, 1)
-      kernel.set_duty(thread, :uncount(@condvar.waiters(), 1))
+      kernel.set_duty(thread, :uncount(waiters, 1))
       @next = :read_sequence
     }
-    :read_sequence => @next = :unlock(kernel.load(@condvar.sequence()), Unlocking { mutex })
+    :read_sequence => {
+      seen = kernel.load(sequence)
+      kernel.set_duty(thread, :about_to_sleep(sequence, waiters, seen))
+      @next = :unlock(seen, Unlocking { mutex })
+    }
     :unlock(seen, unlocking) => {
       if unlocking.step(edit kernel, thread) is not none { @next = :sleep(seen) }
     }
     :sleep(seen) => {
       // This thread may be woken to lead others to the mutex, and die before it does.
       kernel.announce(thread, mutex.address)
-      match kernel.wait(thread, @condvar.sequence(), seen, @deadline) {
-        :asleep => kernel.set_duty(thread, :counted_sleep(@condvar.sequence(), @condvar.waiters()))
+      match kernel.wait(thread, sequence, seen, @deadline) {
+        :asleep => kernel.set_duty(thread, :counted_sleep(sequence, waiters))
         :changed => @next = :withdraw(:done)
-        :timed_out => @next = :withdraw(:timed_out)
+        :timed_out => {
+          // No later notification is meant for it.
+          kernel.set_duty(thread, :uncount(waiters, 1))
+          @next = :withdraw(:timed_out)
+        }
       }
     }
     :withdraw(reply) => {
       @condvar.count_waiters(edit kernel, -1)
-      kernel.set_duty(thread, none)
+      kernel.set_duty(thread, if reply is :done { :pass_on(sequence, waiters) } else { none })
       @next = :relock(reply, Locking { mutex })
     }
     :relock(reply, locking) => {

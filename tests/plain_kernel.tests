@@ -118,6 +118,11 @@ fn Plain.carry_out(edit self, thread: Thread, duty: Duty) {
       was_notified = @reached.has(@counted_sleeps[thread])
       if not was_notified or @wake(word, 1) == 1 { @uncount(count, 1) }
     }
+    :about_to_sleep(word, count, seen) => {
+      was_notified = @memory[u32(word)] != seen
+      @uncount(count, if was_notified and @wake(word, 1) == 1 { 2 } else { 1 })
+    }
+    :pass_on(word, count) => if @wake(word, 1) == 1 { @uncount(count, 1) }
   }
 }
 
@@ -150,6 +155,8 @@ type Step =
   | owe_gate(u8, u8)
   | owe_count(u8, u8, u8)
   | wait_counted(u8, u8, u8, u8?)
+  | prepare_to_sleep(u8, u8, u8, Bool)
+  | owe_notification(u8, u8, u8)
   | owe_nothing(u8)
   | wait_as_reader(u8, u8, u8?)
   | clear_role(u8, u8)
@@ -235,6 +242,10 @@ fn Pair.apply(edit self, step: Step) {
         @plain.counted_sleeps[thread] = sleep
       }
     }
+    :prepare_to_sleep(who, word, count, seen) =>
+      @set_duty(@thread(who), :about_to_sleep(@address(word), @address(count), u32(seen)))
+    :owe_notification(who, word, count) =>
+      @set_duty(@thread(who), :pass_on(@address(word), @address(count)))
     :owe_nothing(who) => @set_duty(@thread(who), none)
     :wait_as_reader(who, which, timeout) => {
       (thread, lock) = (@thread(who), @lock(which))
@@ -320,7 +331,7 @@ test "they still agree after a long, crowded run" {
 // These steps add duties and more deaths. The stores undo what those write, so waits still sleep.
 fn deadly_step(edit rng: random.Rng) -> Step {
   (a, b) = (u8(rng.below(256)), u8(rng.below(256)))
-  match rng.below(16) {
+  match rng.below(18) {
     0 => :owe_gate(a, b)
     1 => :owe_nothing(a)
     2 => :kill(a)
@@ -328,6 +339,8 @@ fn deadly_step(edit rng: random.Rng) -> Step {
     4 | 5 => :store(a, rng.chance(0.2))
     6 => :owe_count(a, b, u8(rng.below(3)))
     7..=9 => :wait_counted(a, b, u8(rng.below(256)), u8(rng.below(9)))
+    10 => :prepare_to_sleep(a, b, u8(rng.below(256)), rng.chance(0.5))
+    11 => :owe_notification(a, b, u8(rng.below(256)))
     else => busy_step(edit rng)
   }
 }
