@@ -1,8 +1,10 @@
-// Kills threads that have set a duty or a role by hand, as a user's own primitive would.
+// Sets duties and roles by hand, as a user's own primitive would.
 
 import futex { Address, Kernel, Thread }
+import sim
+import tasks
 import futex/rwlock_words { door, shut_with_sleepers }
-import futex/sync { Layout }
+import futex/sync { Layout, RwLock }
 import ./stage { Stage, ann, bob, cat }
 
 const word = Address(0)
@@ -56,4 +58,30 @@ test "a counted sleeper that was moved away and back passes its notification on"
 
   _ = kernel.kill(ann)
   expect kernel.state(bob) == :ready(:woken) and kernel.load(count) == 0
+}
+
+// Ann reads the first eight of nine locks.
+fn eight_of_nine() -> (Stage, List<RwLock>) {
+  var layout = Layout.new()
+  locks = List.filled_by(9, _ => layout.rwlock())
+  var stage = Stage.new(layout)
+  for lock in locks[..8] { expect stage.call(ann, :read_lock(lock)) == :done }
+  (stage, locks)
+}
+
+test "clearing a role in a ninth lock does nothing" {
+  var (stage, locks) = eight_of_nine()
+  before = stage.kernel
+  stage.kernel.set_role(ann, locks[8].address, none)
+  expect stage.kernel == before
+  for lock in locks[..8] { expect stage.call(ann, :release(lock)) == :done }
+}
+
+test "setting a role in a ninth lock is a panic" {
+  (stage, locks) = eight_of_nine()
+  sim.allow_panics(1)
+  expect tasks.isolated(() => {
+    var kernel = copy stage.kernel
+    kernel.set_role(ann, locks[8].address, :reading)
+  }) fails tasks.StopReport { .. }
 }
