@@ -1,9 +1,10 @@
 // Sets duties and roles by hand, as a user's own primitive would.
 
-import futex { Address, Kernel, Thread }
+import futex { Address, Kernel, Role, Thread }
+import random
 import sim
 import tasks
-import futex/rwlock_words { door, shut_with_sleepers }
+import futex/rwlock_words { door, rwlock_size, shut_with_sleepers }
 import futex/sync { Layout, RwLock }
 import ./stage { Stage, ann, bob, cat }
 
@@ -84,4 +85,25 @@ test "setting a role in a ninth lock is a panic" {
     var kernel = copy stage.kernel
     kernel.set_role(ann, locks[8].address, :reading)
   }) fails tasks.StopReport { .. }
+}
+
+// Only a role in a ninth lock is refused, so that's the one call that this leaves out.
+test "a thread's roles behave like a map of up to eight locks, however they're set and cleared" {
+  locks = List.filled_by(12, number => Address(number * rwlock_size))
+  choices: List<Role?> = [none, :reading, :writing, :waiting_to_read, :admitting(2)]
+  var kernel = Kernel.new(threads: 1, words: 12 * rwlock_size), roles = Map<Address, Role>()
+  var rng = random.new(each(0..3))
+  for _ in 0..5000 {
+    (lock, choice) = (locks[rng.below(locks.size)], choices[rng.below(choices.size)])
+    if choice is some(role) {
+      if roles.size == 8 and not roles.has(lock) { continue }
+      roles[lock] = role
+    } else {
+      _ = roles.swap_remove(lock)
+    }
+
+    kernel.set_role(ann, lock, choice)
+    expect kernel.has_room(ann) == (roles.size < 8)
+    for other in locks { expect kernel.role(ann, other) == roles.get(other) }
+  }
 }
