@@ -102,6 +102,7 @@
   its release or downgrade that stops keeping readers out. Its death at any other step tells nobody, and
   recovers nothing unless it downgraded, which makes it a reader in that same step.
 - A writer that dies inside a call on a read-write lock may cause one extra wakeup among its writers.
+- Clearing a role that a thread doesn't have does nothing, even if it has eight others.
 - A dead thread's number shouldn't be passed to `announce`, `list_lock`, `set_duty` or `set_role`.
   Nothing checks that.
 - A run's counts start where the machine's last run returned, so they include steps that were taken
