@@ -273,6 +273,17 @@ test "a waiter that times out after it was moved reports the notification" {
   expect stage.carry_on(bob) == :done
 }
 
+test "a waiter that was moved away and back reports the notification, however its sleep ends" {
+  var (stage, condvar) = waiting([bob])
+  _ = stage.call(ann, :lock(condvar.mutex))
+  _ = stage.call(ann, :notify_one(condvar))
+  expect stage.kernel.requeue(condvar.mutex.address, condvar.address, wake: 0, move: 1).moved == 1
+  _ = stage.call(ann, :unlock(condvar.mutex))
+  if each(false, true) { stage.kernel.advance_to(10) } else { _ = stage.kernel.interrupt(bob) }
+  expect stage.carry_on(bob) == :done
+  expect entries_for_notifications(edit stage, cat, condvar) == 0
+}
+
 test "a waiter is told of a dead owner, even if its wait also timed out" {
   var (stage, condvar) = waiting([bob])
   _ = stage.call(ann, :lock(condvar.mutex))
