@@ -102,6 +102,12 @@ pub fn Kernel.set_duty(edit self, thread: Thread, duty: Duty?) {
   proof links_are_kept(old self, @tasks)
 }
 
+// Whether a thread's duty is a counted sleep that a wake or a move has reached. If not, the thread
+// has to take itself off the count. `resume` can't show that, since it may have been moved back.
+pub fn Kernel.was_reached(self, thread: Thread) -> Bool {
+  @tasks[u32(thread)].reach.was_reached(duty_watcher)
+}
+
 fn Duty.fits(self, words: Size) -> Bool {
   match self {
     :open_gate(word) | :uncount(word, _) => u32(word) < words

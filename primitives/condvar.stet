@@ -68,6 +68,8 @@ pub fn Waiting.step(edit self, edit kernel: Kernel, thread: Thread) -> Reply? {
         }
       }
     }
+    // It was notified after all, and then moved back to the sequence.
+    :withdraw(_) if kernel.was_reached(thread) => @next = :relock(:done, Locking { mutex })
     :withdraw(reply) => {
       @condvar.count_waiters(edit kernel, -1)
       kernel.set_duty(thread, if reply is :done { :pass_on(sequence, waiters) } else { none })

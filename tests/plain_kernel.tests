@@ -35,6 +35,10 @@ fn Plain.state(self, thread: Thread) -> State {
   :running
 }
 
+fn Plain.was_reached(self, thread: Thread) -> Bool {
+  @duties.get(thread) is some(:counted_sleep(_, _)) and @reached.has(@counted_sleeps[thread])
+}
+
 fn Plain.wait(edit self, sleeper: Sleeper, expected: u32) -> WaitStart {
   @counts.wait_calls += 1
   if @memory[u32(sleeper.address)] != expected { return :changed }
@@ -281,7 +285,9 @@ fn Pair.apply(edit self, step: Step) {
 
 fn Pair.expect_same_states(self) {
   for number in 0..@kernel.thread_count() {
-    expect @kernel.state(Thread(number)) == @plain.state(Thread(number))
+    thread = Thread(number)
+    expect @kernel.state(thread) == @plain.state(thread)
+    expect @kernel.was_reached(thread) == @plain.was_reached(thread)
   }
 
   for address, word in @plain.memory { expect @kernel.load(Address(address)) == word }
