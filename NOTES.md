@@ -1,12 +1,5 @@
 # Notes
 
-## Open questions
-- Should a read that begins after a downgrade get ahead of a writer that's waiting? The ticket lets in
-  "anyone who asks to read before the thread releases, without waiting", but rule 13 has that read wait,
-  or a stream of readers could starve the writer. Here rule 13 wins, as it does behind any other reader.
-- May a downgrade enter the kernel for waiters that have all given up or died? The ticket says that it
-  stays out "with nobody waiting". Here it may, as a release does, within the two calls of rule 14.
-
 ## What must always hold
 1. A thread never goes to sleep if the word has already changed.
 2. Each wait ends exactly once, by wakeup, timeout or interruption.
@@ -54,7 +47,7 @@
 - A wakeup is needless if the thread sleeps again in the same call, or in a wait on the same condition
   variable that follows at once.
 - A requeue from a word to itself moves nobody.
-- A mutex isn't fair: a running thread may take it ahead of one that was just woken.
+- A mutex isn't fair: a running thread may take it ahead of one that was just woken, every time.
 - Locking a mutex twice replies `already_owner`. Unlocking or waiting without it replies `not_owner`.
 - After a mutex was contended, one unlock may enter the kernel though its sleepers have all left.
 - A thread that exits holding a mutex counts as a dead owner.
@@ -92,6 +85,7 @@
 - A read call that begins in the middle of a writer's release or downgrade may get in ahead of a writer
   that's asleep, since that call counts as the one that it waits for. Once it has replied, the next
   writer is awake.
+- A downgrade may enter the kernel for waiters that have all gone, within the two calls of rule 14.
 - A downgrade wakes the next writer so that it can keep new readers out. That wakeup is needless if the
   lock is still being read by then.
 - Only the writer whose turn it is keeps new readers out, and not if its call won't wait. So a reader

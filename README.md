@@ -48,7 +48,9 @@ Make one with `layout.rwlock()`. Any number of threads may hold it for reading, 
 | Reply `busy` instead | `:try_read_lock(lock)` | `:try_write_lock(lock)` |
 | Reply `timed_out` at a deadline | `:read_lock_until(lock, time)` | `:write_lock_until(lock, time)` |
 
-Neither side starves. A waiting writer keeps new readers out, and when it releases or downgrades the lock, gives up or dies, all the readers who slept get in before the next writer. Readers alone never enter the kernel.
+Neither side starves the other. However the threads are scheduled, so long as each keeps running and holders release, writers can't keep an uninterrupted reader out for good, and readers and tries can't keep a writer out for good. That promises nothing between writers that are willing to wait (see Limits).
+
+Once it's a waiting writer's turn, it keeps new readers out. A read replies or goes to sleep within four of its own steps, counted afresh after an interruption. When the writer releases or downgrades the lock, gives up or dies, all the readers who slept get in before the next writer. Readers alone never enter the kernel.
 
 A try at writing stays behind a writer that's waiting. If it begins after that writer has gone to sleep, it replies `busy` without delaying it, until that writer has had the lock, given up or died. So does a write that begins after its own deadline, but it replies `timed_out`.
 
@@ -100,6 +102,7 @@ To time it, run `stet build bench/main.stet -o tmp/bench && tmp/bench`. On one m
 
 ## Limits
 - **A thread may hold eight read-write locks at once,** beside any number of mutexes. Asking for a ninth replies `too_many_locks`.
+- **Writers that are willing to wait aren't fair to one another, and nor are a mutex's takers.** A running thread may get ahead of one that was just woken. Under regular time slices, one can keep another out for good.
 - **A read-write lock's words are its own.** A reader that's woken takes that to mean that it has the lock, so don't store into those words, or wake or move their sleepers.
 - **Lock lists are trusted,** as in Linux. Storing into a held mutex's three words can keep its owner's other locks from being recovered, and can make its unlock panic or overwrite other words. Unlisting a lock that isn't in that thread's list can do the same to any thread's locks.
 - **Counters have 32 bits.** A thread that stalls just before sleeping can miss its wakeup if a condition variable's or a barrier's counter goes all the way around meanwhile. If it's killed then, it passes no notification on.
@@ -141,7 +144,8 @@ These cover one step at a time, and only those that return. Apart from a read's 
 ## What's only tested
 - That mutexes list, unlist and announce their locks at the right steps, that a mutex has one holder, that no wakeup is lost, that nobody passes a barrier early and that each round has one `last_to_arrive`. Small scenarios of three or four threads and up to three mutexes are run in every possible order, with kills, interruptions or timeouts at every step. Barriers are tried with an interruption or two kills. Seven threads that share two mutexes and three condition variables are run in random orders, with all of those faults at once.
 - That barriers and condition variables set and clear their duties at the right steps, and that the kernel's record of whether a sleeper was reached is right. So it's those same runs that show that a death strands nobody in a full round, ends the oldest sleeper's wait just if the dead thread's would have replied `done`, ends no other and leaves the count of waiters exact.
-- That a writer holds a read-write lock alone, that nobody is left asleep for one, that neither side starves and that just the right takers are told of a dead writer. Those rest on each thread recording the right role at each step, and on the count of readers being right, after a death too. Three or four threads on one lock are run in every possible order, with kills, interruptions or timeouts at every step, and seven threads on up to three locks in random orders. The same runs check the count of recovered locks, that a death leaves other read-write locks alone, and what calls cost once waiting has ended. The limit of eight and the replies to mistaken calls have examples.
+- That a writer holds a read-write lock alone, that nobody is left asleep for one, that readers and writers take turns, that tries stay behind a writer that has slept and that just the right takers are told of a dead writer. Those rest on each thread recording the right role at each step, and on the counts of readers and of waiting writers being right, after a death too. Three or four threads on one lock are run in every possible order, with kills, interruptions or timeouts at every step, and seven threads on up to three locks in random orders. The same runs check the count of recovered locks, that a death leaves other read-write locks alone, and what calls cost once waiting has ended. The limit of eight and the replies to mistaken calls have examples, and setting and clearing roles is compared with a map.
+- That neither side starves the other. One thread asks for a lock beside two that never stop reading, trying or, if it's a reader, writing. Every schedule of those is searched for one that goes on forever without letting it in. That search has no deaths, interruptions or timeouts.
 - That no other writer gets in during or after a downgrade, that the readers who slept do, and that a death in one recovers one lock and is told only while the lock was still that thread's alone. Those same runs include downgrades, with three threads in every possible order. That a downgrade works with eight locks held, and takes five steps if nobody has waited, has examples.
 - That giving up replies `busy` or `timed_out`, and that a condition variable's wait and a `Caller` pass `owner_died` on.
 - The counts, the `address`, `left_others` and `moved_others` that `resume` reports, the order of the timeouts within one `advance_to`, and that timeouts and deaths leave the other sleepers in order. The kernel is compared with a plain version that keeps one list. That version also remembers every sleep, which shows that a duty or a role goes by the one that it was set for.

@@ -62,6 +62,7 @@ pub type Call =
   | arrive(Barrier)
   // These hold the lock if they reply `done` or `owner_died`, for reading beside other readers or
   // for writing alone. An interruption doesn't end them. A thread may hold `max_rwlocks` at once.
+  // A write that won't wait is refused while another is waiting.
   | read_lock(RwLock)
   | try_read_lock(RwLock)
   | read_lock_until(RwLock, Time)
