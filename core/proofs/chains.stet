@@ -186,7 +186,6 @@ proof fn first_is_replaced(
       kept = was.chain(before, bucket)
       prove was.is_bucket(before, bucket, kept)
       prove not kept.has(id) and not kept.has(spot.before) and not kept.has(spot.first)
-      prove is_chain(after, kept)
       chain_is(queues, after, bucket, kept)
     }
   }
