@@ -103,6 +103,7 @@ To time it, run `stet build bench/main.stet -o tmp/bench && tmp/bench`. On one m
 ## Limits
 - **A thread may hold eight read-write locks at once,** beside any number of mutexes. Asking for a ninth replies `too_many_locks`.
 - **Writers that are willing to wait aren't fair to one another, and nor are a mutex's takers.** A running thread may get ahead of one that was just woken. Under regular time slices, one can keep another out for good.
+- **A read can wait behind a thread that has downgraded,** if a writer is waiting too. If that thread waits for the reader before it releases, they deadlock.
 - **A read-write lock's words are its own.** A reader that's woken takes that to mean that it has the lock, so don't store into those words, or wake or move their sleepers.
 - **Lock lists are trusted,** as in Linux. Storing into a held mutex's three words can keep its owner's other locks from being recovered, and can make its unlock panic or overwrite other words. Unlisting a lock that isn't in that thread's list can do the same to any thread's locks.
 - **Counters have 32 bits.** A thread that stalls just before sleeping can miss its wakeup if a condition variable's or a barrier's counter goes all the way around meanwhile. If it's killed then, it passes no notification on.
