@@ -57,10 +57,10 @@ test "a round's sleepers pass though its last thread is killed, and the next rou
   var (stage, barrier) = barrier_for(3)
   for thread in [ann, bob] { _ = stage.call(thread, :arrive(barrier)) }
   stage.start(cat, :arrive(barrier), steps: each(1..=3))
-  _ = stage.kernel.kill(cat)
+  stage.kill(cat)
   for thread in [ann, bob] { expect stage.carry_on(thread) == :done }
 
-  stage.restart(cat)
+  stage.kernel.restart(cat)
   for thread in [ann, bob] { expect stage.call(thread, :arrive(barrier)) is none }
   for thread in [ann, bob] { expect stage.carry_on(thread) is none }
   expect stage.call(cat, :arrive(barrier)) == :last_to_arrive
@@ -71,16 +71,16 @@ test "a thread that's on its way to sleep passes though its round's last is kill
   var (stage, barrier) = barrier_for(2)
   steps = each(1..=5)
   stage.start(ann, :arrive(barrier), steps)
-  expect stage.callers[u32(ann)].is_asleep == (steps == 5)
+  expect stage.is_asleep(ann) == (steps == 5)
   stage.start(bob, :arrive(barrier), steps: 1)
-  _ = stage.kernel.kill(bob)
+  stage.kill(bob)
   expect stage.carry_on(ann) == :done
 }
 
 test "a killed sleeper still counts as having arrived, and lets nobody through early" {
   var (stage, barrier) = barrier_for(3)
   for thread in [ann, bob] { _ = stage.call(thread, :arrive(barrier)) }
-  _ = stage.kernel.kill(ann)
+  stage.kill(ann)
   expect stage.carry_on(bob) is none
   expect stage.call(cat, :arrive(barrier)) == :last_to_arrive and stage.carry_on(bob) == :done
 }
@@ -91,6 +91,6 @@ test "a thread that dies after it has passed a barrier leaves the next round alo
   expect stage.call(cat, :arrive(barrier)) == :last_to_arrive
   _ = stage.call(bob, :arrive(barrier))
   gate = stage.kernel.load(barrier.address + 1)
-  _ = stage.kernel.kill(cat)
+  stage.kill(cat)
   expect stage.kernel.state(bob) == :asleep and stage.kernel.load(barrier.address + 1) == gate
 }

@@ -70,10 +70,9 @@ test "a wakeup isn't needless if the next wait is on another condition variable"
 // Bob begins a wait, and stalls once he has given up the mutex, just before he'd fall asleep.
 fn stall_before_sleep(edit stage: Stage, condvar: Condvar) {
   _ = stage.call(bob, :lock(condvar.mutex))
-  edit caller = stage.callers[u32(bob)]
-  caller.begin(:wait(condvar))
-  while condvar.mutex.owner(stage.kernel) == bob { _ = caller.step(edit stage.kernel) }
-  expect not caller.is_asleep
+  stage.start(bob, :wait(condvar))
+  while condvar.mutex.owner(stage.kernel) == bob { _ = stage.step(bob) }
+  expect not stage.is_asleep(bob)
 }
 
 test "a waiter that stalls before sleeping sees any number of notifications" {
@@ -103,7 +102,7 @@ test "a waiter is notified, though the count has reached its top and another is 
     _ = stage.call(thread, :wait(condvar))
   }
 
-  _ = stage.kernel.kill(bob)
+  stage.kill(bob)
   _ = stage.call(ann, each(:notify_one(condvar), :notify_all(condvar)))
   expect stage.carry_on(cat) == :done
 }
@@ -111,7 +110,7 @@ test "a waiter is notified, though the count has reached its top and another is 
 test "notifying a waiter that has just timed out costs one kernel entry, and a killed one none" {
   var (stage, condvar) = waiting([bob], each(Delivery.all))
   is_killed = each(false, true)
-  if is_killed { _ = stage.kernel.kill(bob) } else { stage.kernel.advance_to(10) }
+  if is_killed { stage.kill(bob) } else { stage.kernel.advance_to(10) }
   _ = stage.call(ann, :lock(condvar.mutex))
   _ = stage.call(ann, :notify_one(condvar))
   _ = stage.call(ann, :unlock(condvar.mutex))
@@ -122,7 +121,7 @@ test "a notification from inside the mutex passes on if its waiter is killed" {
   var (stage, condvar) = waiting([ann, bob], each(Delivery.all))
   _ = stage.call(cat, :lock(condvar.mutex))
   _ = stage.call(cat, :notify_one(condvar))
-  _ = stage.kernel.kill(ann)
+  stage.kill(ann)
   _ = stage.call(cat, :unlock(condvar.mutex))
   expect stage.carry_on(bob) == :done and condvar.mutex.owner(stage.kernel) == bob
 }
@@ -131,7 +130,7 @@ test "a notification from outside the mutex passes on if its waiter is killed be
   var (stage, condvar) = waiting([ann, bob], each(Delivery.all))
   _ = stage.call(cat, :notify_one(condvar))
   if each(false, true) { stage.resume_all() }
-  _ = stage.kernel.kill(ann)
+  stage.kill(ann)
   expect stage.carry_on(bob) == :done
 }
 
@@ -139,11 +138,9 @@ test "a waiter that's killed as it takes the mutex passes on both its notificati
   var (stage, condvar) = waiting([ann, bob], each(Delivery.all))
   _ = stage.call(cat, :notify_one(condvar))
   stage.resume_all()
-  while condvar.mutex.owner(stage.kernel) != ann {
-    expect stage.callers[u32(ann)].step(edit stage.kernel) is none
-  }
+  while condvar.mutex.owner(stage.kernel) != ann { expect stage.step(ann) is none }
 
-  _ = stage.kernel.kill(ann)
+  stage.kill(ann)
   expect stage.carry_on(bob) == :owner_died
 }
 
@@ -152,14 +149,14 @@ test "a notification is used up once its wait has replied" {
   _ = stage.call(cat, :notify_one(condvar))
   expect stage.carry_on(ann) == :done
   if each(false, true) { _ = stage.call(ann, :unlock(condvar.mutex)) }
-  _ = stage.kernel.kill(ann)
+  stage.kill(ann)
   expect stage.carry_on(bob) is none
 }
 
 test "a notification passes on again if its second waiter is killed too" {
   var (stage, condvar) = waiting([ann, bob, cat], each(Delivery.all))
   _ = stage.call(dan, :notify_one(condvar))
-  for thread in [ann, bob] { _ = stage.kernel.kill(thread) }
+  for thread in [ann, bob] { stage.kill(thread) }
   expect stage.carry_on(cat) == :done
 }
 
@@ -169,7 +166,7 @@ test "a notification passes to one waiter, and not to those who are on their way
   _ = stage.call(dan, :lock(condvar.mutex))
   _ = stage.call(dan, :wait(condvar))
   stall_before_sleep(edit stage, condvar)
-  _ = stage.kernel.kill(ann)
+  stage.kill(ann)
   expect stage.carry_on(cat) == :done and stage.call(cat, :unlock(condvar.mutex)) == :done
   for thread in [bob, dan] { expect stage.carry_on(thread) is none }
 }
@@ -181,12 +178,9 @@ test "a waiter that was notified before it slept passes that on, at any step bef
   expect stage.call(ann, :lock(condvar.mutex)) == :done and stage.call(ann, :wait(condvar)) is none
 
   // The fourth step would reply.
-  for _ in 0..each(0..4) {
-    expect stage.callers[u32(bob)].step(edit stage.kernel) is none
-  }
-
+  expect stage.carry_on(bob, at_most: each(0..4)) is none
   had_mutex = condvar.mutex.owner(stage.kernel) == bob
-  _ = stage.kernel.kill(bob)
+  stage.kill(bob)
   expect stage.carry_on(ann) == if had_mutex { :owner_died } else { :done }
   expect entries_for_notifications(edit stage, cat, condvar) == 0
 }
@@ -195,7 +189,7 @@ test "a waiter that's killed just before it sleeps ends no other wait, unless it
   var (stage, condvar) = waiting([], each(Delivery.all))
   stall_before_sleep(edit stage, condvar)
   expect stage.call(ann, :lock(condvar.mutex)) == :done and stage.call(ann, :wait(condvar)) is none
-  _ = stage.kernel.kill(bob)
+  stage.kill(bob)
   expect stage.carry_on(ann) is none
   expect stage.call(cat, :notify_one(condvar)) == :done and stage.carry_on(ann) == :done
 }
@@ -208,7 +202,7 @@ test "a waiter that times out on the mutex and is killed still passes its notifi
   _ = stage.call(cat, :notify_one(condvar))
   stage.kernel.advance_to(10)
   if each(false, true) { stage.resume_all() }
-  _ = stage.kernel.kill(ann)
+  stage.kill(ann)
   _ = stage.call(cat, :unlock(condvar.mutex))
   expect stage.carry_on(bob) == :done
 }
@@ -221,10 +215,10 @@ fn entries_for_notifications(edit stage: Stage, thread: Thread, condvar: Condvar
 
 test "a killed waiter doesn't make later notifications enter the kernel, or hide the next waiter" {
   var (stage, condvar) = waiting([ann], each(Delivery.all))
-  _ = stage.kernel.kill(ann)
+  stage.kill(ann)
   expect entries_for_notifications(edit stage, bob, condvar) <= 1
 
-  stage.restart(ann)
+  stage.kernel.restart(ann)
   _ = stage.call(ann, :lock(condvar.mutex))
   expect stage.call(ann, :wait(condvar)) is none
   _ = stage.call(bob, :notify_one(condvar))
@@ -234,7 +228,7 @@ test "a killed waiter doesn't make later notifications enter the kernel, or hide
 test "a killed notifier doesn't make later notifications enter the kernel" {
   var (stage, condvar) = waiting([ann], each(Delivery.all))
   stage.start(bob, :notify_one(condvar), steps: each(1..=3))
-  _ = stage.kernel.kill(bob)
+  stage.kill(bob)
   _ = stage.call(cat, :notify_all(condvar))
   expect stage.carry_on(ann) == :done and stage.call(ann, :unlock(condvar.mutex)) == :done
   expect entries_for_notifications(edit stage, cat, condvar) <= 1
@@ -293,7 +287,7 @@ test "a waiter is told of a dead owner, even if its wait also timed out" {
     _ = stage.call(ann, :notify_one(condvar))
   }
 
-  _ = stage.kernel.kill(ann)
+  stage.kill(ann)
   expect stage.carry_on(bob) == :owner_died
 }
 

@@ -108,11 +108,11 @@ fn Crowd.begin(edit self, thread: Thread) {
 
   @calls_begun += 1
   @errands[u32(thread)] = Errand { call, number: @calls_begun, audience }
-  @stage.callers[u32(thread)].begin(call)
+  @stage.start(thread, call)
 }
 
 fn Crowd.step(edit self, thread: Thread) {
-  reply = @stage.callers[u32(thread)].step(edit @stage.kernel) else return
+  reply = @stage.step(thread) else return
   errand = @errands[u32(thread)].take() else panic("a reply ends a call")
   if reply is :timed_out {
     expect errand.call is :lock_until(_, time) | :wait_until(_, time) and time <= @stage.kernel.now
@@ -153,8 +153,8 @@ fn Crowd.replace_thread(edit self, thread: Thread) {
   }
 
   before = copy self
-  _ = @stage.kernel.kill(thread)
-  @stage.restart(thread)
+  @stage.kill(thread)
+  @stage.kernel.restart(thread)
   errand = @errands[u32(thread)].take()
   if errand is some(unfinished) { @dropouts.add(unfinished.number) }
 

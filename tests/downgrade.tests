@@ -15,11 +15,6 @@ fn written_by_ann(threads: u32 = 5) -> (Stage, RwLock) {
   (stage, lock)
 }
 
-// Takes one step of a call that has begun.
-fn step(edit stage: Stage, thread: Thread) -> Reply? {
-  stage.callers[u32(thread)].step(edit stage.kernel)
-}
-
 test "a writer that meets nobody downgrades without entering the kernel" {
   var layout = Layout.new()
   lock = layout.rwlock()
@@ -36,7 +31,7 @@ test "a writer that meets nobody downgrades without entering the kernel" {
 test "a downgrade with nobody waiting takes five steps, however many threads there are" {
   var (stage, lock) = written_by_ann(threads: each(u32(1), 1000))
   stage.start(ann, :downgrade(lock), steps: 4)
-  expect step(edit stage, ann) == :done
+  expect stage.step(ann) == :done
 }
 
 test "readers get in beside a thread that downgrades, and a writer waits for them all" {
@@ -58,10 +53,10 @@ test "readers get in beside a thread that downgrades, and a writer waits for the
 test "no writer gets in at any step of a downgrade" {
   var (stage, lock) = written_by_ann()
   expect stage.call(bob, :write_lock(lock)) is none
-  stage.start(ann, :downgrade(lock), steps: 0)
+  stage.start(ann, :downgrade(lock))
   var reply: Reply? = none
   while reply is none {
-    reply = step(edit stage, ann)
+    reply = stage.step(ann)
     expect stage.call(cat, :try_write_lock(lock)) == :busy and stage.carry_on(bob) is none
   }
 
@@ -88,7 +83,7 @@ test "a read gets in beside a downgraded thread once the writer ahead of it has 
   expect stage.call(ann, :downgrade(lock)) == :done and stage.carry_on(bob) is none
   expect stage.call(cat, :read_lock(lock)) is none
   if each(false, true) {
-    _ = stage.kernel.kill(bob)
+    stage.kill(bob)
   } else {
     stage.kernel.advance_to(5)
     expect stage.carry_on(bob) == :timed_out
@@ -120,7 +115,7 @@ test "only a thread that holds the lock for writing can downgrade it" {
 
 test "a reader's downgrade doesn't count as repairing the data" {
   var (stage, lock) = written_by_ann()
-  _ = stage.kernel.kill(ann)
+  stage.kill(ann)
   expect stage.call(bob, :read_lock(lock)) == :owner_died
   expect stage.call(bob, :downgrade(lock)) == :not_owner
   expect stage.call(cat, :read_lock(lock)) == :owner_died
@@ -133,7 +128,7 @@ test "a thread that holds eight locks can downgrade one, and still holds eight" 
   for lock in locks[..8] { expect stage.call(ann, :write_lock(lock)) == :done }
   expect stage.call(ann, :downgrade(locks[2])) == :done
   expect stage.call(ann, each(:read_lock(locks[8]), :write_lock(locks[8]))) == :too_many_locks
-  _ = stage.kernel.kill(ann)
+  stage.kill(ann)
   expect stage.kernel.counts.recovered_locks == 8
   for at, lock in locks[..8] {
     expect stage.call(bob, :write_lock(lock)) == if at == 2 { :done } else { :owner_died }
@@ -143,27 +138,22 @@ test "a thread that holds eight locks can downgrade one, and still holds eight" 
 
 test "a downgrade counts as repairing the data, and nobody is told of a death after it" {
   var (stage, lock) = written_by_ann()
-  _ = stage.kernel.kill(ann)
+  stage.kill(ann)
   expect stage.call(bob, :write_lock(lock)) == :owner_died
   expect stage.call(cat, :read_lock(lock)) is none
   expect stage.call(bob, :downgrade(lock)) == :done and stage.carry_on(cat) == :done
-  _ = stage.kernel.kill(bob)
+  stage.kill(bob)
   expect stage.call(cat, :release(lock)) == :done and stage.call(dan, :write_lock(lock)) == :done
 }
 
 test "a death at any step of a downgrade frees one hold, and is told only while it was alone" {
   var (stage, lock) = written_by_ann()
   for thread in [bob, cat] { expect stage.call(thread, :read_lock(lock)) is none }
-  stage.start(ann, :downgrade(lock), steps: 0)
   steps = each(0..=all_steps)
-  var reply: Reply? = none
-  for _ in 0..steps {
-    if reply is none { reply = step(edit stage, ann) }
-  }
-
+  reply = stage.call(ann, :downgrade(lock), at_most: steps)
   expect steps < all_steps or reply == :done
   was_alone = stage.would_reply(eve, :try_read_lock(lock)) == :busy
-  _ = stage.kernel.kill(ann)
+  stage.kill(ann)
   expect stage.kernel.counts.recovered_locks == 1
   news = if was_alone { Reply.owner_died } else { :done }
   for thread in [bob, cat] { expect stage.carry_on(thread) == news }

@@ -3,7 +3,7 @@
 
 import futex { Thread, everyone }
 import futex/lock_word
-import futex/sync { Call, Caller, Condvar, Layout, Mutex, Reply }
+import futex/sync { Call, Condvar, Layout, Mutex, Reply }
 import ./stage { Stage }
 
 // Scripts give this as every deadline. The clock may reach it at any step.
@@ -122,14 +122,14 @@ fn World.step(edit self, scenario: Scenario, thread: Thread) {
   is_wait = call is :wait(_) | :wait_until(_, _)
   which = scenario.mutex_of(call)
   was_holder = @locks[which].holder == thread
-  if @stage.callers[id].is_idle() {
+  if @stage.is_idle(thread) {
     if is_wait and @tokens > 0 {
       @tokens -= 1
       @positions[id] += 1
       return
     }
 
-    @stage.callers[id].begin(call)
+    @stage.start(thread, call)
     if was_holder and (is_wait or call is :unlock(_)) { @locks[which].holder = none }
     if call is :arrive(barrier) {
       @arrivals += 1
@@ -138,7 +138,7 @@ fn World.step(edit self, scenario: Scenario, thread: Thread) {
     }
   }
 
-  reply = @stage.callers[id].step(edit @stage.kernel) else return
+  reply = @stage.step(thread) else return
   gave_up = reply is :timed_out | :interrupted
   takes_token = is_wait and not gave_up and @tokens > 0
   if takes_token { @tokens -= 1 }
@@ -195,10 +195,9 @@ fn World.kill(edit self, scenario: Scenario, thread: Thread) {
   }
 
   @at_barrier[u32(thread)] = none
-  _ = @stage.kernel.kill(thread)
+  @stage.kill(thread)
 
   // Forgetting where it was merges states that act alike.
-  @stage.callers[u32(thread)] = Caller.new(thread)
   @positions[u32(thread)] = 0
 }
 

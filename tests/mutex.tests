@@ -109,7 +109,7 @@ test "a mistaken call changes nothing" {
 test "only the next thread to take a dead owner's mutex is told" {
   var (stage, mutex) = held_by_ann()
   _ = stage.call(bob, :lock(mutex))
-  _ = stage.kernel.kill(ann)
+  stage.kill(ann)
   expect stage.call(cat, each(:lock(mutex), :try_lock(mutex))) == :owner_died
   _ = stage.call(cat, :unlock(mutex))
   expect stage.carry_on(bob) == :done
@@ -121,6 +121,6 @@ test "a thread that dies after its calls have ended wakes nobody" {
   _ = stage.call(bob, :lock(mutex))
   _ = stage.call(cat, :lock(mutex))
   if each(false, true) { expect stage.call(ann, :try_lock(mutex)) == :busy }
-  _ = stage.kernel.kill(ann)
+  stage.kill(ann)
   expect stage.kernel.state(cat) == :asleep
 }

@@ -30,7 +30,7 @@ test "a waiting reader that timed out held nothing, though it has slept elsewher
   expect stage.kernel.resume()?.ending == :timed_out
   expect stage.kernel.wait(ann, unrelated, 0) == :asleep
 
-  _ = stage.kernel.kill(ann)
+  stage.kill(ann)
   expect stage.carry_on(cat) is none and stage.kernel.counts.recovered_locks == 0
   expect stage.call(bob, :release(lock)) == :done and stage.carry_on(cat) == :done
 }

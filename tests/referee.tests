@@ -3,7 +3,7 @@
 
 import futex { Address, Counts, Thread, Time }
 import futex/rwlock_words { rwlock_size }
-import futex/sync { Call, Caller, Layout, Reply, RwLock }
+import futex/sync { Call, Layout, Reply, RwLock }
 import ./stage { Stage }
 
 pub type Way = reading | writing
@@ -118,16 +118,16 @@ pub fn Referee.begin(edit self, thread: Thread, request: Request) {
   id = u32(thread)
   var errand = match request {
     :ask(lock, way, patience) => {
-      @stage.callers[id].begin(call_for(@rwlocks[lock], way, patience))
+      @stage.start(thread, call_for(@rwlocks[lock], way, patience))
       Errand { lock, way, patience }
     }
     :downgrade(lock) => {
-      @stage.callers[id].begin(:downgrade(@rwlocks[lock]))
+      @stage.start(thread, :downgrade(@rwlocks[lock]))
       expect @locks[lock].holds[id].take() == :writing
       Errand { lock, way: :writing, patience: none, is_downgrade: true }
     }
     :release(lock) => {
-      @stage.callers[id].begin(:release(@rwlocks[lock]))
+      @stage.start(thread, :release(@rwlocks[lock]))
       way = @locks[lock].holds[id].take() else panic("only a holder is asked to release")
       Errand { lock, way, patience: none }
     }
@@ -183,7 +183,7 @@ pub fn Referee.step(edit self, thread: Thread) {
   // A try leaves no trace that could delay a writer ahead of it, unless that one is giving up.
   is_behind = errand.writers_ahead.any(each => not @is_late(@errands[u32(each)]?.patience))
   words = if is_behind { some(@words_of(errand.lock)) } else { none }
-  stepped = @stage.callers[id].step(edit @stage.kernel)
+  stepped = @stage.step(thread)
   if is_behind {
     expect stepped is none | some(:busy | :timed_out)
     expect @words_of(errand.lock) == words and @stage.kernel.counts == before
@@ -291,9 +291,8 @@ pub fn Referee.advance_to(edit self, time: Time) {
 pub fn Referee.kill(edit self, thread: Thread) {
   (id, before, was_asleep) = (u32(thread), @stage.kernel.counts, @is_asleep(thread))
   bystanders = @locks_apart_from(thread)
-  _ = @stage.kernel.kill(thread)
+  @stage.kill(thread)
   expect @locks_apart_from(thread) == bystanders
-  @stage.callers[id] = Caller.new(thread)
   @end_turn_of(thread)
   @let_tries_pass(thread)
   var recovered = @stage.kernel.counts.since(before).recovered_locks

@@ -33,7 +33,7 @@ fn Crowd.act(edit self) {
   match @rng.below(200) {
     0 | 1 => {
       @referee.kill(thread)
-      @referee.stage.restart(thread)
+      @referee.stage.kernel.restart(thread)
     }
     2 | 3 => @referee.interrupt(thread)
     4 | 5 => @referee.advance_to(@referee.stage.kernel.now + 1)

@@ -10,22 +10,7 @@ fn read_by_ann() -> (Stage, RwLock) {
   (stage, lock)
 }
 
-// Takes up to this many steps of some calls, and stops if the thread falls asleep. Returns how many
-// of the calls have replied.
-fn take_steps(edit stage: Stage, thread: Thread, calls: [Call], steps: Int) -> Int {
-  stage.resume_all()
-  edit caller = stage.callers[u32(thread)]
-  var replies = 0
-  for _ in 0..steps {
-    if caller.is_asleep or replies == calls.size { break }
-    if caller.is_idle() { caller.begin(calls[replies]) }
-    if caller.step(edit stage.kernel) is not none { replies += 1 }
-  }
-
-  replies
-}
-
-// This is more steps than a call and its release take, unless they sleep.
+// This is more steps than any call takes to reply or sleep.
 const all_steps = 16
 
 // Bob waits to write by tick 50, and Cat and Dan sleep behind him.
@@ -60,11 +45,11 @@ test "readers get in when the writer ahead of them is killed, asleep or as it gi
   if each(false, true) {
     stage.kernel.advance_to(50)
     steps = each(0..=all_steps)
-    replies = take_steps(edit stage, bob, [:write_lock_until(lock, 50)], steps)
-    expect steps < all_steps or replies == 1
+    reply = stage.carry_on(bob, at_most: steps)
+    expect steps < all_steps or reply == :timed_out
   }
 
-  _ = stage.kernel.kill(bob)
+  stage.kill(bob)
   expect_readers_get_in(edit stage, lock)
 }
 
@@ -72,11 +57,11 @@ test "a writer gets the lock when its last reader dies, and isn't told" {
   var (stage, lock) = read_by_ann()
   expect stage.call(bob, :read_lock(lock)) == :done and stage.call(cat, :write_lock(lock)) is none
   expect stage.kernel.interrupt(cat) and stage.carry_on(cat) is none
-  _ = stage.kernel.kill(ann)
+  stage.kill(ann)
   expect stage.carry_on(cat) is none
-  _ = stage.kernel.kill(bob)
+  stage.kill(bob)
   expect stage.carry_on(cat) == :done and stage.kernel.counts.recovered_locks == 2
-  stage.restart(ann)
+  stage.kernel.restart(ann)
   expect stage.call(ann, :release(lock)) == :not_owner
 }
 
@@ -86,13 +71,13 @@ test "every taker is told of a dead writer, until a writer that was told release
   var stage = Stage.new(layout)
   expect stage.call(ann, :write_lock(lock)) == :done
   for thread in [bob, cat] { expect stage.call(thread, :read_lock(lock)) is none }
-  _ = stage.kernel.kill(ann)
+  stage.kill(ann)
   for thread in [bob, cat] { expect stage.carry_on(thread) == :owner_died }
   for thread in [bob, cat] { expect stage.call(thread, :release(lock)) == :done }
   expect stage.call(dan, :read_lock(lock)) == :owner_died
   expect stage.call(dan, :release(lock)) == :done
   expect stage.call(bob, :write_lock(lock)) == :owner_died
-  _ = stage.kernel.kill(bob)
+  stage.kill(bob)
   expect stage.call(cat, :write_lock(lock)) == :owner_died
   expect stage.call(cat, :release(lock)) == :done
   expect stage.call(dan, :read_lock(lock)) == :done and stage.kernel.counts.recovered_locks == 2
@@ -110,7 +95,7 @@ test "a notified waiter that's killed passes on its holds and its notification" 
 
   expect stage.call(cat, :write_lock(a)) is none and stage.call(dan, :read_lock(b)) is none
   expect stage.call(Thread(4), :notify_one(condvar)) == :done
-  _ = stage.kernel.kill(ann)
+  stage.kill(ann)
   expect stage.carry_on(bob) == :done and stage.carry_on(cat) == :done
   expect stage.carry_on(dan) == :owner_died
 }
@@ -125,11 +110,13 @@ test "a thread loses its holds at any step of another object's calls" {
   expect stage.call(dan, :arrive(barrier)) is none
 
   calls: List<Call> = [:arrive(barrier), :lock(mutex), :notify_all(condvar), :wait(condvar)]
-  steps = each(1..=all_steps)
-  _ = take_steps(edit stage, ann, calls, steps)
-  expect steps < all_steps or stage.kernel.state(ann) == :asleep
+  (last, steps) = (each(0..calls.size), each(1..=all_steps))
+  for call in calls[..last] { expect stage.call(ann, call) is not none }
+  reply = stage.call(ann, calls[last], at_most: steps)
+  expect steps < all_steps
+    or if calls[last] is :wait(_) { stage.is_asleep(ann) } else { reply is not none }
   had_mutex = mutex.owner(stage.kernel) == ann
-  _ = stage.kernel.kill(ann)
+  stage.kill(ann)
   expect stage.carry_on(bob) == :done and stage.carry_on(cat) == :owner_died
   expect stage.carry_on(dan) == :done and stage.kernel.counts.recovered_locks == 2 + Int(had_mutex)
   expect stage.call(dan, :try_lock(mutex)) == if had_mutex { :owner_died } else { :done }
@@ -154,7 +141,7 @@ test "a thread may hold eight locks, and its death frees them all" {
   expect stage.call(bob, :write_lock(ninth)) == :done and stage.call(bob, :release(ninth)) == :done
   expect stage.call(ann, :release(locks[2])) == :done
   expect stage.call(ann, :read_lock_until(ninth, -1)) == :done
-  _ = stage.kernel.kill(ann)
+  stage.kill(ann)
   for at, lock in locks {
     expect stage.call(bob, :write_lock(lock)) == if 4 <= at < 8 { :owner_died } else { :done }
     expect stage.call(bob, :release(lock)) == :done
@@ -165,10 +152,11 @@ test "a thread may hold eight locks, and its death frees them all" {
 
 test "a reader that's killed at any step takes only its own hold with it" {
   var (stage, lock) = read_by_ann()
-  steps = each(0..=all_steps)
-  replies = take_steps(edit stage, bob, [:read_lock(lock), :release(lock)], steps)
-  expect steps < all_steps or replies == 2
-  _ = stage.kernel.kill(bob)
+  (call, steps) = (each(Call.read_lock(lock), :release(lock)), each(0..=all_steps))
+  if call is :release(_) { expect stage.call(bob, :read_lock(lock)) == :done }
+  reply = stage.call(bob, call, at_most: steps)
+  expect steps < all_steps or reply == :done
+  stage.kill(bob)
   expect stage.call(cat, :try_write_lock(lock)) == :busy
   expect stage.call(ann, :release(lock)) == :done
   expect stage.call(cat, :try_write_lock(lock)) == :done
@@ -177,9 +165,9 @@ test "a reader that's killed at any step takes only its own hold with it" {
 test "a writer that's killed on its way to sleep keeps no reader out, and held nothing" {
   var (stage, lock) = read_by_ann()
   steps = each(0..=all_steps)
-  expect take_steps(edit stage, bob, [:write_lock(lock)], steps) == 0
+  expect stage.call(bob, :write_lock(lock), at_most: steps) is none
   expect steps < all_steps or stage.kernel.state(bob) == :asleep
-  _ = stage.kernel.kill(bob)
+  stage.kill(bob)
   expect stage.call(cat, :try_read_lock(lock)) == :done
   expect stage.kernel.counts.recovered_locks == 0
 }
@@ -189,15 +177,15 @@ test "a try succeeds once the writer ahead of it has died, at any step before it
   lock = layout.rwlock()
   var stage = Stage.new(layout)
   expect stage.call(ann, :write_lock(lock)) == :done
-  stage.start(bob, :write_lock(lock), steps: 0)
+  stage.start(bob, :write_lock(lock))
   is_woken = each(false, true)
   if is_woken {
     expect stage.carry_on(bob) is none and stage.call(ann, :release(lock)) == :done
   }
 
   // It sleeps in its fourth step, and takes the lock in the fifth after its wakeup.
-  expect take_steps(edit stage, bob, [:write_lock(lock)], each(0..=4)) == 0
-  _ = stage.kernel.kill(bob)
+  expect stage.carry_on(bob, at_most: each(0..=4)) is none
+  stage.kill(bob)
   if not is_woken { expect stage.call(ann, :release(lock)) == :done }
   expect stage.call(cat, :try_write_lock(lock)) == :done
 }

@@ -8,7 +8,7 @@ pub const bob = Thread(1)
 pub const cat = Thread(2)
 pub const dan = Thread(3)
 
-pub data Stage { kernel: Kernel, callers: List<Caller> }
+pub type Stage { pub kernel: Kernel, callers: List<Caller> }
 
 pub fn Stage.new(layout: Layout, threads: u32 = 4) -> Stage {
   Stage {
@@ -17,25 +17,39 @@ pub fn Stage.new(layout: Layout, threads: u32 = 4) -> Stage {
   }
 }
 
+pub fn Stage.is_idle(self, thread: Thread) -> Bool { @callers[u32(thread)].is_idle() }
+
+// Whether it has gone to sleep, and hasn't been resumed.
+pub fn Stage.is_asleep(self, thread: Thread) -> Bool { @callers[u32(thread)].is_asleep }
+
 pub fn Stage.resume_all(edit self) {
   while @kernel.resume() is some(resumed) { @callers[u32(resumed.thread)].resume(resumed) }
 }
 
-// Runs a thread until its call ends, or returns none if it falls asleep first.
-pub fn Stage.carry_on(edit self, thread: Thread) -> Reply? {
+// Takes one step of a call that has begun, and resumes nobody.
+pub fn Stage.step(edit self, thread: Thread) -> Reply? { @callers[u32(thread)].step(edit @kernel) }
+
+// Begins a call, and takes its first few steps, which mustn't be enough to end it.
+pub fn Stage.start(edit self, thread: Thread, call: Call, steps: Int = 0) {
+  @callers[u32(thread)].begin(call)
+  for _ in 0..steps { expect @step(thread) is none }
+}
+
+// Resumes those who are ready, and runs a thread until its call ends. Returns none if it falls
+// asleep first, or has taken `at_most` steps.
+pub fn Stage.carry_on(edit self, thread: Thread, at_most: Int? = none) -> Reply? {
   @resume_all()
-  edit caller = @callers[u32(thread)]
-  for _ in 0..100 {
-    if caller.is_asleep { return none }
-    if caller.step(edit @kernel) is some(reply) { return reply }
+  for steps in 0..100 {
+    if @is_asleep(thread) or steps == at_most { return none }
+    if @step(thread) is some(reply) { return reply }
   }
 
   panic("a thread that runs alone is spinning")
 }
 
-pub fn Stage.call(edit self, thread: Thread, call: Call) -> Reply? {
-  @callers[u32(thread)].begin(call)
-  @carry_on(thread)
+pub fn Stage.call(edit self, thread: Thread, call: Call, at_most: Int? = none) -> Reply? {
+  @start(thread, call)
+  @carry_on(thread, at_most)
 }
 
 // What a call would reply, without making it.
@@ -44,14 +58,8 @@ pub fn Stage.would_reply(self, thread: Thread, call: Call) -> Reply? {
   trial.call(thread, call)
 }
 
-// Begins a call, and takes its first few steps, which mustn't be enough to end it.
-pub fn Stage.start(edit self, thread: Thread, call: Call, steps: Int) {
-  edit caller = @callers[u32(thread)]
-  caller.begin(call)
-  for _ in 0..steps { expect caller.step(edit @kernel) is none }
-}
-
-pub fn Stage.restart(edit self, thread: Thread) {
-  @kernel.restart(thread)
+// Kills a thread, and forgets its place in its call.
+pub fn Stage.kill(edit self, thread: Thread) {
+  _ = @kernel.kill(thread)
   @callers[u32(thread)] = Caller.new(thread)
 }

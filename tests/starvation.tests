@@ -11,10 +11,9 @@ data Routine { calls: List<Call>, at: Int = 0 }
 // Returns the reply if the step ended a call. A sleeper takes no step.
 fn Routine.step(edit self, edit stage: Stage, thread: Thread) -> Reply? {
   stage.resume_all()
-  edit caller = stage.callers[u32(thread)]
-  if caller.is_asleep { return none }
-  if caller.is_idle() { caller.begin(@calls[@at]) }
-  reply = try caller.step(edit stage.kernel)
+  if stage.is_asleep(thread) { return none }
+  if stage.is_idle(thread) { stage.start(thread, @calls[@at]) }
+  reply = try stage.step(thread)
   @at = if reply is :busy | :timed_out { 0 } else { (@at + 1) % @calls.size }
   reply
 }
@@ -37,7 +36,7 @@ fn all_moves(start: World) -> List<List<Move>> {
     var moves = List<Move>()
     for id in 0..start.routines.size {
       var next = copy numbers.key_at(all.size)
-      if next.stage.callers[id].is_asleep { continue }
+      if next.stage.is_asleep(Thread(id)) { continue }
       reply = next.routines[id].step(edit next.stage, Thread(id))
       next.stage.resume_all()
       _ = next.stage.kernel.take_counts()  // They would tell apart states that act alike.
