@@ -2,10 +2,10 @@ import futex { Thread }
 import futex/sync { Barrier, Layout }
 import ./stage { Stage, ann, bob, cat }
 
-fn barrier_for(parties: u32) -> (Stage, Barrier) {
+fn barrier_for(parties: u32, threads: u32 = 3) -> (Stage, Barrier) {
   var layout = Layout.new()
   barrier = layout.barrier(parties)
-  (Stage.new(layout), barrier)
+  (Stage.new(layout, threads), barrier)
 }
 
 test "a barrier opens for all at once, round after round, even as its words wrap around" {
@@ -37,9 +37,7 @@ test "an interruption doesn't let a thread through" {
 }
 
 test "a barrier opens for a crowd" {
-  var layout = Layout.new()
-  barrier = layout.barrier(2000)
-  var stage = Stage.new(layout, threads: 2000)
+  var (stage, barrier) = barrier_for(2000, threads: 2000)
   for id in 1..2000 { expect stage.call(Thread(id), :arrive(barrier)) is none }
   expect stage.call(ann, :arrive(barrier)) == :last_to_arrive
   for id in 1..2000 { expect stage.carry_on(Thread(id)) == :done }

@@ -2,13 +2,13 @@ import futex { Thread }
 import futex/sync { Condvar, Delivery, Layout, Reply }
 import ./stage { Stage, ann, bob, cat, dan }
 
-// The threads are waiting in the order given, with a deadline of 10, and the counts are at 0.
-fn waiting(threads: [Thread], delivery: Delivery = :requeue) -> (Stage, Condvar) {
+// The waiters are asleep in the order given, with a deadline of 10, and the counts are at 0.
+fn waiting(waiters: [Thread], delivery: Delivery = :requeue, threads: u32 = 4) -> (Stage, Condvar) {
   var layout = Layout.new()
   mutex = layout.mutex()
   condvar = layout.condvar(mutex, delivery)
-  var stage = Stage.new(layout)
-  for thread in threads {
+  var stage = Stage.new(layout, threads)
+  for thread in waiters {
     _ = stage.call(thread, :lock(mutex))
     expect stage.call(thread, :wait_until(condvar, 10)) is none
   }
@@ -299,10 +299,8 @@ test "a wait whose deadline has come times out, with the mutex held" {
 }
 
 test "a broadcast reaches a crowd, and leaves nobody to notify" {
-  var layout = Layout.new()
-  mutex = layout.mutex()
-  condvar = layout.condvar(mutex, each(Delivery.all))
-  var stage = Stage.new(layout, threads: 2000)
+  var (stage, condvar) = waiting([], each(Delivery.all), threads: 2000)
+  mutex = condvar.mutex
   for id in 1..2000 {
     _ = stage.call(Thread(id), :lock(mutex))
     _ = stage.call(Thread(id), :wait(condvar))

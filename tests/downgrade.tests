@@ -1,24 +1,12 @@
 import futex { Counts, Thread }
-import futex/sync { Call, Layout, Reply, RwLock }
-import ./stage { Stage, ann, bob, cat, dan }
-
-const eve = Thread(4)
+import futex/sync { Call, Reply }
+import ./stage { ann, bob, cat, dan, eve, with_rwlock, with_rwlocks }
 
 // This is more steps than a downgrade takes.
 const all_steps = 10
 
-fn written_by_ann(threads: u32 = 5) -> (Stage, RwLock) {
-  var layout = Layout.new()
-  lock = layout.rwlock()
-  var stage = Stage.new(layout, threads)
-  expect stage.call(ann, :write_lock(lock)) == :done
-  (stage, lock)
-}
-
 test "a writer that meets nobody downgrades without entering the kernel" {
-  var layout = Layout.new()
-  lock = layout.rwlock()
-  var stage = Stage.new(layout)
+  var (stage, lock) = with_rwlock()
   for _ in 0..100 {
     for call in [Call.write_lock(lock), :downgrade(lock), :release(lock)] {
       expect stage.call(ann, call) == :done
@@ -29,13 +17,13 @@ test "a writer that meets nobody downgrades without entering the kernel" {
 }
 
 test "a downgrade with nobody waiting takes five steps, however many threads there are" {
-  var (stage, lock) = written_by_ann(threads: each(u32(1), 1000))
+  var (stage, lock) = with_rwlock(ann_is: :writing, threads: each(u32(1), 1000))
   stage.start(ann, :downgrade(lock), steps: 4)
   expect stage.step(ann) == :done
 }
 
 test "readers get in beside a thread that downgrades, and a writer waits for them all" {
-  var (stage, lock) = written_by_ann()
+  var (stage, lock) = with_rwlock(ann_is: :writing)
   for thread in [bob, cat] { expect stage.call(thread, :read_lock(lock)) is none }
   expect stage.call(ann, :downgrade(lock)) == :done
   for thread in [bob, cat] { expect stage.carry_on(thread) == :done }
@@ -51,7 +39,7 @@ test "readers get in beside a thread that downgrades, and a writer waits for the
 }
 
 test "no writer gets in at any step of a downgrade" {
-  var (stage, lock) = written_by_ann()
+  var (stage, lock) = with_rwlock(ann_is: :writing)
   expect stage.call(bob, :write_lock(lock)) is none
   stage.start(ann, :downgrade(lock))
   var reply: Reply? = none
@@ -65,7 +53,7 @@ test "no writer gets in at any step of a downgrade" {
 }
 
 test "a waiting writer lets in the readers who slept before a downgrade, but no later ones" {
-  var (stage, lock) = written_by_ann()
+  var (stage, lock) = with_rwlock(ann_is: :writing)
   expect stage.call(bob, :write_lock(lock)) is none and stage.call(cat, :read_lock(lock)) is none
   expect stage.call(ann, :downgrade(lock)) == :done
   expect stage.carry_on(bob) is none and stage.carry_on(cat) == :done
@@ -78,7 +66,7 @@ test "a waiting writer lets in the readers who slept before a downgrade, but no 
 }
 
 test "a read gets in beside a downgraded thread once the writer ahead of it has gone" {
-  var (stage, lock) = written_by_ann()
+  var (stage, lock) = with_rwlock(ann_is: :writing)
   expect stage.call(bob, :write_lock_until(lock, 5)) is none
   expect stage.call(ann, :downgrade(lock)) == :done and stage.carry_on(bob) is none
   expect stage.call(cat, :read_lock(lock)) is none
@@ -93,9 +81,7 @@ test "a read gets in beside a downgraded thread once the writer ahead of it has 
 }
 
 test "only a thread that holds the lock for writing can downgrade it" {
-  var layout = Layout.new()
-  lock = layout.rwlock()
-  var stage = Stage.new(layout)
+  var (stage, lock) = with_rwlock()
   free = stage.kernel
   expect stage.call(ann, :downgrade(lock)) == :not_owner and stage.kernel == free
 
@@ -114,7 +100,7 @@ test "only a thread that holds the lock for writing can downgrade it" {
 }
 
 test "a reader's downgrade doesn't count as repairing the data" {
-  var (stage, lock) = written_by_ann()
+  var (stage, lock) = with_rwlock(ann_is: :writing)
   stage.kill(ann)
   expect stage.call(bob, :read_lock(lock)) == :owner_died
   expect stage.call(bob, :downgrade(lock)) == :not_owner
@@ -122,9 +108,7 @@ test "a reader's downgrade doesn't count as repairing the data" {
 }
 
 test "a thread that holds eight locks can downgrade one, and still holds eight" {
-  var layout = Layout.new()
-  locks = List.filled_by(9, _ => layout.rwlock())
-  var stage = Stage.new(layout)
+  var (stage, locks) = with_rwlocks(9)
   for lock in locks[..8] { expect stage.call(ann, :write_lock(lock)) == :done }
   expect stage.call(ann, :downgrade(locks[2])) == :done
   expect stage.call(ann, each(:read_lock(locks[8]), :write_lock(locks[8]))) == :too_many_locks
@@ -137,7 +121,7 @@ test "a thread that holds eight locks can downgrade one, and still holds eight" 
 }
 
 test "a downgrade counts as repairing the data, and nobody is told of a death after it" {
-  var (stage, lock) = written_by_ann()
+  var (stage, lock) = with_rwlock(ann_is: :writing)
   stage.kill(ann)
   expect stage.call(bob, :write_lock(lock)) == :owner_died
   expect stage.call(cat, :read_lock(lock)) is none
@@ -147,7 +131,7 @@ test "a downgrade counts as repairing the data, and nobody is told of a death af
 }
 
 test "a death at any step of a downgrade frees one hold, and is told only while it was alone" {
-  var (stage, lock) = written_by_ann()
+  var (stage, lock) = with_rwlock(ann_is: :writing)
   for thread in [bob, cat] { expect stage.call(thread, :read_lock(lock)) is none }
   steps = each(0..=all_steps)
   reply = stage.call(ann, :downgrade(lock), at_most: steps)

@@ -6,7 +6,7 @@ import sim
 import tasks
 import futex/rwlock_words { door, rwlock_size, shut_with_sleepers }
 import futex/sync { Layout, RwLock }
-import ./stage { Stage, ann, bob, cat }
+import ./stage { Stage, ann, bob, cat, with_rwlocks }
 
 const word = Address(0)
 const count = Address(1)
@@ -63,9 +63,7 @@ test "a counted sleeper that was moved away and back passes its notification on"
 
 // Ann reads the first eight of nine locks.
 fn eight_of_nine() -> (Stage, List<RwLock>) {
-  var layout = Layout.new()
-  locks = List.filled_by(9, _ => layout.rwlock())
-  var stage = Stage.new(layout)
+  var (stage, locks) = with_rwlocks(9)
   for lock in locks[..8] { expect stage.call(ann, :read_lock(lock)) == :done }
   (stage, locks)
 }

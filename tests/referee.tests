@@ -3,10 +3,8 @@
 
 import futex { Address, Counts, Thread, Time }
 import futex/rwlock_words { rwlock_size }
-import futex/sync { Call, Layout, Reply, RwLock }
-import ./stage { Stage }
-
-pub type Way = reading | writing
+import futex/sync { Call, Reply, RwLock }
+import ./stage { Stage, Way, with_rwlocks }
 
 // How long a call is willing to wait.
 pub type Patience = endless | no_wait | until(Time)
@@ -56,10 +54,9 @@ pub data Referee { stage: Stage, rwlocks: List<RwLock>, locks: List<Lock>, erran
 
 // The stage has one more thread, which is only used to look at the locks.
 pub fn Referee.new(threads: u32, locks: Size) -> Referee {
-  var layout = Layout.new()
-  rwlocks = List.filled_by(locks, _ => layout.rwlock())
+  (stage, rwlocks) = with_rwlocks(locks, threads + 1)
   Referee {
-    stage: Stage.new(layout, threads + 1),
+    stage,
     rwlocks,
     locks: List.filled(locks, Lock { holds: List.filled(threads, none) }),
     errands: List.filled(threads, none),

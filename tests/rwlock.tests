@@ -1,16 +1,7 @@
 import futex { Counts, Thread }
 import futex/machine { Machine }
 import futex/sync { Call, Layout, RwLock }
-import ./stage { Stage, ann, bob, cat, dan }
-
-// Ann holds the lock.
-fn taken_by_ann(is_writer: Bool) -> (Stage, RwLock) {
-  var layout = Layout.new()
-  lock = layout.rwlock()
-  var stage = Stage.new(layout)
-  expect stage.call(ann, if is_writer { :write_lock(lock) } else { :read_lock(lock) }) == :done
-  (stage, lock)
-}
+import ./stage { Way, ann, bob, cat, dan, with_rwlock }
 
 fn every_way_to_ask(lock: RwLock) -> List<Call> {
   [
@@ -50,7 +41,7 @@ test "a reader takes as many steps in a crowd as it does alone" {
 }
 
 test "readers and writers take turns" {
-  var (stage, lock) = taken_by_ann(is_writer: false)
+  var (stage, lock) = with_rwlock(ann_is: :reading)
   expect stage.call(bob, :read_lock(lock)) == :done
   expect stage.call(cat, :write_lock(lock)) is none
   expect stage.call(dan, :try_read_lock(lock)) == :busy
@@ -65,7 +56,7 @@ test "readers and writers take turns" {
 }
 
 test "a call that needn't wait succeeds, even after its deadline" {
-  var (stage, lock) = taken_by_ann(is_writer: each(false, true))
+  var (stage, lock) = with_rwlock(ann_is: each(Way.all))
   stage.kernel.advance_to(9)
   _ = stage.call(ann, :release(lock))
   expect stage.call(bob, each(every_way_to_ask(lock))) == :done
@@ -73,7 +64,7 @@ test "a call that needn't wait succeeds, even after its deadline" {
 
 test "a thread that won't wait doesn't cost anyone a kernel entry" {
   is_writer = each(false, true)
-  var (stage, lock) = taken_by_ann(is_writer)
+  var (stage, lock) = with_rwlock(ann_is: if is_writer { :writing } else { :reading })
   expect stage.call(bob, :try_write_lock(lock)) == :busy
   expect stage.call(bob, :write_lock_until(lock, 0)) == :timed_out
   expect stage.call(cat, :try_read_lock(lock)) == if is_writer { :busy } else { :done }
@@ -83,7 +74,7 @@ test "a thread that won't wait doesn't cost anyone a kernel entry" {
 }
 
 test "a timed call gives up at its deadline, and an interruption doesn't end it" {
-  var (stage, lock) = taken_by_ann(is_writer: true)
+  var (stage, lock) = with_rwlock(ann_is: :writing)
   expect stage.call(bob, each(:read_lock_until(lock, 5), :write_lock_until(lock, 5))) is none
   stage.kernel.advance_to(4)
   expect stage.kernel.interrupt(bob) and stage.carry_on(bob) is none
@@ -93,7 +84,7 @@ test "a timed call gives up at its deadline, and an interruption doesn't end it"
 }
 
 test "a reader that later writers didn't wait for has given up" {
-  var (stage, lock) = taken_by_ann(is_writer: true)
+  var (stage, lock) = with_rwlock(ann_is: :writing)
   expect stage.call(bob, :read_lock_until(lock, 5)) is none
   stage.kernel.advance_to(5)
   _ = stage.call(ann, :release(lock))
@@ -102,7 +93,7 @@ test "a reader that later writers didn't wait for has given up" {
 }
 
 test "a reader that leaves doesn't cost one on its way to sleep another kernel entry" {
-  var (stage, lock) = taken_by_ann(is_writer: false)
+  var (stage, lock) = with_rwlock(ann_is: :reading)
   expect stage.call(bob, :read_lock(lock)) == :done and stage.call(cat, :write_lock(lock)) is none
   stage.start(dan, :read_lock(lock), steps: each(0..4))
   expect stage.call(bob, :release(lock)) == :done and stage.carry_on(dan) is none
@@ -110,7 +101,7 @@ test "a reader that leaves doesn't cost one on its way to sleep another kernel e
 }
 
 test "a reader on its way to sleep gets in if the writer has gone, and gives up if it's late" {
-  var (stage, lock) = taken_by_ann(is_writer: true)
+  var (stage, lock) = with_rwlock(ann_is: :writing)
   stage.start(bob, :read_lock_until(lock, 5), steps: 2)
   (has_left, is_late) = each((true, false), (true, true), (false, true))
   if has_left { expect stage.call(ann, :release(lock)) == :done }
@@ -122,7 +113,7 @@ test "a reader on its way to sleep gets in if the writer has gone, and gives up 
 }
 
 test "a writer's wakeup is needless if readers were let in first" {
-  var (stage, lock) = taken_by_ann(is_writer: true)
+  var (stage, lock) = with_rwlock(ann_is: :writing)
   expect stage.call(bob, :write_lock(lock)) is none and stage.call(cat, :read_lock(lock)) is none
   _ = stage.call(ann, :release(lock))
   expect stage.carry_on(bob) is none and stage.carry_on(cat) == :done
@@ -130,7 +121,7 @@ test "a writer's wakeup is needless if readers were let in first" {
 }
 
 test "a mistaken call on a read-write lock changes nothing" {
-  var (stage, lock) = taken_by_ann(is_writer: each(false, true))
+  var (stage, lock) = with_rwlock(ann_is: each(Way.all))
   before = stage.kernel
   expect stage.call(bob, :release(lock)) == :not_owner
   for call in every_way_to_ask(lock) { expect stage.call(ann, call) == :already_owner }
@@ -138,7 +129,7 @@ test "a mistaken call on a read-write lock changes nothing" {
 }
 
 test "a call that won't wait doesn't get ahead of a writer that has slept, or delay it" {
-  var (stage, lock) = taken_by_ann(is_writer: true)
+  var (stage, lock) = with_rwlock(ann_is: :writing)
   expect stage.call(bob, :write_lock(lock)) is none and stage.call(ann, :release(lock)) == :done
   expect stage.call(cat, :try_write_lock(lock)) == :busy
   expect stage.call(cat, :write_lock_until(lock, each(-1, 0))) == :timed_out
@@ -146,7 +137,7 @@ test "a call that won't wait doesn't get ahead of a writer that has slept, or de
 }
 
 test "a try succeeds once the writer ahead of it has given up" {
-  var (stage, lock) = taken_by_ann(is_writer: each(false, true))
+  var (stage, lock) = with_rwlock(ann_is: each(Way.all))
   expect stage.call(bob, :write_lock_until(lock, 5)) is none
   stage.kernel.advance_to(5)
   expect stage.carry_on(bob) == :timed_out and stage.call(ann, :release(lock)) == :done

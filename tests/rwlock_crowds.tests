@@ -4,7 +4,8 @@
 
 import futex { Thread }
 import random
-import ./referee { Patience, Referee, Request, Way }
+import ./referee { Patience, Referee, Request }
+import ./stage { Way }
 
 const thread_count: u32 = 7
 

@@ -1,21 +1,12 @@
-import futex { Thread }
 import futex/sync { Call, Layout, Reply, RwLock }
-import ./stage { Stage, ann, bob, cat, dan }
-
-fn read_by_ann() -> (Stage, RwLock) {
-  var layout = Layout.new()
-  lock = layout.rwlock()
-  var stage = Stage.new(layout)
-  expect stage.call(ann, :read_lock(lock)) == :done
-  (stage, lock)
-}
+import ./stage { Stage, ann, bob, cat, dan, eve, with_rwlock, with_rwlocks }
 
 // This is more steps than any call takes to reply or sleep.
 const all_steps = 16
 
 // Bob waits to write by tick 50, and Cat and Dan sleep behind him.
 fn readers_behind_bob() -> (Stage, RwLock) {
-  var (stage, lock) = read_by_ann()
+  var (stage, lock) = with_rwlock(ann_is: :reading)
   expect stage.call(bob, :write_lock_until(lock, 50)) is none
   for thread in [cat, dan] { expect stage.call(thread, :read_lock(lock)) is none }
   (stage, lock)
@@ -54,7 +45,7 @@ test "readers get in when the writer ahead of them is killed, asleep or as it gi
 }
 
 test "a writer gets the lock when its last reader dies, and isn't told" {
-  var (stage, lock) = read_by_ann()
+  var (stage, lock) = with_rwlock(ann_is: :reading)
   expect stage.call(bob, :read_lock(lock)) == :done and stage.call(cat, :write_lock(lock)) is none
   expect stage.kernel.interrupt(cat) and stage.carry_on(cat) is none
   stage.kill(ann)
@@ -66,10 +57,7 @@ test "a writer gets the lock when its last reader dies, and isn't told" {
 }
 
 test "every taker is told of a dead writer, until a writer that was told releases the lock" {
-  var layout = Layout.new()
-  lock = layout.rwlock()
-  var stage = Stage.new(layout)
-  expect stage.call(ann, :write_lock(lock)) == :done
+  var (stage, lock) = with_rwlock(ann_is: :writing)
   for thread in [bob, cat] { expect stage.call(thread, :read_lock(lock)) is none }
   stage.kill(ann)
   for thread in [bob, cat] { expect stage.carry_on(thread) == :owner_died }
@@ -87,14 +75,14 @@ test "a notified waiter that's killed passes on its holds and its notification" 
   var layout = Layout.new()
   (a, b, mutex) = (layout.rwlock(), layout.rwlock(), layout.mutex())
   condvar = layout.condvar(mutex, each(:requeue, :wake))
-  var stage = Stage.new(layout, threads: 5)
+  var stage = Stage.new(layout)
   expect stage.call(ann, :read_lock(a)) == :done and stage.call(ann, :write_lock(b)) == :done
   for thread in [ann, bob] {
     expect stage.call(thread, :lock(mutex)) == :done and stage.call(thread, :wait(condvar)) is none
   }
 
   expect stage.call(cat, :write_lock(a)) is none and stage.call(dan, :read_lock(b)) is none
-  expect stage.call(Thread(4), :notify_one(condvar)) == :done
+  expect stage.call(eve, :notify_one(condvar)) == :done
   stage.kill(ann)
   expect stage.carry_on(bob) == :done and stage.carry_on(cat) == :done
   expect stage.carry_on(dan) == :owner_died
@@ -123,9 +111,7 @@ test "a thread loses its holds at any step of another object's calls" {
 }
 
 test "a thread may hold eight locks, and its death frees them all" {
-  var layout = Layout.new()
-  locks = List.filled_by(9, _ => layout.rwlock())
-  var stage = Stage.new(layout)
+  var (stage, locks) = with_rwlocks(9)
   for at, lock in locks[..8] {
     expect stage.call(ann, if at < 4 { :read_lock(lock) } else { :write_lock(lock) }) == :done
   }
@@ -151,7 +137,7 @@ test "a thread may hold eight locks, and its death frees them all" {
 }
 
 test "a reader that's killed at any step takes only its own hold with it" {
-  var (stage, lock) = read_by_ann()
+  var (stage, lock) = with_rwlock(ann_is: :reading)
   (call, steps) = (each(Call.read_lock(lock), :release(lock)), each(0..=all_steps))
   if call is :release(_) { expect stage.call(bob, :read_lock(lock)) == :done }
   reply = stage.call(bob, call, at_most: steps)
@@ -163,7 +149,7 @@ test "a reader that's killed at any step takes only its own hold with it" {
 }
 
 test "a writer that's killed on its way to sleep keeps no reader out, and held nothing" {
-  var (stage, lock) = read_by_ann()
+  var (stage, lock) = with_rwlock(ann_is: :reading)
   steps = each(0..=all_steps)
   expect stage.call(bob, :write_lock(lock), at_most: steps) is none
   expect steps < all_steps or stage.kernel.state(bob) == :asleep
@@ -173,10 +159,7 @@ test "a writer that's killed on its way to sleep keeps no reader out, and held n
 }
 
 test "a try succeeds once the writer ahead of it has died, at any step before it held the lock" {
-  var layout = Layout.new()
-  lock = layout.rwlock()
-  var stage = Stage.new(layout)
-  expect stage.call(ann, :write_lock(lock)) == :done
+  var (stage, lock) = with_rwlock(ann_is: :writing)
   stage.start(bob, :write_lock(lock))
   is_woken = each(false, true)
   if is_woken {

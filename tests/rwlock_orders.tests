@@ -2,7 +2,8 @@
 
 import futex { Thread }
 import ./explorer { Faults, deadline }
-import ./referee { Patience, Referee, Request, Way }
+import ./referee { Patience, Referee, Request }
+import ./stage { Way }
 
 data World { referee: Referee, scripts: List<List<Request>>, faults_left: Faults }
 

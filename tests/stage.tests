@@ -1,20 +1,41 @@
 // Lets a test choose exactly which thread runs when.
 
 import futex { Kernel, Thread }
-import futex/sync { Call, Caller, Layout, Reply }
+import futex/sync { Call, Caller, Layout, Reply, RwLock }
 
 pub const ann = Thread(0)
 pub const bob = Thread(1)
 pub const cat = Thread(2)
 pub const dan = Thread(3)
+pub const eve = Thread(4)
 
 pub type Stage { pub kernel: Kernel, callers: List<Caller> }
 
-pub fn Stage.new(layout: Layout, threads: u32 = 4) -> Stage {
+pub fn Stage.new(layout: Layout, threads: u32 = 5) -> Stage {
   Stage {
     kernel: Kernel.new(threads, layout.size),
     callers: List.filled_by(threads, number => Caller.new(Thread(number))),
   }
+}
+
+pub fn with_rwlocks(count: Size, threads: u32 = 5) -> (Stage, List<RwLock>) {
+  var layout = Layout.new()
+  locks = List.filled_by(count, _ => layout.rwlock())
+  (Stage.new(layout, threads), locks)
+}
+
+pub type Way = reading | writing
+
+// A stage with one read-write lock, which Ann may have taken already.
+pub fn with_rwlock(ann_is: Way? = none, threads: u32 = 5) -> (Stage, RwLock) {
+  var (stage, locks) = with_rwlocks(1, threads)
+  lock = locks[0]
+  if ann_is is some(way) {
+    expect stage.call(ann, if way is :writing { :write_lock(lock) } else { :read_lock(lock) })
+      == :done
+  }
+
+  (stage, lock)
 }
 
 pub fn Stage.is_idle(self, thread: Thread) -> Bool { @callers[u32(thread)].is_idle() }

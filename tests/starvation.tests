@@ -2,8 +2,8 @@
 
 import futex { Thread }
 import graph { Graph }
-import futex/sync { Call, Layout, Reply, RwLock }
-import ./stage { Stage, ann, bob }
+import futex/sync { Call, Reply, RwLock }
+import ./stage { Stage, ann, bob, with_rwlock }
 
 // A thread that makes the same calls over and over. It starts again at once if it's refused.
 data Routine { calls: List<Call>, at: Int = 0 }
@@ -16,12 +16,6 @@ fn Routine.step(edit self, edit stage: Stage, thread: Thread) -> Reply? {
   reply = try stage.step(thread)
   @at = if reply is :busy | :timed_out { 0 } else { (@at + 1) % @calls.size }
   reply
-}
-
-fn new_stage(threads: u32) -> (Stage, RwLock) {
-  var layout = Layout.new()
-  lock = layout.rwlock()
-  (Stage.new(layout, threads), lock)
 }
 
 data World { stage: Stage, routines: List<Routine> }
@@ -85,7 +79,7 @@ fn hasty_routines(lock: RwLock) -> List<Routine> {
 }
 
 test "no schedule lets readers and tries keep a writer out for good" {
-  (stage, lock) = new_stage(threads: 3)
+  (stage, lock) = with_rwlock(threads: 3)
   routines = hasty_routines(lock)
   first = each(0..routines.size)
   others = [routines[first], each(routines[first..])]
@@ -93,7 +87,7 @@ test "no schedule lets readers and tries keep a writer out for good" {
 }
 
 test "no schedule lets writers keep a reader out for good" {
-  (stage, lock) = new_stage(threads: 3)
+  (stage, lock) = with_rwlock(threads: 3)
   writers: List<Routine> = [
     once_each(:write_lock(lock), lock),
     Routine { calls: [:write_lock(lock), :downgrade(lock), :release(lock)] },
@@ -105,12 +99,12 @@ test "no schedule lets writers keep a reader out for good" {
 }
 
 test "a writer that's willing to wait can keep another out for good" {
-  (stage, lock) = new_stage(threads: 2)
+  (stage, lock) = with_rwlock(threads: 2)
   expect can_starve(stage, :write_lock(lock), [once_each(:write_lock(lock), lock)])
 }
 
 test "a writer gets in among two readers and six threads that keep trying to write" {
-  var (stage, lock) = new_stage(threads: 9)
+  var (stage, lock) = with_rwlock(threads: 9)
   reader = Routine { calls: [:read_lock(lock), :work(20), :release(lock)] }
   trier = Routine { calls: [:try_write_lock(lock), :release(lock)] }
   var others = List.filled(2, reader) + List.filled(6, trier)
@@ -129,7 +123,7 @@ test "a writer gets in among two readers and six threads that keep trying to wri
 // The round in which Bob's read replies, if that's before round 300. In each round, Ann takes some
 // steps as a writer, and then he takes one.
 fn round_of_read(speed: Int, work: Size, start: Int) -> Int? {
-  var (stage, lock) = new_stage(threads: 2)
+  var (stage, lock) = with_rwlock(threads: 2)
   var writer = Routine { calls: [:write_lock(lock), :work(work), :release(lock)] }
   var reader = Routine { calls: [:read_lock(lock)] }
   for round in 0..300 {
