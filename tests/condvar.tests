@@ -1,5 +1,5 @@
 import futex { Thread }
-import futex/sync { Condvar, Delivery, Layout, Reply }
+import futex/sync { Call, Condvar, Delivery, Layout, Reply }
 import ./stage { Stage, ann, bob, cat, dan }
 
 // The waiters are asleep in the order given, with a deadline of 10, and the counts are at 0.
@@ -276,6 +276,54 @@ test "a waiter that was moved away and back reports the notification, however it
   if each(false, true) { stage.kernel.advance_to(10) } else { _ = stage.kernel.interrupt(bob) }
   expect stage.carry_on(bob) == :done
   expect entries_for_notifications(edit stage, cat, condvar) == 0
+}
+
+test "a waiter that's interrupted after it was moved goes back to sleep on the mutex" {
+  var (stage, condvar) = waiting([])
+  expect stage.call(ann, :lock(condvar.mutex)) == :done and stage.call(ann, :wait(condvar)) is none
+  for call in [Call.lock(condvar.mutex), :notify_one(condvar)] {
+    expect stage.call(bob, call) == :done
+  }
+
+  expect stage.kernel.interrupt(ann) and stage.carry_on(ann) is none
+  expect stage.call(bob, :unlock(condvar.mutex)) == :done and stage.carry_on(ann) == :done
+  counts = stage.kernel.counts
+  expect counts.kernel_entries() == 4 and counts.moves == 1
+  expect counts.interruptions == 1 and counts.needless_wakeups == 0
+  expect entries_for_notifications(edit stage, bob, condvar) == 0
+}
+
+test "a waiter whose deadline kept it from sleeping has no later notification to pass on" {
+  var (stage, condvar) = waiting([bob, cat], each(Delivery.all))
+  expect stage.call(ann, :lock(condvar.mutex)) == :done
+  stage.start(ann, :wait_until(condvar, 0))
+  while stage.kernel.counts.kernel_entries() == 0 { expect stage.step(ann) is none }
+  expect stage.call(dan, :notify_one(condvar)) == :done
+  stage.kill(ann)
+  expect stage.carry_on(bob) == :done and stage.carry_on(cat) is none
+  expect stage.call(bob, :unlock(condvar.mutex)) == :done and stage.carry_on(cat) is none
+}
+
+test "a notified waiter replies in two steps, or three if it was moved away and back" {
+  var (stage, condvar) = waiting([bob])
+  (sequence, mutex) = (condvar.address, condvar.mutex.address)
+  (moves, steps) = each((0, 2), (1, 2), (2, 3))
+  if moves > 0 { _ = stage.kernel.requeue(sequence, mutex, wake: 0, move: 1) }
+  if moves > 1 { _ = stage.kernel.requeue(mutex, sequence, wake: 0, move: 1) }
+  if moves == 0 { _ = stage.kernel.wake(sequence, 1) } else { stage.kernel.advance_to(10) }
+  expect stage.carry_on(bob, at_most: steps - 1) is none and stage.step(bob) == :done
+}
+
+test "a sleeper is notified even if its duty was replaced by hand" {
+  var (stage, condvar) = waiting([bob], each(Delivery.all))
+  stage.kernel.set_duty(bob, none)
+  for call in [Call.lock(condvar.mutex), :notify_one(condvar)] {
+    expect stage.call(ann, call) == :done
+  }
+
+  if each(false, true) { stage.kernel.advance_to(10) }
+  expect stage.call(ann, :unlock(condvar.mutex)) == :done and stage.carry_on(bob) == :done
+  expect entries_for_notifications(edit stage, ann, condvar) == 0
 }
 
 test "a waiter is told of a dead owner, even if its wait also timed out" {

@@ -16,6 +16,22 @@ fn run_scripts(edit machine: Machine, scripts: List<List<Call>>) -> List<Reply> 
   replies
 }
 
+test "README.md's first example tells thread 2 of the death, in five kernel entries" {
+  var layout = Layout.new()
+  mutex = layout.mutex()
+  calls: List<Call> = [:lock(mutex), :work(10), :unlock(mutex)]
+  var machine = Machine.new(layout, threads: 4, seed: 2), made = [0; 4], told = List<Thread>()
+  counts = machine.run(turn => {
+    id = u32(turn.thread)
+    if turn.reply == :owner_died { told.push(turn.thread) }
+    if id == 0 and made[id] == 2 { return none }
+    made[id] += 1
+    calls.get(made[id] - 1)
+  })
+
+  expect told == [Thread(2)] and counts.kernel_entries() == 5 and counts.needless_wakeups == 0
+}
+
 test "a machine with no threads has nothing to do" {
   var machine = Machine.new(Layout.new(), threads: 0)
   expect run_scripts(edit machine, []) == []

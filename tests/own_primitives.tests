@@ -5,8 +5,8 @@ import random
 import sim
 import tasks
 import futex/rwlock_words { door, rwlock_size, shut_with_sleepers }
-import futex/sync { Layout, RwLock }
-import ./stage { Stage, ann, bob, cat, with_rwlocks }
+import futex/sync { Call, Layout, RwLock }
+import ./stage { Stage, ann, bob, cat, with_rwlock, with_rwlocks }
 
 const word = Address(0)
 const count = Address(1)
@@ -59,6 +59,30 @@ test "a counted sleeper that was moved away and back passes its notification on"
 
   _ = kernel.kill(ann)
   expect kernel.state(bob) == :ready(:woken) and kernel.load(count) == 0
+}
+
+test "a reader of one's own times out behind a writer, and enters once that has gone" {
+  var (stage, lock) = with_rwlock(ann_is: :writing)
+  expect stage.kernel.wait_to_read(bob, lock.address, deadline: 0) == :timed_out
+  expect stage.call(ann, :release(lock)) == :done and stage.kernel.counts.kernel_entries() == 1
+  expect stage.kernel.wait_to_read(bob, lock.address, deadline: 0) == :entered
+  expect stage.kernel.counts.kernel_entries() == 2 and stage.kernel.counts.sleeps == 0
+  stage.kernel.set_role(bob, lock.address, :reading)
+  expect stage.call(cat, :try_write_lock(lock)) == :busy
+  expect stage.call(bob, :release(lock)) == :done
+  expect stage.call(cat, :try_write_lock(lock)) == :done
+}
+
+test "a duty that was set by hand outlasts a read, but not a barrier's last arrival" {
+  var layout = Layout.new()
+  (own, lock, barrier) = (layout.words(1), layout.rwlock(), layout.barrier(1))
+  var stage = Stage.new(layout)
+  stage.kernel.store(own, 5)
+  stage.kernel.set_duty(ann, :uncount(own, 2))
+  (call, left) = each((Call.read_lock(lock), 3), (Call.arrive(barrier), 5))
+  expect stage.call(ann, call) is some(:done | :last_to_arrive)
+  stage.kill(ann)
+  expect stage.kernel.load(own) == left
 }
 
 // Ann reads the first eight of nine locks.

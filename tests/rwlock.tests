@@ -143,3 +143,13 @@ test "a try succeeds once the writer ahead of it has given up" {
   expect stage.carry_on(bob) == :timed_out and stage.call(ann, :release(lock)) == :done
   expect stage.call(cat, :try_write_lock(lock)) == :done
 }
+
+test "a release or a downgrade takes five steps, or seven and a kernel entry if readers slept" {
+  var (stage, lock) = with_rwlock(ann_is: :writing)
+  (readers, steps, entries) = each((List<Thread>(), 5, 0), ([bob, cat].list(), 7, 1))
+  for reader in readers { expect stage.call(reader, :read_lock(lock)) is none }
+  _ = stage.kernel.take_counts()
+  stage.start(ann, each(:release(lock), :downgrade(lock)), steps - 1)
+  expect stage.step(ann) == :done and stage.kernel.counts.kernel_entries() == entries
+  for reader in readers { expect stage.carry_on(reader, at_most: 1) == :done }
+}

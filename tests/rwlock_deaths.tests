@@ -172,3 +172,15 @@ test "a try succeeds once the writer ahead of it has died, at any step before it
   if not is_woken { expect stage.call(ann, :release(lock)) == :done }
   expect stage.call(cat, :try_write_lock(lock)) == :done
 }
+
+test "a try stays behind the second waiting writer when the first is killed after its wakeup" {
+  var (stage, lock) = with_rwlock(ann_is: :writing)
+  for thread in [bob, cat] { expect stage.call(thread, :write_lock(lock)) is none }
+  expect stage.call(ann, :release(lock)) == :done
+  expect stage.call(dan, :try_write_lock(lock)) == :busy
+  stage.kill(bob)
+  expect stage.call(dan, :try_write_lock(lock)) == :busy
+  expect stage.carry_on(cat) == :done and stage.call(cat, :release(lock)) == :done
+  expect stage.call(dan, :try_write_lock(lock)) == :done
+  expect stage.kernel.counts.recovered_locks == 0
+}
