@@ -1,5 +1,6 @@
 import futex/sync { Barrier, Call, Condvar, Delivery, Layout, Mutex }
-import ./explorer { Faults, Scenario, Script, deadline, explore }
+import ./explorer { Faults, deadline }
+import ./scripts { Scenario, Script }
 
 data Objects {
   layout: Layout,
@@ -20,8 +21,8 @@ const objects = Objects.new()
 const mutexes = objects.mutexes
 const mutex = mutexes[0]
 
-fn explore_scripts(scripts: List<Script>, faults: Faults) {
-  expect explore(Scenario { layout: objects.layout, mutexes, scripts, faults }) > 1000
+fn explore_scripts(all: List<Script>, faults: Faults) {
+  Scenario { layout: objects.layout, mutexes, scripts: all }.explore(faults)
 }
 
 fn locked(calls: List<Call>) -> List<Call> { [Call.lock(mutex)] + calls + [Call.unlock(mutex)] }

@@ -69,6 +69,11 @@ pub fn Referee.is_busy(self, thread: Thread) -> Bool { @errands[u32(thread)] is 
 
 pub fn Referee.can_run(self, thread: Thread) -> Bool { @stage.kernel.state(thread) is :running }
 
+// A thread that can go on with a call that it has begun.
+pub fn Referee.next_busy(self) -> Thread? {
+  @threads().first_where(each => @can_run(each) and @is_busy(each))
+}
+
 pub fn Referee.holds(self, thread: Thread, lock: Int) -> Bool {
   @locks[lock].holds[u32(thread)] is not none
 }

@@ -50,7 +50,7 @@ fn Crowd.act(edit self) {
 fn Referee.settle(edit self) {
   loop {
     @stage.resume_all()
-    @step(@threads().first_where(each => @can_run(each) and @is_busy(each)) else break)
+    @step(@next_busy() else break)
   }
 
   @check_at_rest()

@@ -1,67 +1,38 @@
 // Runs a few threads on a read-write lock in every possible order, with faults at every step.
 
-import futex { Thread }
+import futex { State, Thread }
 import ./explorer { Faults, deadline }
 import ./referee { Patience, Referee, Request }
-import ./stage { Way }
+import ./stage { Event, Way }
 
-data World { referee: Referee, scripts: List<List<Request>>, faults_left: Faults }
+data World { referee: Referee, scripts: List<List<Request>> }
+
+World is explorer.World {
+  fn state(self, thread: Thread) -> State { @referee.stage.kernel.state(thread) }
+  fn normalize(edit self) { @referee.stage.normalize() }
+  fn threads(self) -> List<Thread> { @referee.threads() }
+}
 
 fn explore(scripts: List<List<Request>>, faults: Faults) {
-  start = World { referee: Referee.new(u32(scripts.size), locks: 1), scripts, faults_left: faults }
-  has_deadlines = scripts.any(script => script.any(each => each is :ask(_, _, :until(_))))
-  var seen = Set.of([start]), pending: List<World> = [start]
-  while pending.pop() is some(world) {
-    referee = world.referee
-    if not referee.threads().any(each => referee.is_busy(each) and referee.can_run(each)) {
-      referee.check_at_rest()
-    }
-
-    for next in world.successors(has_deadlines) {
-      if not seen.has(next) {
-        seen.add(next)
-        pending.push(next)
-      }
-    }
-  }
-
-  expect seen.size > 1000
+  explorer.explore(
+    World { referee: Referee.new(u32(scripts.size), locks: 1), scripts },
+    faults,
+    has_deadlines: scripts.any(script => script.any(each => each is :ask(_, _, :until(_)))),
+    apply: (edit world, event) => world.apply(event),
+    check: world => if world.referee.next_busy() is none { world.referee.check_at_rest() },
+  )
 }
 
-fn World.successors(self, has_deadlines: Bool) -> List<World> {
-  var all = List<World>()
-  for thread in @referee.threads() {
-    state = @referee.stage.kernel.state(thread)
-    if state is :running { all.push(@after((edit next) => next.step(thread))) }
-    if state is not :dead and @faults_left.kills > 0 {
-      all.push(@after((edit next) => {
-        next.faults_left.kills -= 1
-        next.referee.kill(thread)
-        next.scripts[u32(thread)].clear()
-      }))
+fn World.apply(edit self, event: Event) {
+  match event {
+    :step(thread) => @step(thread)
+    :kill(thread) => {
+      @referee.kill(thread)
+      @scripts[u32(thread)].clear()
     }
-
-    if state is :asleep and @faults_left.interruptions > 0 {
-      all.push(@after((edit next) => {
-        next.faults_left.interruptions -= 1
-        next.referee.interrupt(thread)
-      }))
-    }
+    :interrupt(thread) => @referee.interrupt(thread)
+    :advance_to(time) => @referee.advance_to(time)
   }
-
-  if has_deadlines {
-    all.push(@after((edit next) => next.referee.advance_to(deadline)))
-  }
-
-  all
-}
-
-fn World.after(self, change: fn(edit World)) -> World {
-  var next = copy self
-  change(edit next)
-  next.referee.stage.resume_all()
-  _ = next.referee.stage.kernel.take_counts()  // They would tell apart states that act alike.
-  next
 }
 
 // A thread skips the calls that need a lock that it didn't get, and exits at the end of its script.

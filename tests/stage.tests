@@ -1,6 +1,6 @@
 // Lets a test choose exactly which thread runs when.
 
-import futex { Kernel, Thread }
+import futex { Kernel, Thread, Time }
 import futex/sync { Call, Caller, Layout, Reply, RwLock }
 
 pub const ann = Thread(0)
@@ -8,6 +8,9 @@ pub const bob = Thread(1)
 pub const cat = Thread(2)
 pub const dan = Thread(3)
 pub const eve = Thread(4)
+
+// What can happen next, in a run that's explored or made at random.
+pub type Event = step(Thread) | kill(Thread) | interrupt(Thread) | advance_to(Time)
 
 pub type Stage { pub kernel: Kernel, callers: List<Caller> }
 
@@ -45,6 +48,12 @@ pub fn Stage.is_asleep(self, thread: Thread) -> Bool { @callers[u32(thread)].is_
 
 pub fn Stage.resume_all(edit self) {
   while @kernel.resume() is some(resumed) { @callers[u32(resumed.thread)].resume(resumed) }
+}
+
+// Resumes those who are ready and forgets the counts, so that stages that act alike are equal.
+pub fn Stage.normalize(edit self) {
+  @resume_all()
+  _ = @kernel.take_counts()
 }
 
 // Takes one step of a call that has begun, and resumes nobody.

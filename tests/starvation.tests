@@ -32,8 +32,7 @@ fn all_moves(start: World) -> List<List<Move>> {
       var next = copy numbers.key_at(all.size)
       if next.stage.is_asleep(Thread(id)) { continue }
       reply = next.routines[id].step(edit next.stage, Thread(id))
-      next.stage.resume_all()
-      _ = next.stage.kernel.take_counts()  // They would tell apart states that act alike.
+      next.stage.normalize()
       has_won = Thread(id) == ann and reply is not none
       if has_won { expect reply == :done }
       to = if has_won { won } else { numbers.get_or_insert(next, numbers.size) }

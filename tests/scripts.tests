@@ -1,0 +1,202 @@
+// Explores scripts of calls on mutexes, condition variables and barriers, and checks their rules in
+// each state that's reached.
+
+import futex { State, Thread, everyone }
+import futex/lock_word
+import futex/sync { Call, Condvar, Layout, Mutex, Reply }
+import ./explorer { Faults, deadline }
+import ./stage { Event, Stage }
+
+// The first mutex protects a pile of tokens. A wait in a script stands for a loop that waits for a
+// token and takes it, but gives up without looking if it times out or is interrupted. It looks in
+// the step that its wait replies, since a death after that has used the notification up.
+pub data Script {
+  calls: List<Call>,
+
+  // The tokens that it adds whenever it locks. Before `notify_all`, that has to be enough for all.
+  supply: Int = 0,
+}
+
+// Scripts that hold several mutexes take them in one order, so that they can't deadlock.
+pub data Scenario { layout: Layout, mutexes: [Mutex; 3], scripts: List<Script> }
+
+data Lock { holder: Thread? = none, must_report_death: Bool = false }
+
+// How many arrivals there have to be before a thread may leave, and whether its own was the last.
+data Arrival { needed: Int, is_last: Bool }
+
+// What the replies have told the threads.
+data World {
+  stage: Stage,
+  positions: List<Int>,
+  locks: [Lock; 3] = [Lock {}; 3],
+  tokens: Int = 0,
+
+  // The tokens whose notifications haven't replied, and so promise nothing yet.
+  untold: Int = 0,
+  has_notified_all: Bool = false,
+  arrivals: Int = 0,
+  at_barrier: List<Arrival?>,
+}
+
+World is explorer.World {
+  fn state(self, thread: Thread) -> State { @stage.kernel.state(thread) }
+  fn normalize(edit self) { @stage.normalize() }
+  fn threads(self) -> List<Thread> { List.filled_by(@positions.size, number => Thread(number)) }
+}
+
+pub fn Scenario.explore(self, faults: Faults) {
+  start = World {
+    stage: Stage.new(@layout, u32(@scripts.size)),
+    positions: List.filled(@scripts.size, 0),
+    at_barrier: List.filled(@scripts.size, none),
+  }
+
+  explorer.explore(
+    start,
+    faults,
+    @has_deadlines(),
+    apply: (edit world, event) => world.apply(self, event),
+    check: world => if world.is_at_rest() { world.check_at_rest(self) },
+  )
+}
+
+fn Scenario.has_deadlines(self) -> Bool {
+  @scripts.any(script => script.calls.any(call => call is :lock_until(_, _) | :wait_until(_, _)))
+}
+
+fn World.apply(edit self, scenario: Scenario, event: Event) {
+  match event {
+    :step(thread) => @step(scenario, thread)
+    :kill(thread) => @kill(scenario, thread)
+    :interrupt(thread) => _ = @stage.kernel.interrupt(thread)
+    :advance_to(time) => @stage.kernel.advance_to(time)
+  }
+}
+
+// A thread exits at the end of its script, even if it holds the mutex.
+fn World.step(edit self, scenario: Scenario, thread: Thread) {
+  id = u32(thread)
+  call = scenario.scripts[id].calls.get(@positions[id]) else {
+    @kill(scenario, thread)
+    return
+  }
+
+  is_wait = call is :wait(_) | :wait_until(_, _)
+  which = scenario.mutex_of(call)
+  was_holder = @locks[which].holder == thread
+  if @stage.is_idle(thread) {
+    if is_wait and @tokens > 0 {
+      @tokens -= 1
+      @positions[id] += 1
+      return
+    }
+
+    @stage.start(thread, call)
+    if was_holder and (is_wait or call is :unlock(_)) { @locks[which].holder = none }
+    if call is :arrive(barrier) {
+      @arrivals += 1
+      needed = @arrivals.round_up(barrier.parties)
+      @at_barrier[id] = Arrival { needed, is_last: @arrivals == needed }
+    }
+  }
+
+  reply = @stage.step(thread) else return
+  gave_up = reply is :timed_out | :interrupted
+  takes_token = is_wait and not gave_up and @tokens > 0
+  if takes_token { @tokens -= 1 }
+  if takes_token or gave_up or not is_wait { @positions[id] += 1 }
+  if reply is :timed_out { expect @stage.kernel.now == deadline }
+  edit lock = @locks[which]
+  match call {
+    :lock(_) => {
+      lock.pass_to(thread, reply)
+      if which == 0 {
+        @tokens += scenario.scripts[id].supply
+        @untold += scenario.scripts[id].supply
+      }
+    }
+    :try_lock(_) => if reply != :busy { lock.pass_to(thread, reply) }
+    :lock_until(_, _) => if reply != :timed_out { lock.pass_to(thread, reply) }
+    :unlock(_) => expect reply == :done or (reply == :not_owner and not was_holder)
+    :wait(_) | :wait_until(_, _) => lock.pass_to(thread, if gave_up { :done } else { reply })
+    :work(_) => {}
+    :notify_one(_) => @untold -= 1
+    :notify_all(_) => @has_notified_all = true
+    :arrive(_) => {
+      arrival = @at_barrier[id].take() else panic("it arrived when its call began")
+      expect @arrivals >= arrival.needed
+      expect reply == if arrival.is_last { :last_to_arrive } else { :done }
+    }
+    else => panic("read-write locks are explored in rwlock_orders.tests")
+  }
+}
+
+// The position of the mutex that a call names. Condition variables use the first.
+fn Scenario.mutex_of(self, call: Call) -> Int {
+  match call {
+    :lock(mutex) | :try_lock(mutex) | :lock_until(mutex, _) | :unlock(mutex) => {
+      @mutexes.find(mutex) else panic("a script names a mutex that isn't in its scenario")
+    }
+    else => 0
+  }
+}
+
+fn Lock.pass_to(edit self, thread: Thread, reply: Reply) {
+  expect @holder is none
+  expect reply == if @must_report_death { :owner_died } else { :done }
+  self = Lock { holder: thread }
+}
+
+// A thread also counts as the owner in the part of a call where the lock word has its number.
+fn World.kill(edit self, scenario: Scenario, thread: Thread) {
+  for which, mutex in scenario.mutexes {
+    word = @stage.kernel.load(mutex.address)
+    edit lock = @locks[which]
+    if lock.holder == thread or lock_word.owner(word) == thread { lock.must_report_death = true }
+    if lock.holder == thread { lock.holder = none }
+  }
+
+  @at_barrier[u32(thread)] = none
+  @stage.kill(thread)
+
+  // Forgetting where it was merges states that act alike.
+  @positions[u32(thread)] = 0
+}
+
+fn World.is_at_rest(self) -> Bool {
+  not @threads().any(thread => @stage.kernel.state(thread) is :running)
+}
+
+// No thread can run, so whoever is asleep now may sleep forever.
+fn World.check_at_rest(self, scenario: Scenario) {
+  var kernel = copy @stage.kernel
+  for which, mutex in scenario.mutexes {
+    // A waiter that nobody notified has given up the first mutex, but keeps any other.
+    is_kept = which > 0 and @locks[which].holder is not none
+    expect is_kept or kernel.wake(mutex.address, everyone) == 0
+  }
+
+  expect @at_barrier.all(each => each is not some(arrival) or @arrivals < arrival.needed)
+
+  // Nobody sleeps beside a token whose notification has finished.
+  if @has_notified_all or @tokens > @untold {
+    expect @threads().all(thread => kernel.state(thread) is :dead)
+  }
+
+  // A condition variable's second word counts its waiters. If that drifted up, notifying nobody
+  // would enter the kernel, and if it drifted down, a later waiter would be missed.
+  if scenario.condvar() is some(condvar) {
+    expect kernel.load(condvar.address + 1) == kernel.wake(condvar.address, everyone)
+  }
+}
+
+fn Scenario.condvar(self) -> Condvar? {
+  for script in @scripts {
+    for call in script.calls {
+      if call is :wait(condvar) { return condvar }
+    }
+  }
+
+  none
+}
