@@ -1,15 +1,12 @@
-// Runs more threads and objects than the explorer can, with random calls, orders and faults. The
-// scheduler is slow to resume, so a thread may also be killed between its wakeup and its next step.
+// Runs more threads, mutexes and condition variables than can be explored, with random calls,
+// orders and faults.
 
 import futex { Address, Thread, everyone }
 import random
-import futex/sync { Call, Condvar, Delivery, Layout, Mutex, Reply }
+import futex/sync { Call, Condvar, Delivery, Layout, Mutex }
+import ./dice { crowd_size, throw_dice }
+import ./ownership { Ownership }
 import ./stage { Stage, ann }
-
-const thread_count: u32 = 7
-
-// What the replies have told the threads.
-data Lock { holder: Thread? = none, must_report_death: Bool = false }
 
 // A call that has begun. A notification's audience is the calls that were asleep waiting for it.
 data Errand { call: Call, number: Int, audience: List<Int> }
@@ -18,8 +15,8 @@ type Crowd {
   stage: Stage,
   mutexes: List<Mutex>,
   condvars: List<Condvar>,
-  locks: Map<Mutex, Lock>,
-  errands: List<Errand?> = List.filled(thread_count, none),
+  locks: Map<Mutex, Ownership>,
+  errands: List<Errand?> = List.filled(crowd_size, none),
   calls_begun: Int = 0,
 
   // The audiences of the calls of `notify_one` that have replied, and the waits that can't have
@@ -41,8 +38,8 @@ fn Crowd.new(seed: Int, mutex_count: Size = 2) -> Crowd {
   }
 
   Crowd {
-    stage: Stage.new(layout, thread_count),
-    locks: Map.of(mutexes, mutex => (mutex, Lock {})),
+    stage: Stage.new(layout, crowd_size),
+    locks: Map.of(mutexes, mutex => (mutex, Ownership {})),
     mutexes,
     condvars,
     rng: random.new(seed),
@@ -61,7 +58,7 @@ fn Crowd.age(edit self) {
   @first_counts = @condvars.map(condvar => @stage.kernel.load(condvar.address + 1))
 }
 
-fn threads() -> List<Thread> { List.filled_by(thread_count, number => Thread(number)) }
+fn threads() -> List<Thread> { List.filled_by(crowd_size, number => Thread(number)) }
 
 fn Crowd.word_of(self, thread: Thread) -> Address? {
   var kernel = copy @stage.kernel
@@ -139,19 +136,8 @@ fn Crowd.step(edit self, thread: Thread) {
   }
 }
 
-fn Lock.pass_to(edit self, thread: Thread, reply: Reply) {
-  expect @holder is none
-  expect reply == if @must_report_death { :owner_died } else { :done }
-  self = Lock { holder: thread }
-}
-
 fn Crowd.replace_thread(edit self, thread: Thread) {
-  for mutex, edit lock in @locks {
-    if lock.holder == thread or mutex.owner(@stage.kernel) == thread {
-      lock = Lock { must_report_death: true }
-    }
-  }
-
+  for mutex, edit lock in @locks { lock.note_death(thread, mutex, @stage.kernel) }
   before = copy self
   @stage.kill(thread)
   @stage.kernel.restart(thread)
@@ -199,13 +185,12 @@ fn Crowd.is_running(self, thread: Thread) -> Bool { @stage.kernel.state(thread) 
 fn Crowd.is_busy(self, thread: Thread) -> Bool { @errands[u32(thread)] is not none }
 
 fn Crowd.act(edit self) {
-  thread = Thread(@rng.below(thread_count))
-  match @rng.below(200) {
-    0 | 1 => @replace_thread(thread)
-    2 | 3 => _ = @stage.kernel.interrupt(thread)
-    4 | 5 => @stage.kernel.advance_to(@stage.kernel.now + 1)
-    6..=25 => @stage.resume_all()
-    else => if @is_running(thread) {
+  event = throw_dice(edit @rng, @stage.kernel.now) else return @stage.resume_all()
+  match event {
+    :kill(thread) => @replace_thread(thread)
+    :interrupt(thread) => _ = @stage.kernel.interrupt(thread)
+    :advance_to(time) => @stage.kernel.advance_to(time)
+    :step(thread) => if @is_running(thread) {
       if not @is_busy(thread) { @begin(thread) }
       @step(thread)
     }
@@ -253,7 +238,7 @@ test "a waiter's death passes on just what it had been told, at any moment of a 
   var crowd = Crowd.new(seed: each(0..10), mutex_count: 1)
   for _ in 0..20_000 {
     crowd.act()
-    thread = Thread(crowd.rng.below(thread_count))
+    thread = Thread(crowd.rng.below(crowd_size))
     if crowd.errands[u32(thread)]?.call is some(:wait(_) | :wait_until(_, _)) {
       var trial = copy crowd
       trial.replace_thread(thread)

@@ -1,13 +1,11 @@
 // Runs more threads and read-write locks than can be explored, with random calls, orders and
-// faults. The scheduler is slow to resume, so a thread may be killed between its wakeup and its
-// next step.
+// faults.
 
 import futex { Thread }
 import random
+import ./dice { crowd_size, throw_dice }
 import ./referee { Patience, Referee, Request }
 import ./stage { Way }
-
-const thread_count: u32 = 7
 
 type Crowd { referee: Referee, rng: random.Rng, downgrades: Bool }
 
@@ -30,16 +28,15 @@ fn Crowd.choose_request(edit self, thread: Thread) -> Request {
 }
 
 fn Crowd.act(edit self) {
-  thread = Thread(@rng.below(thread_count))
-  match @rng.below(200) {
-    0 | 1 => {
+  event = throw_dice(edit @rng, @referee.stage.kernel.now) else return @referee.stage.resume_all()
+  match event {
+    :kill(thread) => {
       @referee.kill(thread)
       @referee.stage.kernel.restart(thread)
     }
-    2 | 3 => @referee.interrupt(thread)
-    4 | 5 => @referee.advance_to(@referee.stage.kernel.now + 1)
-    6..=25 => @referee.stage.resume_all()
-    else => if @referee.can_run(thread) {
+    :interrupt(thread) => @referee.interrupt(thread)
+    :advance_to(time) => @referee.advance_to(time)
+    :step(thread) => if @referee.can_run(thread) {
       if not @referee.is_busy(thread) { @referee.begin(thread, @choose_request(thread)) }
       @referee.step(thread)
     }
@@ -57,7 +54,7 @@ fn Referee.settle(edit self) {
 }
 
 test "a crowd that shares read-write locks keeps the rules, whatever goes wrong" {
-  referee = Referee.new(thread_count, locks: each(1, 3))
+  referee = Referee.new(crowd_size, locks: each(1, 3))
   var crowd = Crowd { referee, rng: random.new(each(0..20)), downgrades: each(false, true) }
   for _ in 0..300 {
     for _ in 0..crowd.rng.below(400) { crowd.act() }

@@ -2,9 +2,9 @@
 // each state that's reached.
 
 import futex { State, Thread, everyone }
-import futex/lock_word
-import futex/sync { Call, Condvar, Layout, Mutex, Reply }
+import futex/sync { Call, Condvar, Layout, Mutex }
 import ./explorer { Faults, deadline }
+import ./ownership { Ownership }
 import ./stage { Event, Stage }
 
 // The first mutex protects a pile of tokens. A wait in a script stands for a loop that waits for a
@@ -20,8 +20,6 @@ pub data Script {
 // Scripts that hold several mutexes take them in one order, so that they can't deadlock.
 pub data Scenario { layout: Layout, mutexes: [Mutex; 3], scripts: List<Script> }
 
-data Lock { holder: Thread? = none, must_report_death: Bool = false }
-
 // How many arrivals there have to be before a thread may leave, and whether its own was the last.
 data Arrival { needed: Int, is_last: Bool }
 
@@ -29,7 +27,7 @@ data Arrival { needed: Int, is_last: Bool }
 data World {
   stage: Stage,
   positions: List<Int>,
-  locks: [Lock; 3] = [Lock {}; 3],
+  locks: [Ownership; 3] = [Ownership {}; 3],
   tokens: Int = 0,
 
   // The tokens whose notifications haven't replied, and so promise nothing yet.
@@ -142,21 +140,8 @@ fn Scenario.mutex_of(self, call: Call) -> Int {
   }
 }
 
-fn Lock.pass_to(edit self, thread: Thread, reply: Reply) {
-  expect @holder is none
-  expect reply == if @must_report_death { :owner_died } else { :done }
-  self = Lock { holder: thread }
-}
-
-// A thread also counts as the owner in the part of a call where the lock word has its number.
 fn World.kill(edit self, scenario: Scenario, thread: Thread) {
-  for which, mutex in scenario.mutexes {
-    word = @stage.kernel.load(mutex.address)
-    edit lock = @locks[which]
-    if lock.holder == thread or lock_word.owner(word) == thread { lock.must_report_death = true }
-    if lock.holder == thread { lock.holder = none }
-  }
-
+  for which, mutex in scenario.mutexes { @locks[which].note_death(thread, mutex, @stage.kernel) }
   @at_barrier[u32(thread)] = none
   @stage.kill(thread)
 
