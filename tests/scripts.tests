@@ -2,10 +2,31 @@
 // each state that's reached.
 
 import futex { State, Thread, everyone }
-import futex/sync { Call, Condvar, Layout, Mutex }
+import futex/sync { Barrier, Call, Condvar, Delivery, Layout, Mutex }
 import ./explorer { Faults, deadline }
 import ./ownership { Ownership }
 import ./stage { Event, Stage }
+
+// Scripts choose from these. Those that hold several mutexes take them in one order, so that they
+// can't deadlock.
+pub data Objects {
+  layout: Layout,
+  mutexes: [Mutex; 3],
+  condvars: List<Condvar>,
+  barriers: List<Barrier>,
+}
+
+fn Objects.new() -> Objects {
+  var layout = Layout.new(), condvars = List<Condvar>()
+  locks = [layout.mutex(), layout.mutex(), layout.mutex()]
+  for delivery in Delivery.all { condvars.push(layout.condvar(locks[0], delivery)) }
+  barriers: List<Barrier> = [layout.barrier(2), layout.barrier(3)]
+  Objects { layout, mutexes: locks, condvars, barriers }
+}
+
+pub const objects = Objects.new()
+pub const mutexes = objects.mutexes
+pub const mutex = mutexes[0]
 
 // The first mutex protects a pile of tokens. A wait in a script stands for a loop that waits for a
 // token and takes it, but gives up without looking if it times out or is interrupted. It looks in
@@ -17,8 +38,11 @@ pub data Script {
   supply: Int = 0,
 }
 
-// Scripts that hold several mutexes take them in one order, so that they can't deadlock.
-pub data Scenario { layout: Layout, mutexes: [Mutex; 3], scripts: List<Script> }
+pub fn locked(calls: List<Call>) -> List<Call> { [Call.lock(mutex)] + calls + [Call.unlock(mutex)] }
+
+pub fn lock_only(which: Int) -> Script {
+  Script { calls: [:lock(mutexes[which]), :unlock(mutexes[which])] }
+}
 
 // How many arrivals there have to be before a thread may leave, and whether its own was the last.
 data Arrival { needed: Int, is_last: Bool }
@@ -43,45 +67,45 @@ World is explorer.World {
   fn threads(self) -> List<Thread> { List.filled_by(@positions.size, number => Thread(number)) }
 }
 
-pub fn Scenario.explore(self, faults: Faults) {
+pub fn explore_scripts(scripts: List<Script>, faults: Faults) {
   start = World {
-    stage: Stage.new(@layout, u32(@scripts.size)),
-    positions: List.filled(@scripts.size, 0),
-    at_barrier: List.filled(@scripts.size, none),
+    stage: Stage.new(objects.layout, u32(scripts.size)),
+    positions: List.filled(scripts.size, 0),
+    at_barrier: List.filled(scripts.size, none),
   }
 
   explorer.explore(
     start,
     faults,
-    @has_deadlines(),
-    apply: (edit world, event) => world.apply(self, event),
-    check: world => if world.is_at_rest() { world.check_at_rest(self) },
+    has_deadlines(scripts),
+    apply: (edit world, event) => world.apply(scripts, event),
+    check: world => if world.is_at_rest() { world.check_at_rest(scripts) },
   )
 }
 
-fn Scenario.has_deadlines(self) -> Bool {
-  @scripts.any(script => script.calls.any(call => call is :lock_until(_, _) | :wait_until(_, _)))
+fn has_deadlines(scripts: [Script]) -> Bool {
+  scripts.any(script => script.calls.any(call => call is :lock_until(_, _) | :wait_until(_, _)))
 }
 
-fn World.apply(edit self, scenario: Scenario, event: Event) {
+fn World.apply(edit self, scripts: [Script], event: Event) {
   match event {
-    :step(thread) => @step(scenario, thread)
-    :kill(thread) => @kill(scenario, thread)
+    :step(thread) => @step(scripts, thread)
+    :kill(thread) => @kill(thread)
     :interrupt(thread) => _ = @stage.kernel.interrupt(thread)
     :advance_to(time) => @stage.kernel.advance_to(time)
   }
 }
 
 // A thread exits at the end of its script, even if it holds the mutex.
-fn World.step(edit self, scenario: Scenario, thread: Thread) {
+fn World.step(edit self, scripts: [Script], thread: Thread) {
   id = u32(thread)
-  call = scenario.scripts[id].calls.get(@positions[id]) else {
-    @kill(scenario, thread)
+  call = scripts[id].calls.get(@positions[id]) else {
+    @kill(thread)
     return
   }
 
   is_wait = call is :wait(_) | :wait_until(_, _)
-  which = scenario.mutex_of(call)
+  which = mutex_of(call)
   was_holder = @locks[which].holder == thread
   if @stage.is_idle(thread) {
     if is_wait and @tokens > 0 {
@@ -110,8 +134,8 @@ fn World.step(edit self, scenario: Scenario, thread: Thread) {
     :lock(_) => {
       lock.pass_to(thread, reply)
       if which == 0 {
-        @tokens += scenario.scripts[id].supply
-        @untold += scenario.scripts[id].supply
+        @tokens += scripts[id].supply
+        @untold += scripts[id].supply
       }
     }
     :try_lock(_) => if reply != :busy { lock.pass_to(thread, reply) }
@@ -131,17 +155,17 @@ fn World.step(edit self, scenario: Scenario, thread: Thread) {
 }
 
 // The position of the mutex that a call names. Condition variables use the first.
-fn Scenario.mutex_of(self, call: Call) -> Int {
+fn mutex_of(call: Call) -> Int {
   match call {
-    :lock(mutex) | :try_lock(mutex) | :lock_until(mutex, _) | :unlock(mutex) => {
-      @mutexes.find(mutex) else panic("a script names a mutex that isn't in its scenario")
+    :lock(named) | :try_lock(named) | :lock_until(named, _) | :unlock(named) => {
+      mutexes.find(named) else panic("a script names a mutex that isn't one of the objects")
     }
     else => 0
   }
 }
 
-fn World.kill(edit self, scenario: Scenario, thread: Thread) {
-  for which, mutex in scenario.mutexes { @locks[which].note_death(thread, mutex, @stage.kernel) }
+fn World.kill(edit self, thread: Thread) {
+  for which, each in mutexes { @locks[which].note_death(thread, each, @stage.kernel) }
   @at_barrier[u32(thread)] = none
   @stage.kill(thread)
 
@@ -154,12 +178,12 @@ fn World.is_at_rest(self) -> Bool {
 }
 
 // No thread can run, so whoever is asleep now may sleep forever.
-fn World.check_at_rest(self, scenario: Scenario) {
+fn World.check_at_rest(self, scripts: [Script]) {
   var kernel = copy @stage.kernel
-  for which, mutex in scenario.mutexes {
+  for which, each in mutexes {
     // A waiter that nobody notified has given up the first mutex, but keeps any other.
     is_kept = which > 0 and @locks[which].holder is not none
-    expect is_kept or kernel.wake(mutex.address, everyone) == 0
+    expect is_kept or kernel.wake(each.address, everyone) == 0
   }
 
   expect @at_barrier.all(each => each is not some(arrival) or @arrivals < arrival.needed)
@@ -171,13 +195,13 @@ fn World.check_at_rest(self, scenario: Scenario) {
 
   // A condition variable's second word counts its waiters. If that drifted up, notifying nobody
   // would enter the kernel, and if it drifted down, a later waiter would be missed.
-  if scenario.condvar() is some(condvar) {
+  if condvar_of(scripts) is some(condvar) {
     expect kernel.load(condvar.address + 1) == kernel.wake(condvar.address, everyone)
   }
 }
 
-fn Scenario.condvar(self) -> Condvar? {
-  for script in @scripts {
+fn condvar_of(scripts: [Script]) -> Condvar? {
+  for script in scripts {
     for call in script.calls {
       if call is :wait(condvar) { return condvar }
     }
