@@ -12,30 +12,43 @@ pub type Patience = endless | no_wait | until(Time)
 // A number is one of the referee's locks.
 pub type Request = ask(Int, Way, Patience) | downgrade(Int) | release(Int)
 
-// A call that has begun. It has no patience if it's a release or a downgrade.
+data Read {
+  patience: Patience,
+
+  // It has to wait for a writer to release the lock, give up or die.
+  is_behind_writer: Bool,
+
+  // It has gone to sleep, and hasn't been interrupted or timed out since.
+  has_turn: Bool = false,
+}
+
+data Write {
+  patience: Patience,
+
+  // The readers that it has to wait for.
+  readers_ahead: List<Thread>,
+
+  // If it won't wait, the writers that had slept before it began and are still asking.
+  writers_ahead: List<Thread>,
+  has_slept: Bool = false,
+}
+
+// A release has the hold that it ends, and a downgrade has the readers that it has to let in.
+type Goal = read(Read) | write(Write) | release(Way) | downgrade(List<Thread>)
+
+fn Goal.way(self) -> Way {
+  if self is :read(_) | :release(:reading) { :reading } else { :writing }
+}
+
+fn Goal.ends_writing(self) -> Bool { self is :release(:writing) | :downgrade(_) }
+
+// A call that has begun.
 data Errand {
   lock: Int,
-  way: Way,
-  patience: Patience?,
-  is_downgrade: Bool = false,
+  goal: Goal,
 
   // Whether it has overlapped with a call or a hold that could keep it out or keep it busy.
-  has_met_rival: Bool = false,
-
-  // It's a read that has gone to sleep, and hasn't been interrupted or timed out since.
-  has_turn: Bool = false,
-
-  // It's a read that has to wait for a writer to release the lock, give up or die.
-  is_behind_writer: Bool = false,
-
-  // The readers that this write has to wait for, or that this downgrade has to let in.
-  readers_ahead: List<Thread> = [],
-
-  // It's a write that has gone to sleep.
-  is_ahead_of_tries: Bool = false,
-
-  // If this write won't wait, the writers that had slept before it began and are still asking.
-  writers_ahead: List<Thread> = [],
+  has_met_rival: Bool,
 }
 
 data Lock {
@@ -84,23 +97,28 @@ pub fn Referee.is_writing(self, thread: Thread, lock: Int) -> Bool {
 
 fn Referee.looker(self) -> Thread { Thread(@errands.size) }
 
-// The threads that are asking for a lock in this way.
-fn Referee.askers(self, lock: Int, way: Way) -> List<Thread> {
+// The threads that are calling on a lock with a goal of some kind.
+fn Referee.callers(self, lock: Int, is_wanted: fn(Goal) -> Bool) -> List<Thread> {
   @threads().filter(thread => {
-    @errands[u32(thread)] is some(errand)
-      and (errand.lock, errand.way) == (lock, way)
-      and errand.patience is not none
+    @errands[u32(thread)] is some(errand) and errand.lock == lock and is_wanted(errand.goal)
   })
 }
 
+fn Referee.writers(self, lock: Int) -> List<Thread> { @callers(lock, goal => goal is :write(_)) }
+
 fn Referee.readers_with_turns(self, lock: Int) -> List<Thread> {
-  @askers(lock, :reading).filter(each => @errands[u32(each)]?.has_turn == true)
+  @callers(lock, goal => goal is :read(read) and read.has_turn)
+}
+
+// The writers whose deadlines have come.
+fn Referee.late_writers(self, lock: Int) -> List<Thread> {
+  @callers(lock, goal => goal is :write(write) and @is_late(write.patience))
 }
 
 fn Referee.is_asleep(self, thread: Thread) -> Bool { @stage.kernel.state(thread) is :asleep }
 
-fn Referee.is_late(self, patience: Patience?) -> Bool {
-  patience is some(:until(time)) and time <= @stage.kernel.now
+fn Referee.is_late(self, patience: Patience) -> Bool {
+  patience is :until(time) and time <= @stage.kernel.now
 }
 
 fn are_rivals(a: Way, b: Way) -> Bool { a is :writing or b is :writing }
@@ -117,135 +135,188 @@ fn call_for(lock: RwLock, way: Way, patience: Patience) -> Call {
 }
 
 pub fn Referee.begin(edit self, thread: Thread, request: Request) {
-  id = u32(thread)
-  var errand = match request {
-    :ask(lock, way, patience) => {
-      @stage.start(thread, call_for(@rwlocks[lock], way, patience))
-      Errand { lock, way, patience }
-    }
-    :downgrade(lock) => {
-      @stage.start(thread, :downgrade(@rwlocks[lock]))
-      expect @locks[lock].holds[id].take() == :writing
-      Errand { lock, way: :writing, patience: none, is_downgrade: true }
-    }
-    :release(lock) => {
-      @stage.start(thread, :release(@rwlocks[lock]))
-      way = @locks[lock].holds[id].take() else panic("only a holder is asked to release")
-      Errand { lock, way, patience: none }
-    }
+  @errands[u32(thread)] = match request {
+    :ask(lock, way, patience) => @begin_asking(thread, lock, way, patience)
+    :release(lock) => @begin_release(thread, lock)
+    :downgrade(lock) => @begin_downgrade(thread, lock)
+  }
+}
+
+fn Referee.begin_asking(
+  edit self,
+  thread: Thread,
+  lock: Int,
+  way: Way,
+  patience: Patience,
+) -> Errand {
+  @stage.start(thread, call_for(@rwlocks[lock], way, patience))
+  goal: Goal = match way {
+    :reading => :read(@new_read(lock, patience))
+    :writing => :write(@new_write(lock, patience))
   }
 
-  lock = errand.lock
-  errand.has_met_rival = @locks[lock].keeps_out(errand.way)
+  Errand { lock, goal, has_met_rival: @meet_rivals(lock, way) }
+}
+
+fn Referee.new_read(self, lock: Int, patience: Patience) -> Read {
+  writers = @writers(lock)
+  is_behind_writer = not writers.is_empty()
+    and writers.all(each => @is_asleep(each))
+    and @callers(lock, goal => goal.ends_writing()).is_empty()
+  Read { patience, is_behind_writer }
+}
+
+fn Referee.new_write(self, lock: Int, patience: Patience) -> Write {
+  is_try = patience is :no_wait or @is_late(patience)
+  Write {
+    patience,
+    readers_ahead: @readers_with_turns(lock),
+    writers_ahead: @callers(lock, goal => is_try and goal is :write(write) and write.has_slept),
+  }
+}
+
+fn Referee.begin_release(edit self, thread: Thread, lock: Int) -> Errand {
+  @stage.start(thread, :release(@rwlocks[lock]))
+  way = @locks[lock].holds[u32(thread)].take() else panic("only a holder is asked to release")
+  has_met_rival = if way is :writing {
+    @begin_leaving(thread, lock)
+  } else {
+    @meet_rivals(lock, way)
+  }
+
+  Errand { lock, goal: :release(way), has_met_rival }
+}
+
+fn Referee.begin_downgrade(edit self, thread: Thread, lock: Int) -> Errand {
+  @stage.start(thread, :downgrade(@rwlocks[lock]))
+  expect @locks[lock].holds[u32(thread)].take() == :writing
+  has_met_rival = @begin_leaving(thread, lock)
+
+  // This hold has to keep writers out at every step.
+  @locks[lock].holds[u32(thread)] = :reading
+  Errand { lock, goal: :downgrade(@readers_with_turns(lock)), has_met_rival }
+}
+
+// Tells the rivals of a new call that they've met it, and returns whether it has any.
+fn Referee.meet_rivals(edit self, lock: Int, way: Way) -> Bool {
+  var has_rival = @locks[lock].keeps_out(way)
   for edit each in @errands {
-    if edit each is some(other) and other.lock == lock and are_rivals(other.way, errand.way) {
+    if edit each is some(other) and other.lock == lock and are_rivals(other.goal.way(), way) {
       other.has_met_rival = true
-      errand.has_met_rival = true
+      has_rival = true
     }
   }
 
-  if errand.has_met_rival { @locks[lock].was_contended = true }
-  match (errand.way, errand.patience) {
-    (:reading, some(_)) => {
-      writers = @askers(lock, :writing)
-      is_releasing = @errands.any(each => {
-        each is some(other) and (other.lock, other.way, other.patience) == (lock, :writing, none)
-      })
+  if has_rival { @locks[lock].was_contended = true }
+  has_rival
+}
 
-      errand.is_behind_writer =
-        not is_releasing and not writers.is_empty() and writers.all(each => @is_asleep(each))
-    }
-    (:writing, some(patience)) => {
-      errand.readers_ahead = @readers_with_turns(lock)
-      if patience is :no_wait or @is_late(patience) {
-        errand.writers_ahead =
-          @askers(lock, :writing).filter(each => @errands[u32(each)]?.is_ahead_of_tries == true)
-      }
-    }
-    (:writing, none) => {
-      errand.has_met_rival = replace(edit @locks[lock].was_contended, errand.has_met_rival)
-      @locks[lock].leaver = thread
-      @let_readers_go(lock)
-      if errand.is_downgrade {
-        // This hold has to keep writers out at every step.
-        @locks[lock].holds[id] = :reading
-        errand.readers_ahead = @readers_with_turns(lock)
-      }
-    }
-    (:reading, none) => {}
-  }
-
-  @errands[id] = errand
+// A writer begins its release or downgrade. Returns whether that has a rival, past or present.
+fn Referee.begin_leaving(edit self, thread: Thread, lock: Int) -> Bool {
+  has_rival = @meet_rivals(lock, :writing)
+  @locks[lock].leaver = thread
+  @let_readers_go(lock)
+  replace(edit @locks[lock].was_contended, has_rival)
 }
 
 pub fn Referee.step(edit self, thread: Thread) {
-  (id, before) = (u32(thread), @stage.kernel.counts)
-  var errand = @errands[id].take() else panic("only a busy thread takes a step")
-
-  // A try leaves no trace that could delay a writer ahead of it, unless that one is giving up.
-  is_behind = errand.writers_ahead.any(each => not @is_late(@errands[u32(each)]?.patience))
-  words = if is_behind { some(@words_of(errand.lock)) } else { none }
-  stepped = @stage.step(thread)
-  if is_behind {
-    expect stepped is none | some(:busy | :timed_out)
-    expect @words_of(errand.lock) == words and @stage.kernel.counts == before
+  before = @stage.kernel.counts
+  var errand = @errands[u32(thread)].take() else panic("only a busy thread takes a step")
+  reply = match errand.goal {
+    :write(write) => @step_write(thread, errand.lock, write)
+    :downgrade(readers) => @step_downgrade(thread, errand.lock, readers)
+    :read(_) | :release(_) => @stage.step(thread)
   }
 
   expect errand.has_met_rival or @stage.kernel.counts == before
-  if errand.is_downgrade {
-    @watch_downgrade(thread, errand, has_replied: stepped is not none)
-  }
+  if reply is some(answer) { return @finish(thread, errand, answer) }
+  if @is_asleep(thread) { errand.goal.fall_asleep() }
+  @errands[u32(thread)] = errand
+}
 
-  reply = stepped else {
-    if @is_asleep(thread) {
-      expect errand.patience is some(:endless | :until(_))
-      errand.has_turn = errand.way is :reading
-      errand.is_ahead_of_tries = errand.way is :writing
-    }
-
-    @errands[id] = errand
-    return
-  }
-
-  @end_turn_of(thread)
-  @let_tries_pass(thread)
-  if errand.patience is none {
-    expect reply == :done
-    if @locks[errand.lock].leaver == thread { @locks[errand.lock].see_off_leaver() }
-  } else if reply is :busy | :timed_out {
-    expect errand.has_met_rival
-    expect if reply is :busy { errand.patience == :no_wait } else { @is_late(errand.patience) }
-    if errand.way is :writing and reply is :timed_out { @let_readers_go(errand.lock) }
-  } else {
-    @expect_right_to(errand)
-    edit lock = @locks[errand.lock]
-    expect reply == if lock.must_report_death { :owner_died } else { :done }
-    lock.holds[id] = errand.way
-  }
+// A try leaves no trace that could delay a writer ahead of it, unless that one is giving up.
+fn Referee.step_write(edit self, thread: Thread, lock: Int, write: Write) -> Reply? {
+  if write.writers_ahead.all(each => @late_writers(lock).has(each)) { return @stage.step(thread) }
+  (words, counts) = (@words_of(lock), @stage.kernel.counts)
+  reply = @stage.step(thread)
+  expect reply is none | some(:busy | :timed_out)
+  expect @words_of(lock) == words and @stage.kernel.counts == counts
+  reply
 }
 
 // The lock is its thread's alone until another could read it. That has to be so by its reply.
-fn Referee.watch_downgrade(edit self, thread: Thread, errand: Errand, has_replied: Bool) {
-  if @locks[errand.lock].leaver == thread {
-    seen = @stage.would_reply(@looker(), :try_read_lock(@rwlocks[errand.lock]))
-    expect seen == :done or (seen == :busy and not has_replied)
-    if seen == :done { @locks[errand.lock].see_off_leaver() }
+fn Referee.step_downgrade(edit self, thread: Thread, lock: Int, readers: [Thread]) -> Reply? {
+  reply = @stage.step(thread)
+  if @locks[lock].leaver == thread {
+    seen = @stage.would_reply(@looker(), :try_read_lock(@rwlocks[lock]))
+    expect seen == :done or (seen == :busy and reply is none)
+    if seen == :done { @locks[lock].see_off_leaver() }
   }
 
-  if has_replied {
-    expect not errand.readers_ahead.any(reader => @is_asleep(reader))
+  expect reply is none or not readers.any(reader => @is_asleep(reader))
+  reply
+}
+
+// Only a read or a write that's willing to wait may sleep.
+fn Goal.fall_asleep(edit self) {
+  match edit self {
+    :read(read) => {
+      expect read.patience != :no_wait
+      read.has_turn = true
+    }
+    :write(write) => {
+      expect write.patience != :no_wait
+      write.has_slept = true
+    }
+    :release(_) | :downgrade(_) => panic("a release or a downgrade has gone to sleep")
   }
 }
 
-// A call turns out to have taken its lock.
+fn Referee.finish(edit self, thread: Thread, errand: Errand, reply: Reply) {
+  @end_turn_of(thread)
+  @let_tries_pass(thread)
+  match errand.goal {
+    :read(read) => @finish_asking(thread, errand, read.patience, reply)
+    :write(write) => {
+      @finish_asking(thread, errand, write.patience, reply)
+      if reply is :timed_out { @let_readers_go(errand.lock) }
+    }
+    :release(_) | :downgrade(_) => {
+      expect reply == :done
+      if @locks[errand.lock].leaver == thread { @locks[errand.lock].see_off_leaver() }
+    }
+  }
+}
+
+fn Referee.finish_asking(
+  edit self,
+  thread: Thread,
+  errand: Errand,
+  patience: Patience,
+  reply: Reply,
+) {
+  if reply is :busy | :timed_out {
+    expect errand.has_met_rival
+    expect if reply is :busy { patience == :no_wait } else { @is_late(patience) }
+    return
+  }
+
+  @expect_right_to(errand)
+  edit lock = @locks[errand.lock]
+  expect reply == if lock.must_report_death { :owner_died } else { :done }
+  lock.holds[u32(thread)] = errand.goal.way()
+}
+
+// A read or a write turns out to have taken its lock.
 fn Referee.expect_right_to(edit self, errand: Errand) {
   @locks[errand.lock].see_off_leaver()
-  expect not @locks[errand.lock].keeps_out(errand.way)
+  expect not @locks[errand.lock].keeps_out(errand.goal.way())
+  if errand.goal is :write(write) { expect write.readers_ahead.is_empty() }
 
   // A writer that's giving up may let readers in before it replies.
-  expect errand.readers_ahead.is_empty()
-  expect not errand.is_behind_writer
-    or @askers(errand.lock, :writing).any(each => @is_late(@errands[u32(each)]?.patience))
+  if errand.goal is :read(read) and read.is_behind_writer {
+    expect not @late_writers(errand.lock).is_empty()
+  }
 }
 
 fn Lock.keeps_out(self, way: Way) -> Bool {
@@ -258,22 +329,31 @@ fn Lock.see_off_leaver(edit self) {
 
 fn Referee.let_readers_go(edit self, lock: Int) {
   for edit each in @errands {
-    if edit each is some(errand) and errand.lock == lock { errand.is_behind_writer = false }
+    if edit each is some(errand) and errand.lock == lock and edit errand.goal is :read(read) {
+      read.is_behind_writer = false
+    }
   }
 }
 
 // No writer has to wait for this thread any longer.
 fn Referee.end_turn_of(edit self, thread: Thread) {
-  if edit @errands[u32(thread)] is some(own) { own.has_turn = false }
-  for edit each in @errands {
-    if edit each is some(errand) { errand.readers_ahead.retain(reader => reader != thread) }
+  for id, edit each in @errands {
+    edit errand = each else continue
+    match edit errand.goal {
+      :read(read) => if Thread(id) == thread { read.has_turn = false }
+      :write(write) => write.readers_ahead.retain(reader => reader != thread)
+      :downgrade(readers) => readers.retain(reader => reader != thread)
+      :release(_) => {}
+    }
   }
 }
 
 // A writer has had the lock, given up or died.
 fn Referee.let_tries_pass(edit self, thread: Thread) {
   for edit each in @errands {
-    if edit each is some(errand) { errand.writers_ahead.retain(writer => writer != thread) }
+    if edit each is some(errand) and edit errand.goal is :write(write) {
+      write.writers_ahead.retain(writer => writer != thread)
+    }
   }
 }
 
@@ -309,25 +389,34 @@ pub fn Referee.kill(edit self, thread: Thread) {
     return
   }
 
-  if errand.is_downgrade {
-    // Its one hold was counted above.
-    expect recovered == 0
-    if @locks[errand.lock].leaver == thread {
-      @locks[errand.lock].see_off_leaver()
-      @report_death(errand.lock)
-    }
-
-    return
-  }
-
   expect recovered == 0 or (recovered == 1 and not was_asleep)
-  if recovered == 1 and errand.patience is not none { @expect_right_to(errand) }
-  if errand.way is :reading { return }
+  @drop_errand(thread, errand, held_lock: recovered == 1)
+}
 
-  edit lock = @locks[errand.lock]
-  if recovered == 1 and errand.patience is none { expect lock.leaver == thread }
-  if lock.leaver == thread { lock.see_off_leaver() }
-  if recovered == 1 { @report_death(errand.lock) } else { @let_readers_go(errand.lock) }
+// A thread was killed in the middle of a call.
+fn Referee.drop_errand(edit self, thread: Thread, errand: Errand, held_lock: Bool) {
+  lock = errand.lock
+  was_leaver = @locks[lock].leaver == thread
+  if was_leaver { @locks[lock].see_off_leaver() }
+  match errand.goal {
+    :read(_) => if held_lock { @expect_right_to(errand) }
+    :write(_) => if held_lock {
+      @expect_right_to(errand)
+      @report_death(lock)
+    } else {
+      @let_readers_go(lock)
+    }
+    :release(:reading) => {}
+    :release(:writing) => {
+      expect was_leaver or not held_lock
+      if held_lock { @report_death(lock) } else { @let_readers_go(lock) }
+    }
+    :downgrade(_) => {
+      // Its one hold was counted among its others.
+      expect not held_lock
+      if was_leaver { @report_death(lock) }
+    }
+  }
 }
 
 // The words and the sleepers of each lock that a thread neither holds nor is calling on.
@@ -358,9 +447,10 @@ fn Referee.report_death(edit self, lock: Int) {
 // Every call that has begun is asleep, so it's for the holders to wake them.
 pub fn Referee.check_at_rest(self) {
   for number, lock in @locks {
-    has_writers = not @askers(number, :writing).is_empty()
+    has_writers = not @writers(number).is_empty()
     if has_writers { expect lock.holds.any(hold => hold is not none) }
-    if not @askers(number, :reading).is_empty() { expect has_writers or lock.holds.has(:writing) }
+    has_readers = not @callers(number, goal => goal is :read(_)).is_empty()
+    if has_readers { expect has_writers or lock.holds.has(:writing) }
     if @errands.all(errand => errand is none) { @expect_nothing_left_over(number) }
   }
 }
