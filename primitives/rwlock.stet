@@ -231,47 +231,41 @@ pub fn Writing.resume(edit self, resumed: Resumed) {
 // How a writer ends its turn, whether it held the lock or gave up. A number is how many it woke.
 pub type TurnEnd = unbar | open_door | wake | count(u32) | unlock(Unlocking)
 
-// Returns true once the turn has ended. A writer that stays becomes a reader as it unbars the lock.
-fn TurnEnd.step(
-  edit self,
-  edit kernel: Kernel,
-  thread: Thread,
-  lock: Address,
-  stays: Bool = false,
-) -> Bool {
+// Returns true once the turn has ended.
+fn TurnEnd.step(edit self, edit kernel: Kernel, thread: Thread, lock: Address) -> Bool {
   (state, door) = (words.state(lock), words.door(lock))
-  unlock = TurnEnd.unlock(Unlocking { mutex: Mutex { address: lock } })
-  unlocker: Role = if stays { :reading } else { :in_line }
   match edit self {
     :unbar => {
-      kernel.store(state, words.unbarred(kernel.load(state)) +% if stays { one_reader } else { 0 })
-      kernel.set_role(thread, lock, if stays { :downgrading(0) } else { :barring })
+      kernel.store(state, words.unbarred(kernel.load(state)))
+      kernel.set_role(thread, lock, :barring)
       self = :open_door
     }
     :open_door => if kernel.swap(door, open) == shut_with_sleepers {
       self = :wake
     } else {
-      kernel.set_role(thread, lock, unlocker)
-      self = unlock
+      kernel.set_role(thread, lock, :in_line)
+      self = :unlock(unlocking_turn(lock))
     }
     :wake => {
       woken = u32(kernel.wake(door, everyone))
-      kernel.set_role(thread, lock, if stays { :downgrading(woken) } else { :admitting(woken) })
+      kernel.set_role(thread, lock, :admitting(woken))
       self = :count(woken)
     }
     :count(woken) => {
       _ = kernel.fetch_add(state, woken * one_reader)
-      kernel.set_role(thread, lock, unlocker)
-      self = unlock
+      kernel.set_role(thread, lock, :in_line)
+      self = :unlock(unlocking_turn(lock))
     }
     :unlock(unlocking) => if unlocking.step(edit kernel, thread) is not none {
-      if not stays { kernel.set_role(thread, lock, none) }
+      kernel.set_role(thread, lock, none)
       return true
     }
   }
 
   false
 }
+
+fn unlocking_turn(lock: Address) -> Unlocking { Unlocking { mutex: Mutex { address: lock } } }
 
 pub type ReleaseStep =
   | let_go
@@ -317,7 +311,8 @@ pub fn Releasing.step(edit self, edit kernel: Kernel, thread: Thread) -> Reply? 
   none
 }
 
-pub type DowngradeStep = check | end_turn(TurnEnd)
+// After its check, a downgrade takes the steps of a `TurnEnd`, but is a holder in each of them.
+pub type DowngradeStep = check | unbar | open_door | wake | count(u32) | unlock(Unlocking)
 
 pub data Downgrading { rwlock: RwLock, next: DowngradeStep = :check }
 
@@ -325,9 +320,9 @@ pub data Downgrading { rwlock: RwLock, next: DowngradeStep = :check }
 spec fn Downgrading.has_hold(self, kernel: Kernel, thread: Thread) -> Bool {
   role = kernel.role(thread, @rwlock.address)
   match @next {
-    :check | :end_turn(:unbar) => role is some(:writing)
-    :end_turn(:open_door | :wake | :count(_)) => role is some(:downgrading(_))
-    :end_turn(:unlock(_)) => role is some(:reading)
+    :check | :unbar => role is some(:writing)
+    :open_door | :wake | :count(_) => role is some(:downgrading(_))
+    :unlock(_) => role is some(:reading)
   }
 }
 
@@ -351,24 +346,44 @@ pub fn Downgrading.step(edit self, edit kernel: Kernel, thread: Thread) -> Reply
 
   // The data counts as repaired before any reader can get in.
   claim if old @next is :check and had_hold {
-    @next is :end_turn(:unbar) and kernel.load(words.mark(@rwlock.address)) == 0
+    @next is :unbar and kernel.load(words.mark(@rwlock.address)) == 0
   }
 
   // The step that lets readers in also counts this one, so the lock isn't free in between.
-  claim if old @next is :end_turn(:unbar) and before == 1 {
-    kernel.load(words.state(@rwlock.address)) == 2
-  }
+  claim if old @next is :unbar and before == 1 { kernel.load(words.state(@rwlock.address)) == 2 }
 
   lock = @rwlock.address
+  (state, door) = (words.state(lock), words.door(lock))
   match edit @next {
     :check => {
       if kernel.role(thread, lock) is not some(:writing) { return :not_owner }
 
       // If there's a mark, this writer was told of it.
       kernel.store(words.mark(lock), 0)
-      @next = :end_turn(:unbar)
+      @next = :unbar
     }
-    :end_turn(ending) => if ending.step(edit kernel, thread, lock, stays: true) { return :done }
+    :unbar => {
+      kernel.store(state, words.unbarred(kernel.load(state)) +% one_reader)
+      kernel.set_role(thread, lock, :downgrading(0))
+      @next = :open_door
+    }
+    :open_door => if kernel.swap(door, open) == shut_with_sleepers {
+      @next = :wake
+    } else {
+      kernel.set_role(thread, lock, :reading)
+      @next = :unlock(unlocking_turn(lock))
+    }
+    :wake => {
+      woken = u32(kernel.wake(door, everyone))
+      kernel.set_role(thread, lock, :downgrading(woken))
+      @next = :count(woken)
+    }
+    :count(woken) => {
+      _ = kernel.fetch_add(state, woken * one_reader)
+      kernel.set_role(thread, lock, :reading)
+      @next = :unlock(unlocking_turn(lock))
+    }
+    :unlock(unlocking) => if unlocking.step(edit kernel, thread) is not none { return :done }
   }
 
   none
