@@ -23,7 +23,8 @@ pub fn gate(lock: Address) -> Address { state(lock) + 2 }
 pub fn mark(lock: Address) -> Address { state(lock) + 3 }
 
 // This word counts the writers that are willing to wait, and haven't got their turns yet. A write
-// that won't wait stays away from the mutex unless it's 0.
+// that won't wait stays away from the mutex unless it's 0. Their role is `waiting_to_write`, and
+// one whose role is `in_line` isn't counted.
 pub fn line(lock: Address) -> Address { state(lock) + 4 }
 
 // What the door can hold.

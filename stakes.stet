@@ -15,9 +15,10 @@ pub type Role =
   // It has gone to sleep at the door, and holds the lock if it's woken. Set this once `wait` or
   // `wait_to_read` has returned `asleep`. Later sleeps don't matter.
   | waiting_to_read
-  // It's counted in the line of writers that are willing to wait for a turn.
+  // It's willing to wait for a writer's turn. Only this role is counted in the lock's `line` word.
   | waiting_to_write
-  // It's trying for, having or ending a writer's turn, and owes the readers nothing.
+  // It's trying for, having or ending a writer's turn, and owes the readers nothing. Despite the
+  // name, it isn't counted in `line`.
   | in_line
   // It doesn't hold the lock, but has to unbar it, open the door and wake the readers there.
   | barring

@@ -128,7 +128,11 @@ pub fn Reading.resume(edit self, resumed: Resumed) {
 
 pub type WriteStep =
   | check
-  | queue(Locking)
+  // A writer gets its turn by locking the mutex. It's counted in the lock's `line` meanwhile only
+  // if it's willing to wait. The mutex is also marked by the death of a writer that only waited, so
+  // its `owner_died` means nothing.
+  | try_for_turn(Locking)
+  | wait_for_turn(Locking)
   | leave_line
   | shut_door
   // It flags the gate before it looks for readers. So either it sees that the last one has left, or
@@ -161,32 +165,33 @@ pub fn Writing.step(edit self, edit kernel: Kernel, thread: Thread) -> Reply? {
   match edit @next {
     :check => {
       if @rwlock.mistake(kernel, thread) is some(reply) { return reply }
+      locking = Locking { mutex: Mutex { address: lock }, deadline: @deadline }
       if kernel.has_passed(@deadline) {
         // Tries that took the turn whenever it was free could keep a waiting writer out for good.
         if kernel.load(words.line(lock)) > 0 { return @refusal }
         kernel.set_role(thread, lock, :in_line)
+        @next = :try_for_turn(locking)
       } else {
         _ = kernel.fetch_add(words.line(lock), 1)
         kernel.set_role(thread, lock, :waiting_to_write)
+        @next = :wait_for_turn(locking)
       }
-
-      @next = :queue(Locking { mutex: Mutex { address: lock }, deadline: @deadline })
     }
-    :queue(locking) => {
-      // The mutex is also marked by a writer that only waited, so its `owner_died` means nothing.
-      has_turn = (try locking.step(edit kernel, thread)) is :done | :owner_died
-      is_counted = kernel.role(thread, lock) is some(:waiting_to_write)
-      if has_turn {
-        // The mutex keeps tries out now. Its last step only listed it, so this access is the first.
-        if is_counted { _ = kernel.fetch_sub(words.line(lock), 1) }
-        kernel.set_role(thread, lock, :in_line)
-        @next = :shut_door
-      } else if is_counted {
-        @next = :leave_line
-      } else {
-        kernel.set_role(thread, lock, none)
-        return @refusal
-      }
+    :try_for_turn(locking) => if (try locking.step(edit kernel, thread)) is :done | :owner_died {
+      @next = :shut_door
+    } else {
+      kernel.set_role(thread, lock, none)
+      return @refusal
+    }
+    :wait_for_turn(locking) => if (try locking.step(edit kernel, thread)) is :done | :owner_died {
+      // The mutex keeps tries out from here on. Locking it ends with a step that touches no shared
+      // word, which leaves this step's one access for the line. A refusal has used that access, so
+      // it leaves the line in a step of its own.
+      _ = kernel.fetch_sub(words.line(lock), 1)
+      kernel.set_role(thread, lock, :in_line)
+      @next = :shut_door
+    } else {
+      @next = :leave_line
     }
     :leave_line => {
       _ = kernel.fetch_sub(words.line(lock), 1)
@@ -225,7 +230,7 @@ pub fn Writing.step(edit self, edit kernel: Kernel, thread: Thread) -> Reply? {
 }
 
 pub fn Writing.resume(edit self, resumed: Resumed) {
-  if edit @next is :queue(locking) { locking.resume(resumed) }
+  if edit @next is :try_for_turn(locking) | :wait_for_turn(locking) { locking.resume(resumed) }
 }
 
 // How a writer ends its turn, whether it held the lock or gave up. A number is how many it woke.
