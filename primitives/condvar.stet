@@ -33,6 +33,7 @@ pub type WaitStep =
   | read_sequence
   | unlock(u32, Unlocking)
   | sleep(u32)
+  | wake_up(Resumed)
   | withdraw(Reply)
   | relock(Reply, Locking)
 
@@ -68,20 +69,9 @@ pub fn Waiting.step(edit self, edit kernel: Kernel, thread: Thread) -> Reply? {
         }
       }
     }
-    // It was notified after all, and then moved back to the sequence.
-    :withdraw(_) if kernel.was_reached(thread) => @next = :relock(:done, Locking { mutex })
-    :withdraw(reply) => {
-      @condvar.count_waiters(edit kernel, -1)
-      kernel.set_duty(thread, if reply is :done { :pass_on(sequence, waiters) } else { none })
-      @next = :relock(reply, Locking { mutex })
-    }
-    :relock(reply, locking) => {
-      taken = try locking.step(edit kernel, thread)
-
-      // Until now, its death would have passed its notification on.
-      kernel.set_duty(thread, none)
-      return if taken is :done { reply } else { taken }
-    }
+    :wake_up(resumed) => return @wake_up(edit kernel, thread, resumed)
+    :withdraw(reply) => @withdraw(edit kernel, thread, reply)
+    :relock(reply, locking) => return relock(edit locking, edit kernel, thread, reply)
   }
 
   none
@@ -90,21 +80,54 @@ pub fn Waiting.step(edit self, edit kernel: Kernel, thread: Thread) -> Reply? {
 pub fn Waiting.resume(edit self, resumed: Resumed) {
   if edit @next is :relock(_, locking) {
     locking.resume(resumed)
-    return
+  } else {
+    @next = :wake_up(resumed)
+  }
+}
+
+// The first step after a sleep, and the one place that decides whether the sleeper was notified. It
+// was if a wake or a move reached it, however the sleep then ended. It has then used a notification
+// up, and its notifier takes it off the count.
+fn Waiting.wake_up(edit self, edit kernel: Kernel, thread: Thread, resumed: Resumed) -> Reply? {
+  // The kernel's record goes with the thread's duty, which a user may have replaced. So it's only
+  // asked about what `resumed` can't show, which is a move away and back.
+  is_elsewhere = resumed.address != @condvar.sequence()
+  shows_notification = resumed.ending is :woken or is_elsewhere
+  was_notified = shows_notification or kernel.was_reached(thread)
+  if not was_notified {
+    @withdraw(
+      edit kernel,
+      thread,
+      if resumed.ending is :timed_out { :timed_out } else { :interrupted },
+    )
+    return none
   }
 
-  // A waiter that was moved has used up a notification, so it mustn't report a timeout.
-  was_moved = resumed.address != @condvar.sequence()
-  @next = match resumed.ending {
-    :timed_out if not was_moved => :withdraw(:timed_out)
-    :interrupted if not was_moved => :withdraw(:interrupted)
-    else => {
-      // If its notification moved others to the mutex, they depend on this thread.
-      var locking = Locking { mutex: @condvar.mutex, owes_waiters_bit: resumed.moved_others }
-      if was_moved { locking.resume(resumed) }
-      :relock(:done, locking)
-    }
-  }
+  // If its notification moved others to the mutex, they depend on this thread.
+  var locking = Locking { mutex: @condvar.mutex, owes_waiters_bit: resumed.moved_others }
+  if is_elsewhere { locking.resume(resumed) }
+
+  // A thread that had to ask the kernel has spent this step on that.
+  reply = if shows_notification { relock(edit locking, edit kernel, thread, :done) } else { none }
+  @next = :relock(:done, locking)
+  reply
+}
+
+// Takes a waiter that no notifier reached off the count.
+fn Waiting.withdraw(edit self, edit kernel: Kernel, thread: Thread, reply: Reply) {
+  (sequence, waiters) = (@condvar.sequence(), @condvar.waiters())
+  @condvar.count_waiters(edit kernel, -1)
+  kernel.set_duty(thread, if reply is :done { :pass_on(sequence, waiters) } else { none })
+  @next = :relock(reply, Locking { mutex: @condvar.mutex })
+}
+
+// Takes a step toward the mutex, and returns the wait's reply once the thread has it.
+fn relock(edit locking: Locking, edit kernel: Kernel, thread: Thread, reply: Reply) -> Reply? {
+  taken = try locking.step(edit kernel, thread)
+
+  // Until now, its death would have passed its notification on.
+  kernel.set_duty(thread, none)
+  if taken is :done { reply } else { taken }
 }
 
 // A number is how many waiters the notification reached.
