@@ -15,7 +15,10 @@ import ./core/timers { Timer, Timers, earliest_is_right, timers_are_kept }
 import ./lock_word
 import ./rwlock_words { one_reader, rwlock_size, shut_with_sleepers }
 
-part robust, duties, stakes, proofs/lock_lists, proofs/waits
+// What each thread records in case it dies, and what its death then does.
+part robust, duties, stakes
+part death/kill, death/mutexes, death/duty, death/rwlocks
+part proofs/lock_lists, proofs/waits
 
 // Threads and words are numbered from 0. Naming one that the kernel doesn't have is a panic.
 pub type Thread = distinct u32
@@ -29,6 +32,9 @@ pub type State = task.State
 
 // How a wait began. Unless it's `asleep`, the thread is still running.
 pub type WaitStart = asleep | changed | timed_out
+
+// How a wait to read began. A thread that has `entered` is counted as one of the lock's readers.
+pub type ReadStart = entered | asleep | timed_out
 
 // A thread whose sleep has ended.
 pub data Resumed {
@@ -366,6 +372,51 @@ pub fn Kernel.wait(
   proof ready_is_kept(old @tasks, @tasks, @first_ready)
   add_to(edit @counts.sleeps, 1)
   :asleep
+}
+
+// Counts a running thread as one of a lock's readers, unless they're barred. Then it sleeps at the
+// door instead, if the deadline hasn't come. This counts as a wait, and leaves its role to be set.
+//
+// A plain `wait` won't do. A fast writer can end its turn just before each one, and begin another
+// before the reader looks again.
+pub fn Kernel.wait_to_read(
+  edit self,
+  thread: Thread,
+  lock: Address,
+  deadline: Time? = none,
+) -> ReadStart {
+  spec before = (old @memory)[u32(lock) + state_at]
+
+  require u32(thread) < @tasks.size, @state(thread) is :running
+  require Int(u32(lock)) + rwlock_size <= @memory.size
+
+  claim never allocates
+  claim never panics except [add_to]
+  claim terminates
+  claim (result is :entered) == (before % 2 == 0)
+  claim (result is :asleep) == (before % 2 == 1 and (deadline is not some(time) or time > @now))
+  claim @has_waited(old self, thread, lock + door_at, deadline, has_slept: result is :asleep)
+  claim @memory.size == old @memory.size and every word, was in old @memory {
+    @memory[word] == match result {
+      :entered if word == u32(lock) + state_at => (was + 2) % (1 << 32)
+      :asleep if word == u32(lock) + door_at => shut_with_sleepers
+      else => was
+    }
+  }
+
+  (state, door) = (rwlock_words.state(lock), rwlock_words.door(lock))
+  found = @load(state)
+  is_barred = rwlock_words.is_barred(found)
+  if is_barred and not @has_passed(deadline) {
+    @store(door, shut_with_sleepers)
+    _ = @wait(thread, door, shut_with_sleepers, deadline)
+    return :asleep
+  }
+
+  add_to(edit @counts.wait_calls, 1)
+  if is_barred { return :timed_out }
+  @store(state, found +% one_reader)
+  :entered
 }
 
 // Wakes up to `limit` of a word's sleepers, oldest first, and returns how many it woke.
