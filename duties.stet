@@ -26,9 +26,6 @@ pub type Duty =
 // A count that gets this high stays here. If it wrapped around to 0, it would hide the waiters.
 pub const too_many_waiters: u32 = 0xffff_ffff
 
-// A role's watcher is its slot among the thread's stakes, and the duty's comes after those.
-const duty_watcher = max_rwlocks
-
 // Says what `kill` has to do for a thread, in place of any earlier duty.
 pub fn Kernel.set_duty(edit self, thread: Thread, duty: Duty?) {
   require duty is not some(owed) or owed.fits(@memory.size)

@@ -7,6 +7,7 @@
 pub module
 
 import ./core/queues { Queues, first_is_queued, is_queued, queue, queues_are_kept }
+import ./core/reach { Reach, duty_watcher, role_watcher }
 import ./core/ring { is_ring, members, members_are, ring_is_kept, without }
 import ./core/task {
   Task, TaskId, have_same_locks, have_same_states, no_lock, nobody, only_sleeps_ended,
@@ -408,8 +409,11 @@ pub fn Kernel.wait_to_read(
   found = @load(state)
   is_barred = rwlock_words.is_barred(found)
   if is_barred and not @has_passed(deadline) {
+    // This wait has to sleep. The deadline hasn't come, and the door holds what it expects, since
+    // no other thread runs during a kernel entry. It also counts the entry.
     @store(door, shut_with_sleepers)
-    _ = @wait(thread, door, shut_with_sleepers, deadline)
+    start = @wait(thread, door, shut_with_sleepers, deadline)
+    prove start is :asleep
     return :asleep
   }
 

@@ -3,12 +3,22 @@
 // A thread's duty and each of its roles may be about a different sleep, and `kill` has to know what
 // became of that one however often the thread has slept since. So each of them is a watcher.
 
-pub type Watcher = Int where 0 <= it < 15
+import ../futex { max_rwlocks }
 
 // These have a bit for each watcher. The top bit of `reached` is for the latest sleep itself.
 pub data Reach { watching_latest: u16 = 0, reached: u16 = 0 }
 
 const latest_bit: u16 = 1 << 15
+
+// That leaves bits for 15 watchers, and a thread needs nine. Each of its `max_rwlocks` slots for a
+// role has one, and its duty has the next. The build fails if they stop fitting.
+pub type Watcher = Int where 0 <= it < 15
+
+pub type Slot = Int where 0 <= it < max_rwlocks
+
+pub fn role_watcher(slot: Slot) -> Watcher { slot }
+
+pub const duty_watcher: Watcher = max_rwlocks
 
 fn bit_of(watcher: Watcher) -> u16 { u16(1) << watcher }
 

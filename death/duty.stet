@@ -30,14 +30,14 @@ spec fn Kernel.has_carried_out(
   memory: [u32],
   line: [TaskId],
   duty: Duty,
-  dying: Task,
+  was_reached: Bool,
 ) -> Bool {
   (was, value) = (memory[duty.written()], @memory[duty.written()])
   match duty {
     :open_gate(_) =>
       value != was and value % 2 == 0 and @has_woken_only(duty.subject(), line, line.size)
     :uncount(_, amount) => is_uncounted(was, value, amount)
-    :counted_sleep(word, _) => if dying.reach.was_reached(duty_watcher) {
+    :counted_sleep(word, _) => if was_reached {
       is_uncounted(was, value, min(1, line.size))
         and @has_woken_only(u32(word), line, min(1, line.size))
     } else {
@@ -62,11 +62,11 @@ spec fn is_uncounted(was: Int, count: Int, amount: Int) -> Bool {
   count == if was == too_many_waiters or was < amount { was } else { was - amount }
 }
 
-// `dying` is the thread's task as it was before it was killed.
-fn Kernel.carry_out(edit self, duty: Duty, dying: Task) {
+// `was_reached` says whether a wake or a move reached the sleep that the duty was set for.
+fn Kernel.carry_out(edit self, duty: Duty, was_reached: Bool) {
   proved require duty.fits(@memory.size)
 
-  claim @has_carried_out(old @memory, queue(old @tasks, duty.subject()), duty, dying)
+  claim @has_carried_out(old @memory, queue(old @tasks, duty.subject()), duty, was_reached)
   claim @memory.size == old @memory.size and every word in 0..@memory.size {
     may_write(duty, word) or @memory[word] == (old @memory)[word]
   }
@@ -86,10 +86,7 @@ fn Kernel.carry_out(edit self, duty: Duty, dying: Task) {
       _ = @wake_oldest(u32(gate), everyone)
     }
     :uncount(count, amount) => @uncount(count, amount)
-    :counted_sleep(word, count) => {
-      was_reached = dying.reach.was_reached(duty_watcher)
-      @uncount(count, if was_reached { @notify_next(word) } else { 1 })
-    }
+    :counted_sleep(word, count) => @uncount(count, if was_reached { @notify_next(word) } else { 1 })
     :about_to_sleep(word, count, seen) =>
       @uncount(count, 1 + if @load(word) != seen { @notify_next(word) } else { 0 })
     :pass_on(word, count) => @uncount(count, @notify_next(word))

@@ -71,7 +71,7 @@ pub fn Kernel.kill(edit self, thread: Thread) -> Ending? {
       and not any_may_wake(stakes, owed.subject())
       and not any_may_write(stakes, owed.written()) {
     line = without(queue(old @tasks, owed.subject()), u32(thread))
-    @has_carried_out(old @memory, line, owed, (old @tasks)[u32(thread)])
+    @has_carried_out(old @memory, line, owed, (old self).was_reached(thread))
   }
 
   claim every other, was in old @duties {
@@ -114,8 +114,11 @@ pub fn Kernel.kill(edit self, thread: Thread) -> Ending? {
   dying = @tasks[u32(thread)]
   unreported = @bury(u32(thread))
   @recover_locks(thread, dying, proof_only((old self).listed(thread)))
-  if @duties[u32(thread)].take() is some(owed) { @carry_out(owed, dying) }
-  @drop_stakes(thread, dying)
+  if @duties[u32(thread)].take() is some(owed) {
+    @carry_out(owed, dying.reach.was_reached(duty_watcher))
+  }
+
+  @drop_stakes(thread, dying.reach)
   unreported
 }
 

@@ -79,9 +79,9 @@ spec fn Kernel.has_only_dropped(self, before: Kernel, stakes: [Stake?]) -> Bool 
     }
 }
 
-// Does what a dead thread would have done to leave each of its read-write locks. `dying` is its
-// task as it was before it was killed.
-fn Kernel.drop_stakes(edit self, thread: Thread, dying: Task) {
+// Does what a dead thread would have done to leave each of its read-write locks. `reach` says
+// which of its sleeps were reached.
+fn Kernel.drop_stakes(edit self, thread: Thread, reach: Reach) {
   spec stakes = (old @stakes)[u32(thread)]
 
   proved require u32(thread) < @tasks.size
@@ -102,7 +102,7 @@ fn Kernel.drop_stakes(edit self, thread: Thread, dying: Task) {
     }
 
     if @stakes[u32(thread)][slot] is some(stake) {
-      @drop_stake(stake, dying.reach.was_reached(slot))
+      @drop_stake(stake, reach.was_reached(role_watcher(slot)))
     }
   }
 
