@@ -7,7 +7,7 @@
 pub module
 
 import ./core/queues { Queues, first_is_queued, is_queued, queue, queues_are_kept }
-import ./core/reach { Reach, duty_watcher, role_watcher }
+import ./core/reach { Reach, duty_watcher }
 import ./core/ring { is_ring, members, members_are, ring_is_kept, without }
 import ./core/task {
   Task, TaskId, have_same_locks, have_same_states, no_lock, nobody, only_sleeps_ended,

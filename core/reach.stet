@@ -10,13 +10,10 @@ pub data Reach { watching_latest: u16 = 0, reached: u16 = 0 }
 
 const latest_bit: u16 = 1 << 15
 
-// That leaves bits for 15 watchers, and a thread needs nine. Each of its `max_rwlocks` slots for a
-// role has one, and its duty has the next. The build fails if they stop fitting.
+// That leaves bits for 15 watchers, and a thread needs nine. A role's watcher is its slot among the
+// thread's `max_rwlocks` stakes, and the duty's comes after those. The build fails if it doesn't
+// fit.
 pub type Watcher = Int where 0 <= it < 15
-
-pub type Slot = Int where 0 <= it < max_rwlocks
-
-pub fn role_watcher(slot: Slot) -> Watcher { slot }
 
 pub const duty_watcher: Watcher = max_rwlocks
 

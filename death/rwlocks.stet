@@ -101,9 +101,7 @@ fn Kernel.drop_stakes(edit self, thread: Thread, reach: Reach) {
       every at in 0..slot { stakes[at] is not some(stake) or @has_ended_turn(stake) }
     }
 
-    if @stakes[u32(thread)][slot] is some(stake) {
-      @drop_stake(stake, reach.was_reached(role_watcher(slot)))
-    }
+    if @stakes[u32(thread)][slot] is some(stake) { @drop_stake(stake, reach.was_reached(slot)) }
   }
 
   @stakes[u32(thread)] = no_stakes

@@ -40,17 +40,17 @@ pub type WaitStep =
 pub data Waiting { condvar: Condvar, deadline: Time? = none, next: WaitStep = :register }
 
 pub fn Waiting.step(edit self, edit kernel: Kernel, thread: Thread) -> Reply? {
-  (mutex, sequence, waiters) = (@condvar.mutex, @condvar.sequence(), @condvar.waiters())
+  (mutex, sequence) = (@condvar.mutex, @condvar.sequence())
   match edit @next {
     :register => {
       if mutex.owner(kernel) != thread { return :not_owner }
       @condvar.count_waiters(edit kernel, 1)
-      kernel.set_duty(thread, :uncount(waiters, 1))
+      kernel.set_duty(thread, :uncount(@condvar.waiters(), 1))
       @next = :read_sequence
     }
     :read_sequence => {
       seen = kernel.load(sequence)
-      kernel.set_duty(thread, :about_to_sleep(sequence, waiters, seen))
+      kernel.set_duty(thread, :about_to_sleep(sequence, @condvar.waiters(), seen))
       @next = :unlock(seen, Unlocking { mutex })
     }
     :unlock(seen, unlocking) => {
@@ -60,11 +60,11 @@ pub fn Waiting.step(edit self, edit kernel: Kernel, thread: Thread) -> Reply? {
       // This thread may be woken to lead others to the mutex, and die before it does.
       kernel.announce(thread, mutex.address)
       match kernel.wait(thread, sequence, seen, @deadline) {
-        :asleep => kernel.set_duty(thread, :counted_sleep(sequence, waiters))
+        :asleep => kernel.set_duty(thread, :counted_sleep(sequence, @condvar.waiters()))
         :changed => @next = :withdraw(:done)
         :timed_out => {
           // No later notification is meant for it.
-          kernel.set_duty(thread, :uncount(waiters, 1))
+          kernel.set_duty(thread, :uncount(@condvar.waiters(), 1))
           @next = :withdraw(:timed_out)
         }
       }
@@ -95,11 +95,8 @@ fn Waiting.wake_up(edit self, edit kernel: Kernel, thread: Thread, resumed: Resu
   shows_notification = resumed.ending is :woken or is_elsewhere
   was_notified = shows_notification or kernel.was_reached(thread)
   if not was_notified {
-    @withdraw(
-      edit kernel,
-      thread,
-      if resumed.ending is :timed_out { :timed_out } else { :interrupted },
-    )
+    reason: Reply = if resumed.ending is :timed_out { :timed_out } else { :interrupted }
+    @withdraw(edit kernel, thread, reason)
     return none
   }
 
