@@ -9,9 +9,7 @@ pub module
 import ./core/queues { Queues, first_is_queued, is_queued, queue, queues_are_kept }
 import ./core/reach { Reach, duty_watcher }
 import ./core/ring { is_ring, members, members_are, ring_is_kept, without }
-import ./core/task {
-  Task, TaskId, have_same_locks, have_same_states, no_lock, nobody, only_sleeps_ended,
-}
+import ./core/task { Task, TaskId, have_same_locks, no_lock, nobody, only_sleeps_ended }
 import ./core/timers { Timer, Timers, earliest_is_right, timers_are_kept }
 import ./lock_word
 import ./rwlock_words { one_reader, rwlock_size, shut_with_sleepers }
@@ -432,7 +430,6 @@ pub fn Kernel.wake(edit self, address: Address, limit: Size) -> Size {
   claim never allocates
   claim never panics except [add_to]
   claim terminates
-  claim result <= limit and only_sleeps_ended(old @tasks, @tasks, :woken)
   claim result == min(limit, line.size) and @has_ended(old self, line[..result], :woken)
   claim @sleepers(address) == line[result..] and @has_same_queues(old self, but: [address])
 
@@ -448,8 +445,6 @@ pub fn Kernel.requeue(edit self, from: Address, to: Address, wake: Size, move: S
   claim never allocates
   claim never panics except [add_to]
   claim terminates
-  claim only_sleeps_ended(old @tasks, @tasks, :woken)
-  claim if wake == 0 { have_same_states(old @tasks, @tasks) }
   claim @has_requeued(old self, from, to, wake, move, result)
 
   add_to(edit @counts.requeue_calls, 1)
@@ -475,8 +470,6 @@ pub fn Kernel.compare_requeue(
   claim never panics except [add_to]
   claim terminates
   claim (result is none) == (old @memory[u32(from)] != expected)
-  claim only_sleeps_ended(old @tasks, @tasks, :woken)
-  claim if result is none or wake == 0 { have_same_states(old @tasks, @tasks) }
   claim if result is some(done) {
     @has_requeued(old self, from, to, wake, move, done)
   } else {
@@ -496,8 +489,6 @@ pub fn Kernel.interrupt(edit self, thread: Thread) -> Bool {
   claim never panics except [add_to]
   claim terminates
   claim result == (old @state(thread) is :asleep)
-  claim if result { @state(thread) == :ready(:interrupted) }
-  claim only_sleeps_ended(old @tasks, @tasks, :interrupted)
   claim @has_ended(old self, if result { [u32(thread)] } else { [] }, :interrupted)
   claim @has_left_queue(old self, u32(thread))
   claim @has_only_shed(old self) and have_same_locks(old @tasks, @tasks)
@@ -514,7 +505,6 @@ pub fn Kernel.advance_to(edit self, time: Time) {
   claim never allocates
   claim never panics except [add_to]
   claim terminates
-  claim only_sleeps_ended(old @tasks, @tasks, :timed_out)
   claim @now == time
 
   // A sleep ends exactly when its deadline has come, and the other deadlines stay as they were.

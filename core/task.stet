@@ -54,10 +54,6 @@ pub fn Task.moved_to(self, word: u32) -> Task {
   Task { ..self, word, reach: @reach.once_reached() }
 }
 
-pub spec fn have_same_states(before: [Task], after: [Task]) -> Bool {
-  after.size == before.size and every id in 0..before.size { after[id].state == before[id].state }
-}
-
 pub spec fn have_same_locks(before: [Task], after: [Task]) -> Bool {
   after.size == before.size and every id in 0..before.size {
     after[id].first_lock == before[id].first_lock
