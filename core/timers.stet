@@ -95,8 +95,10 @@ fn Timers.settle(edit self, edit tasks: [Task], start: Size, timer: Timer) {
 
   var gap = start
   while gap > 0 {
-    // The gap moves toward the root, and no other timer is lost on the way.
+    // The gap moves toward the root.
     invariant @has_gap(tasks, gap, timer.id) and only_timers_changed(old tasks, tasks)
+
+    // No other timer is lost on the way.
     invariant @keeps_others(tasks, old self, old tasks, timer.id)
 
     parent = (gap - 1) / fanout

@@ -166,6 +166,8 @@ fn Kernel.bury(edit self, id: TaskId) -> Ending? {
   }
 
   spec alive = self
+
+  // It's in no queue by now, so it isn't the first of one, and clearing its links breaks no chain.
   proof first_is_queued(@queues, @tasks, id)
   @tasks[id] = Task { state: :dead }
   proof links_are_kept(alive, @tasks)
